@@ -1,0 +1,94 @@
+// How a press is set up: its stations, its jobs, and how patient it is.
+import json { Json }
+
+// A name is one word, so that it can't break a line that it's sent or printed in.
+pub type Name = Text where is_name(it), "must be one word of letters, digits and . _ -"
+
+fn is_name(text: Str) -> Bool {
+  not text.is_empty()
+    and text.bytes.all(byte => byte is 'a'..='z' | 'A'..='Z' | '0'..='9' | '.' | '_' | '-')
+}
+
+pub type Kind = load | print | flash | cool | unload
+pub Kind is Json
+
+// A print station is named for its color.
+pub data Station { name: Name, kind: Kind }
+
+// The motor that turns the carousel goes by this name.
+pub const drive_name: Name = "drive"
+
+pub data Job {
+  name: Name,
+  stations: List<Name>,     // the stations that work on its garments, in the carousel's order
+  flash_ms: Size = 0,       // how long each flash station heats a garment
+  heat_limit_ms: Size = 0,  // more heat than this at one station spoils a garment
+  cool_ms: Size = 0,        // how long each cool station takes
+}
+
+pub Job is Json
+
+pub data Patience {
+  timeout: Duration,  // how late a report may be
+  retries: Size,      // how often to ask or try again before the operator is called
+}
+
+// The stations are in the order that a garment passes them, and there's an arm for each.
+pub type Layout {
+  pub readonly stations: List<Station>,
+  pub readonly jobs: List<Job>,
+  pub readonly patience: Patience,
+} where stations.size >= 2
+
+pub data Mistake { message: Text }
+
+pub fn Layout.new(
+  take stations: List<Station>,
+  take jobs: List<Job>,
+  patience: Patience,
+) -> Layout {
+  check(stations.size >= 2, "a press needs a load station and an unload station")
+  var names = Set.of([drive_name])
+  for at, station in stations {
+    check(not names.has(station.name), "the name {station.name} is already in use")
+    names.add(station.name)
+    check((station.kind is :load) == (at == 0), "the first station, and no other, has to load")
+    check(
+      (station.kind is :unload) == (at == stations.size - 1),
+      "the last station, and no other, has to unload",
+    )
+  }
+
+  for at, job in jobs {
+    check(jobs[..at].all(other => other.name != job.name), "two jobs are named {job.name}")
+    check_job(job, stations) catch mistake {
+      fail Mistake { message: "job {job.name}: {mistake.message}" }
+    }
+  }
+
+  Layout { stations, jobs, patience }
+}
+
+fn check_job(job: Job, stations: [Station]) {
+  var previous = 0
+  for name in job.stations {
+    at = stations.find_where(station => station.name == name)
+      else fail Mistake { message: "there's no station named {name}" }
+    match stations[at].kind {
+      :load | :unload => fail Mistake { message: "{name} handles every garment, so leave it out" }
+      :print => {}
+      :flash => check(
+        0 < job.flash_ms < job.heat_limit_ms,
+        "{name} needs a flash_ms above 0, and a heat_limit_ms above that",
+      )
+      :cool => check(job.cool_ms > 0, "{name} needs a cool_ms above 0")
+    }
+
+    check(at > previous, "{name} is repeated, or out of the carousel's order")
+    previous = at
+  }
+}
+
+fn check(holds: Bool, message: Str) {
+  if not holds { fail Mistake { message } }
+}

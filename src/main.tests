@@ -1,0 +1,48 @@
+// These tests run the real main on a simulated computer.
+import server/scenarios { CommandResult, run_command, write_file }
+
+const demo_press: Str = embed "../demo/press.json"
+
+fn with_files(scene: fn()) {
+  scenarios.run(main, autostart: false, files: [("press.json", demo_press)], scene)
+}
+
+test "the demo's press file is read" with scenarios {
+  with_files(() => {
+    expect run_command("press.json") == CommandResult { stdout: "6 stations, 2 jobs\n" }
+  })
+}
+
+// Each row is an edit of the demo's press file, and part of the message that it earns.
+table BadPress   | from: Str        | to: Str            | message: Str {
+  not_json       | `"drive"`        | `drive`            | "press.json"
+  unknown_field  | `"retries"`      | `"retrys"`         | "isn't allowed here"
+  unknown_kind   | `"cool",`        | `"iron",`          | "kind"
+  spaced_name    | `"loader"`       | `"the loader"`     | "must be one word"
+  same_name      | `"name": "red"`  | `"name": "white"`  | "the name white is already in use"
+  named_drive    | `"loader"`       | `"drive"`          | "the name drive is already in use"
+  no_loader      | `"load",`        | `"cool",`          | "the first station, and no other"
+  second_loader  | `"cool",`        | `"load",`          | "the first station, and no other"
+  no_unloader    | `"unload",`      | `"cool",`          | "the last station, and no other"
+  bad_address    | `127.0.0.1:7302` | `nowhere`          | "nowhere isn't HOST:PORT"
+  same_address   | `7302`           | `7300`             | "two machines have the address"
+  same_job       | `"plain"`        | `"logo"`           | "two jobs are named logo"
+  unknown_color  | `["red"]`        | `["blue"]`         | "job plain: there's no station named blue"
+  color_twice    | `["red"]`        | `["red", "red"]`   | "job plain: red is repeated"
+  backward       | `["red"]`        | `["red", "white"]` | "out of the carousel's order"
+  lists_unloader | `["red"]`        | `["unloader"]`     | "unloader handles every garment"
+  no_flash_time  | `["red"]`        | `["flash"]`        | "flash needs a flash_ms above 0"
+  low_limit      | `1000`           | `400`              | "a heat_limit_ms above that"
+  no_cool_time   | `["red"]`        | `["fan"]`          | "fan needs a cool_ms above 0"
+  no_timeout     | `2000`           | `0`                | "timeout_ms"
+}
+
+test "a mistake in the press file is refused" with scenarios {
+  bad = each(BadPress.all)
+  with_files(() => {
+    write_file("press.json", demo_press.replace(bad.from, bad.to))
+    result = run_command("press.json")
+    expect result.exit_code == 2 and result.stdout == ""
+    expect result.stderr.contains(bad.message)
+  })
+}

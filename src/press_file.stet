@@ -1,0 +1,41 @@
+// Reads the file that describes a press.
+import json { Json }
+import settings
+import system
+import ./layout { Job, Kind, Layout, Mistake, Name, Patience, Station }
+
+type Timeout = Int where it > 0
+
+data StationEntry is Json { name: Name, kind: Kind, address: system.Setting }
+
+pub data PressFile is Json {
+  drive: system.Setting,
+  stations: List<StationEntry>,
+  jobs: List<Job>,
+  timeout_ms: Timeout = 10_000,
+  retries: Size = 2,
+}
+
+// `addresses` has one for each station, and then the drive's.
+pub data Setup { layout: Layout, addresses: List<settings.Peer> }
+
+// Call this inside `settings.load`, which lets the file name hosts.
+pub fn read(path: Path) -> Setup {
+  file = settings.read_json<PressFile>(path)
+  stations = file.stations.map(entry => Station { name: entry.name, kind: entry.kind })
+  patience = Patience { timeout: Duration.from_ms(file.timeout_ms), retries: file.retries }
+
+  var addresses = List<settings.Peer>(), seen = Set<Text>()
+  for address in file.stations.map(entry => entry.address) + [file.drive] {
+    peer = settings.parse_peer(address)
+      else fail Mistake { message: "the address {address} isn't HOST:PORT" }
+    if seen.has(address) {
+      fail Mistake { message: "two machines have the address {address}" }
+    }
+
+    seen.add(address)
+    addresses.push(peer)
+  }
+
+  Setup { layout: Layout.new(stations, file.jobs, patience), addresses }
+}

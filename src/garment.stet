@@ -1,0 +1,83 @@
+// What a garment needs at each station, and what spoils it.
+import ./layout { Job, Name, Station }
+import ./orders { Outcome, Task }
+
+pub type Damage = half_printed(station: Name) | overheated(station: Name) | seen_by_operator
+
+pub type Garment {
+  pub readonly id: Name,
+  pub readonly job: Frozen<Job>,
+  pub readonly damage: Damage? = none,
+  // These two are about the station that it's at now.
+  pub readonly is_done: Bool = false,
+  pub readonly heat: Duration = 0s,
+} where heat >= 0s
+
+pub fn Garment.new(id: Name, take job: Frozen<Job>) -> Garment { Garment { id, job } }
+
+pub fn Garment.flash_time(self) -> Duration { Duration.from_ms(@job.flash_ms) }
+
+pub fn Garment.heat_limit(self) -> Duration { Duration.from_ms(@job.heat_limit_ms) }
+
+// Returns the work that's left for the station that the garment is at.
+pub fn Garment.task_at(self, station: Station) -> Task? {
+  // A garment goes to the rejects exactly if it's spoiled.
+  claim (result is some(:reject(_))) == (station.kind is :unload and not @is_done and @is_spoiled())
+  claim if result is some(:unload(_)) { not @is_spoiled() }
+
+  // It gets its job's colors and no others.
+  claim (result is some(:print(_))) == (station.kind is :print and @needs(station))
+
+  // A flash is never ordered for longer than the garment still needs.
+  claim if result is some(:flash(_, time)) { @heat + time == @flash_time() }
+
+  if @is_done { return none }
+  match station.kind {
+    :load => :load(@id)
+    :unload => if @is_spoiled() { :reject(@id) } else { :unload(@id) }
+    :print => if @needs(station) { :print(@id) } else { none }
+    :flash => if @needs(station) { :flash(@id, @flash_time() - @heat) } else { none }
+    :cool => if @needs(station) { :cool(@id, Duration.from_ms(@job.cool_ms)) } else { none }
+  }
+}
+
+pub fn Garment.is_spoiled(self) -> Bool { @damage is not none }
+
+fn Garment.needs(self, station: Station) -> Bool {
+  not @is_done and not @is_spoiled() and @job.stations.has(station.name)
+}
+
+// Takes in how the station's work on the garment ended.
+pub fn Garment.record(edit self, station: Station, outcome: Outcome, heat: Duration) {
+  require heat >= 0s
+
+  // Only half a print, or more heat than the job's limit, spoils a garment. Either always does.
+  claim @is_spoiled()
+    == (old @is_spoiled()
+      or (station.kind is :print and outcome is :partial)
+      or (station.kind is :flash and old @heat + heat > Duration.from_ms(@job.heat_limit_ms)))
+
+  // Work that wasn't finished is still to do, unless the garment is dry or spoiled.
+  claim if @is_done and not old @is_done and outcome is not :done {
+    @is_spoiled() or (station.kind is :flash and @heat >= @flash_time())
+  }
+
+  if outcome is :done { @is_done = true }
+  match station.kind {
+    :print => if outcome is :partial { @spoil(:half_printed(station.name)) }
+    :flash => {
+      @heat += heat
+      if @heat >= @flash_time() { @is_done = true }
+      if @heat > @heat_limit() { @spoil(:overheated(station.name)) }
+    }
+    :load | :cool | :unload => {}
+  }
+}
+
+// The first damage is the one that's reported.
+pub fn Garment.spoil(edit self, take damage: Damage) {
+  if @damage is none { @damage = damage }
+}
+
+// Returns the garment as it arrives at the next station.
+pub fn Garment.moved_on(take self) -> Garment { Garment { ..self, is_done: false, heat: 0s } }

@@ -1,0 +1,22 @@
+// A small press that several files of tests use.
+import ./garment { Garment }
+import ./layout { Job, Station }
+
+pub const loader = Station { name: "loader", kind: :load }
+pub const white = Station { name: "white", kind: :print }
+pub const flash = Station { name: "flash", kind: :flash }
+pub const fan = Station { name: "fan", kind: :cool }
+pub const red = Station { name: "red", kind: :print }
+pub const unloader = Station { name: "unloader", kind: :unload }
+
+pub const plain = Job { name: "plain", stations: ["red"] }
+
+pub const logo = Job {
+  name: "logo",
+  stations: ["white", "flash", "fan", "red"],
+  flash_ms: 4000,
+  heat_limit_ms: 8000,
+  cool_ms: 3000,
+}
+
+pub fn shirt(job: Job) -> Garment { Garment.new("a", Frozen.of(job)) }

@@ -1,6 +1,6 @@
 // A small press that several files of tests use.
 import ./garment { Garment }
-import ./layout { Job, Station }
+import ./layout { Job, Patience, Station }
 
 pub const loader = Station { name: "loader", kind: :load }
 pub const white = Station { name: "white", kind: :print }
@@ -20,3 +20,8 @@ pub const logo = Job {
 }
 
 pub fn shirt(job: Job) -> Garment { Garment.new("a", Frozen.of(job)) }
+
+pub const patience = Patience { timeout: 10s, retries: 2 }
+
+// Returns the time that long after a test began.
+pub fn at(elapsed: Duration) -> MonotonicTime { MonotonicTime.distant_past() + elapsed }

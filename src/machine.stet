@@ -1,0 +1,177 @@
+// What the controller knows about one machine: its order, whether it's clear, and what's wrong.
+import ./layout { Patience }
+import ./orders { Order, Reminder, Report, Task, needs_inspection }
+
+pub type Fault =
+  | jammed    // It said so.
+  | silent    // It hasn't answered its reminders.
+  | failing   // It has used up its retries.
+  | in_doubt  // Someone has to look at what it did.
+
+// Only a `done` report makes a machine clear, and only if nothing has made it suspect since that
+// order was given.
+pub type Standing = suspect | unconfirmed | clear
+
+pub data Wait {
+  deadline: MonotonicTime,
+  timeouts: Int = 0,
+  is_unheard: Bool = false,  // It has missed a deadline, and said nothing since.
+  is_halted: Bool = false,
+}
+
+pub type Machine {
+  pub readonly last_number: Int = 0,
+  // The task of the last order, until it's known how that ended.
+  pub readonly task: Task? = none,
+  // This is none once the machine has reported, even if the task is still in doubt.
+  pub readonly wait: Wait? = none,
+  pub readonly standing: Standing = :suspect,
+  pub readonly fault: Fault? = none,
+  failures: Int = 0,
+  reminder: Reminder? = none,
+}
+  claim if @wait is not none { @task is not none }
+  claim if @standing is :clear { @task is none }
+
+pub fn Machine.new() -> Machine { Machine {} }
+
+pub fn Machine.is_in_doubt(self) -> Bool { @task is not none and @wait is none }
+
+pub fn Machine.awaits(self, number: Int) -> Bool { @wait is not none and number == @last_number }
+
+// Whether a report may still come without the operator's help. That allows one timeout more than
+// it takes to call the machine silent, so that its last halt has time to work.
+pub fn Machine.may_yet_report(self, patience: Patience) -> Bool {
+  @wait is some(wait) and wait.timeouts <= patience.retries + 1
+}
+
+pub fn Machine.give(edit self, take task: Task, deadline: MonotonicTime) -> Order {
+  proved require @task is none
+
+  // No number is used twice, and a machine isn't clear while it has an order.
+  claim result.number == @last_number and @last_number > old @last_number
+  claim @standing is not :clear
+
+  @last_number += 1
+  @task = task
+  @wait = Wait { deadline }
+  @standing = :unconfirmed
+  @reminder = none
+  Order { number: @last_number, task }
+}
+
+// Returns the task that the report has settled. That's none if the report is late or repeated, or
+// leaves the task in doubt.
+pub fn Machine.report(edit self, report: Report, patience: Patience) -> Task? {
+  claim if report.number != old @last_number or old @wait is none {
+    result is none and identical(self, old self)
+  }
+
+  claim if @standing is :clear and old @standing is not :clear {
+    report.outcome is :done and old @standing is :unconfirmed
+  }
+
+  if not @awaits(report.number) { return none }
+  task = @task else panic("a machine that's awaited has a task")
+  @wait = none
+  @reminder = none
+  if report.outcome is not :done { @standing = :suspect }
+  if needs_inspection(task, report.outcome) {
+    @fault = :in_doubt
+    return none
+  }
+
+  if report.outcome is not :done {
+    @failures += 1
+    if @failures > patience.retries { @raise(:failing) }
+  }
+
+  @task = none
+  if @standing is :unconfirmed { @standing = :clear }
+  task
+}
+
+// Call this when the operator has inspected the machine. Returns the task that was in doubt.
+pub fn Machine.end_doubt(edit self) -> Task? {
+  if not @is_in_doubt() { return none }
+  @task.take()
+}
+
+// Acts on a deadline that has passed.
+pub fn Machine.tick(edit self, now: MonotonicTime, patience: Patience) {
+  // Every missed deadline brings a reminder, and too many of them call the operator.
+  claim if old @wait is some(before) and now >= before.deadline {
+    @reminder is not none
+      and @wait is some(after)
+      and after.timeouts == before.timeouts + 1
+      and if after.timeouts > patience.retries { @fault is not none }
+  }
+
+  wait = @wait else return
+  if now < wait.deadline { return }
+  @wait = Wait {
+    deadline: now + patience.timeout,
+    timeouts: wait.timeouts + 1,
+    is_unheard: true,
+    is_halted: @may_halt(),
+  }
+
+  if wait.is_unheard { @reminder = :redial } else { @remind() }
+  if wait.timeouts >= patience.retries { @raise(:silent) }
+}
+
+// The machine says that it's jammed, which takes back any earlier word that it was clear.
+pub fn Machine.jam(edit self) {
+  @raise(:jammed)
+  @suspect()
+  @halt()
+  if edit @wait is some(wait) { wait.is_unheard = false }
+}
+
+pub fn Machine.halt(edit self) {
+  if @may_halt() and edit @wait is some(wait) and not wait.is_halted {
+    wait.is_halted = true
+    @remind()
+  }
+}
+
+// From here on, only a report on a new order shows that the machine is clear.
+pub fn Machine.suspect(edit self) { @standing = :suspect }
+
+pub fn Machine.begin_step(edit self) {
+  @standing = if @standing is :clear { :unconfirmed } else { :suspect }
+  @failures = 0
+}
+
+// The operator has cleared the jam.
+pub fn Machine.resume(edit self, now: MonotonicTime, patience: Patience) {
+  @fault = none
+  @failures = 0
+  @suspect()
+  if edit @wait is some(wait) and wait.timeouts > 0 {
+    wait.timeouts = 0
+    wait.deadline = now + patience.timeout
+  }
+
+  @remind()
+}
+
+pub fn Machine.remind(edit self) {
+  wait = @wait else return
+  @reminder = if @task is some(:check) {
+    :check(@last_number)
+  } else if wait.is_halted {
+    :halt(@last_number)
+  } else {
+    :ask(@last_number)
+  }
+}
+
+pub fn Machine.take_reminder(edit self) -> Reminder? { @reminder.take() }
+
+fn Machine.may_halt(self) -> Bool { @task is some(task) and task.may_halt() }
+
+// The first fault is the one that's reported.
+fn Machine.raise(edit self, fault: Fault) {
+  if @fault is none { @fault = fault }
+}

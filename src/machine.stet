@@ -12,6 +12,9 @@ pub type Fault =
 // order was given.
 pub type Standing = suspect | unconfirmed | clear
 
+// What can happen to a machine, apart from an order or a report.
+pub type Event = time_passed | connected | disconnected | jammed | other_jammed | jam_cleared
+
 pub data Wait {
   deadline: MonotonicTime,
   timeouts: Int = 0,
@@ -97,8 +100,26 @@ pub fn Machine.end_doubt(edit self) -> Task? {
   @task.take()
 }
 
+pub fn Machine.notify(edit self, event: Event, now: MonotonicTime, patience: Patience) {
+  // No event settles an order or makes a machine clear, and some take that back.
+  claim @task == old @task and @last_number == old @last_number
+  claim if @standing is :clear { old @standing is :clear }
+  claim if old @standing is :suspect or event is :disconnected | :jammed | :jam_cleared {
+    @standing is :suspect
+  }
+
+  match event {
+    :time_passed => @tick(now, patience)
+    :connected => @remind()  // The order or its report may have been lost with the old connection.
+    :disconnected => { @standing = :suspect }
+    :jammed => @jam()
+    :other_jammed => if @task is some(:turn) { @halt() }
+    :jam_cleared => @resume(now, patience)
+  }
+}
+
 // Acts on a deadline that has passed.
-pub fn Machine.tick(edit self, now: MonotonicTime, patience: Patience) {
+fn Machine.tick(edit self, now: MonotonicTime, patience: Patience) {
   // Every missed deadline brings a reminder, and too many of them call the operator.
   claim if old @wait is some(before) and now >= before.deadline {
     @reminder is not none
@@ -121,22 +142,19 @@ pub fn Machine.tick(edit self, now: MonotonicTime, patience: Patience) {
 }
 
 // The machine says that it's jammed, which takes back any earlier word that it was clear.
-pub fn Machine.jam(edit self) {
+fn Machine.jam(edit self) {
   @raise(:jammed)
-  @suspect()
+  @standing = :suspect
   @halt()
   if edit @wait is some(wait) { wait.is_unheard = false }
 }
 
-pub fn Machine.halt(edit self) {
+fn Machine.halt(edit self) {
   if @may_halt() and edit @wait is some(wait) and not wait.is_halted {
     wait.is_halted = true
     @remind()
   }
 }
-
-// From here on, only a report on a new order shows that the machine is clear.
-pub fn Machine.suspect(edit self) { @standing = :suspect }
 
 pub fn Machine.begin_step(edit self) {
   @standing = if @standing is :clear { :unconfirmed } else { :suspect }
@@ -144,10 +162,10 @@ pub fn Machine.begin_step(edit self) {
 }
 
 // The operator has cleared the jam.
-pub fn Machine.resume(edit self, now: MonotonicTime, patience: Patience) {
+fn Machine.resume(edit self, now: MonotonicTime, patience: Patience) {
   @fault = none
   @failures = 0
-  @suspect()
+  @standing = :suspect
   if edit @wait is some(wait) and wait.timeouts > 0 {
     wait.timeouts = 0
     wait.deadline = now + patience.timeout
@@ -156,7 +174,7 @@ pub fn Machine.resume(edit self, now: MonotonicTime, patience: Patience) {
   @remind()
 }
 
-pub fn Machine.remind(edit self) {
+fn Machine.remind(edit self) {
   wait = @wait else return
   @reminder = if @task is some(:check) {
     :check(@last_number)

@@ -1,0 +1,111 @@
+// A post is a place on the carousel: a station, and the garment on the arm that's in front of it.
+import ./garment { Garment }
+import ./layout { Patience, Station }
+import ./machine { Event, Machine }
+import ./notice { Notice }
+import ./orders { Order, Outcome, Report, Task }
+
+pub type Post {
+  pub readonly station: Station,
+  pub readonly machine: Machine,
+  pub readonly garment: Garment? = none,
+  // The print orders for this garment, less those that are known to have left it untouched.
+  coats: ProofOnly<Int> = proof_only(0),
+}
+  // No garment gets this color twice.
+  claim 0 <= @coats <= 1
+  claim if @machine.task is some(:print(_)) { @coats == 1 }
+  claim if @coats == 1 {
+    @station.kind is :print and (@machine.task is some(:print(_)) or not @has_work())
+  }
+
+  claim if @is_working() { @garment is not none }
+  claim if @is_working() and @station.kind is :print { @machine.task is some(:print(_)) }
+
+  // A garment stays at the unloader only while there's work to do on it.
+  claim if @station.kind is :unload and @garment is not none { @has_work() }
+
+pub fn Post.new(take station: Station) -> Post { Post { station, machine: Machine.new() } }
+
+fn Post.work(self) -> Task? { (try @garment).task_at(@station) }
+
+pub fn Post.has_work(self) -> Bool { @work() is not none }
+
+pub fn Post.is_working(self) -> Bool { @machine.task is some(task) and task is not :check }
+
+// Whether the carousel may turn, as far as this post is concerned.
+pub fn Post.is_ready(self) -> Bool { @machine.standing is :clear and not @has_work() }
+
+pub fn Post.needs_order(self) -> Bool { @machine.task is none and not @is_ready() }
+
+// A suspect station has to pass a check first. Work that was sent to one that has restarted or is
+// out of reach could end in doubt.
+pub fn Post.next_order(edit self, now: MonotonicTime, timeout: Duration) -> Order {
+  proved require @machine.task is none
+  claim @coats == old @coats + if result.task is :print(_) { 1 } else { 0 }
+  claim result.task is :check or old @work() == result.task
+  claim result.task is not :turn
+
+  task = if @machine.standing is :suspect { Task.check } else { @work() else :check }
+  deadline = now + @time_allowed(task, timeout)
+  if task is :print(_) { @coats = proof_only(@coats + 1) }
+  @machine.give(task, deadline)
+}
+
+fn Post.time_allowed(self, task: Task, timeout: Duration) -> Duration {
+  match task {
+    :flash(_, time) => {
+      // A heater that runs on is halted halfway to the limit, while the garment is still good.
+      garment = @garment else panic("a flash is for a garment")
+      time + min(timeout, (garment.heat_limit() - garment.flash_time()) / 2)
+    }
+    :cool(_, time) => time + timeout
+    :check | :load(_) | :print(_) | :unload(_) | :reject(_) | :turn => timeout
+  }
+}
+
+pub fn Post.report(edit self, report: Report, patience: Patience) -> Notice? {
+  claim if not (old @machine).awaits(report.number) { result is none and identical(self, old self) }
+  claim if report.outcome is not :untouched { @coats == old @coats }
+
+  task = try @machine.report(report, patience)
+  if task is :check { return none }
+  if task is :print(_) and report.outcome is :untouched { @coats = proof_only(@coats - 1) }
+  record_work(edit @garment, @station, report.outcome, report.heat)
+}
+
+fn record_work(edit arm: Garment?, station: Station, outcome: Outcome, heat: Duration) -> Notice? {
+  require heat >= 0s
+
+  edit garment = arm else panic("work is only ordered for a garment")
+  was_spoiled = garment.is_spoiled()
+  garment.record(station, outcome, heat)
+  id = garment.id
+  if not was_spoiled and garment.damage is some(damage) { return :spoiled(id, damage) }
+  if not garment.is_done { return none }
+  if station.kind is not :unload { return :worked(id, station.name) }
+
+  notice: Notice = if garment.damage is some(damage) {
+    :rejected(id, damage)
+  } else {
+    :finished(id)
+  }
+
+  arm = none
+  notice
+}
+
+pub fn Post.notify(edit self, event: Event, now: MonotonicTime, patience: Patience) {
+  @machine.notify(event, now, patience)
+}
+
+// Begins a step with the garment that the carousel has brought, and returns the one that it took.
+pub fn Post.exchange(edit self, take arriving: Garment?) -> Garment? {
+  proved require not @is_working()
+  claim @machine.standing is not :clear
+
+  leaving = replace(edit @garment, arriving.map(garment => garment.moved_on()))
+  @coats = proof_only(0)
+  @machine.begin_step()
+  leaving
+}

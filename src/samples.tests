@@ -1,6 +1,6 @@
 // A small press that several files of tests use.
 import ./garment { Garment }
-import ./layout { Job, Patience, Station }
+import ./layout { Job, Layout, Patience, Station }
 
 pub const loader = Station { name: "loader", kind: :load }
 pub const white = Station { name: "white", kind: :print }
@@ -25,3 +25,7 @@ pub const patience = Patience { timeout: 10s, retries: 2 }
 
 // Returns the time that long after a test began.
 pub fn at(elapsed: Duration) -> MonotonicTime { MonotonicTime.distant_past() + elapsed }
+
+pub fn small_layout() -> Layout {
+  Layout.new([loader, white, flash, fan, red, unloader], [plain, logo], patience)
+}

@@ -1,6 +1,7 @@
 // What the press tells its operator.
 import ./garment { Damage }
 import ./layout { Name }
+import ./machine { Fault }
 
 pub type Notice =
   | queued(garment: Name)
@@ -9,6 +10,15 @@ pub type Notice =
   | spoiled(garment: Name, Damage)
   | finished(garment: Name)
   | rejected(garment: Name, Damage)
+  | jam(machine: Name, Fault)
+  | resumed
 
 // Why the press won't do what the operator asked.
-pub type Refusal = no_such_job(Name) | id_in_use(Name)
+pub type Refusal =
+  | no_such_job(Name)
+  | id_in_use(Name)
+  | not_jammed
+  | needs_inspection(machine: Name)
+  | not_in_doubt(machine: Name)
+  | not_aboard(garment: Name)
+  | being_unloaded(garment: Name)

@@ -18,6 +18,12 @@ pub type Outcome =
   | untouched  // It never began.
   | unknown    // It has restarted, and doesn't remember.
 
+// What the operator found, after an order that ended in doubt.
+pub table Finding | outcome: Outcome {
+  done            | :done
+  untouched       | :untouched
+}
+
 // `heat` is how long a flash station's heat was really on for that order.
 pub data Report { number: Int, outcome: Outcome, heat: Duration = 0s } where heat >= 0s
 

@@ -2,8 +2,8 @@
 import ./garment { Garment }
 import ./layout { Patience, Station }
 import ./machine { Event, Machine }
-import ./notice { Notice }
-import ./orders { Order, Outcome, Report, Task }
+import ./notice { Notice, Refusal }
+import ./orders { Finding, Order, Outcome, Reminder, Report, Task }
 
 pub type Post {
   pub readonly station: Station,
@@ -74,6 +74,24 @@ pub fn Post.report(edit self, report: Report, patience: Patience) -> Notice? {
   record_work(edit @garment, @station, report.outcome, report.heat)
 }
 
+// The operator's finding stands in for the report that was in doubt.
+pub fn Post.end_doubt(edit self, finding: Finding) -> Notice? {
+  claim if finding is not :untouched { @coats == old @coats }
+
+  task = try @machine.end_doubt()
+  if task is :print(_) and finding is :untouched { @coats = proof_only(@coats - 1) }
+  record_work(edit @garment, @station, finding.outcome, 0s)
+}
+
+// The operator has seen that the garment is ruined.
+pub fn Post.spoil(edit self) {
+  is_leaving = @station.kind is :unload and @is_working()
+  edit garment = @garment else panic("the caller found the garment here")
+  if @station.kind is :load and not garment.is_done { fail Refusal.not_aboard(garment.id) }
+  if is_leaving { fail Refusal.being_unloaded(garment.id) }
+  garment.spoil(:seen_by_operator)
+}
+
 fn record_work(edit arm: Garment?, station: Station, outcome: Outcome, heat: Duration) -> Notice? {
   require heat >= 0s
 
@@ -98,6 +116,8 @@ fn record_work(edit arm: Garment?, station: Station, outcome: Outcome, heat: Dur
 pub fn Post.notify(edit self, event: Event, now: MonotonicTime, patience: Patience) {
   @machine.notify(event, now, patience)
 }
+
+pub fn Post.take_reminder(edit self) -> Reminder? { @machine.take_reminder() }
 
 // Begins a step with the garment that the carousel has brought, and returns the one that it took.
 pub fn Post.exchange(edit self, take arriving: Garment?) -> Garment? {

@@ -3,10 +3,10 @@
 //
 // A machine is known by its place: each station's is its post's index, and the drive's comes next.
 import ./garment { Garment }
-import ./layout { Job, Layout, Name, Patience }
-import ./machine { Machine }
+import ./layout { Job, Layout, Name, Patience, drive_name }
+import ./machine { Event, Fault, Machine }
 import ./notice { Notice, Refusal }
-import ./orders { Order, Outcome, Report, Task }
+import ./orders { Finding, Order, Reminder, Report }
 import ./post { Post }
 
 pub type Press {
@@ -26,6 +26,14 @@ pub fn Press.new(layout: Layout) -> Press {
     patience: layout.patience,
     jobs: Map.of(layout.jobs, job => (job.name, Frozen.of(job))),
   }
+}
+
+pub fn Press.machine(self, place: Size) -> read Machine {
+  if place == @posts.size { @drive } else { @posts[place].machine }
+}
+
+pub fn Press.name(self, place: Size) -> Name {
+  if place == @posts.size { drive_name } else { @posts[place].station.name }
 }
 
 pub fn Press.is_empty(self) -> Bool { @posts.all(post => post.garment is none) }
@@ -64,12 +72,86 @@ pub fn Press.next_order(edit self, now: MonotonicTime) -> (Size, Order)? {
 pub fn Press.report(edit self, place: Size, report: Report) {
   require place <= @posts.size
 
+  fault = @machine(place).fault
   if place < @posts.size {
     if @posts[place].report(report, @patience) is some(notice) { @announce(notice) }
   } else if @drive.report(report, @patience) is some(:turn) and report.outcome is :done {
-    @notices.push(:turned)
-    @begin_step()
+    @complete_turn()
   }
+
+  @announce_fault(place, fault)
+}
+
+// A station that jams stops a turn. The other stations finish the work that they have, since to
+// stop them would spoil more garments.
+pub fn Press.notify(edit self, place: Size, event: Event, now: MonotonicTime) {
+  require place <= @posts.size
+
+  fault = @machine(place).fault
+  if place < @posts.size {
+    @posts[place].notify(event, now, @patience)
+    if event is :jammed { @drive.notify(:other_jammed, now, @patience) }
+  } else {
+    @drive.notify(event, now, @patience)
+  }
+
+  @announce_fault(place, fault)
+}
+
+// Acts on the deadlines that have passed.
+pub fn Press.tick(edit self, now: MonotonicTime) {
+  for place in 0..=@posts.size { @notify(place, :time_passed, now) }
+}
+
+pub fn Press.next_deadline(self) -> MonotonicTime? {
+  var deadlines = @posts.filter_map(post => post.machine.wait?.deadline)
+  if @drive.wait is some(wait) { deadlines.push(wait.deadline) }
+  deadlines.min()
+}
+
+pub fn Press.take_reminder(edit self, place: Size) -> Reminder? {
+  if place == @posts.size { @drive.take_reminder() } else { @posts[place].take_reminder() }
+}
+
+// Someone has had their hands in the press, so every machine has to confirm again that it's clear.
+pub fn Press.clear_jam(edit self, now: MonotonicTime) {
+  if not @is_jammed() { fail Refusal.not_jammed }
+  for place in 0..=@posts.size {
+    if @machine(place).is_in_doubt() { fail Refusal.needs_inspection(@name(place)) }
+  }
+
+  for edit post in @posts { post.notify(:jam_cleared, now, @patience) }
+  @drive.notify(:jam_cleared, now, @patience)
+  @notices.push(:resumed)
+}
+
+pub fn Press.end_doubt(edit self, name: Name, finding: Finding) {
+  if name == drive_name and @drive.is_in_doubt() {
+    if @drive.end_doubt() is some(:turn) and finding is :done { @complete_turn() }
+    return
+  }
+
+  place = @posts.find_where(post => post.station.name == name and post.machine.is_in_doubt())
+    else fail Refusal.not_in_doubt(name)
+  if @posts[place].end_doubt(finding) is some(notice) { @announce(notice) }
+}
+
+pub fn Press.spoil(edit self, id: Name) {
+  if not @is_jammed() { fail Refusal.not_jammed }
+  place = @posts.find_where(post => post.garment?.id == id) else fail Refusal.not_aboard(id)
+  @posts[place].spoil()
+  if @posts[place].garment?.damage is some(damage) { @notices.push(:spoiled(id, damage)) }
+}
+
+fn Press.announce_fault(edit self, place: Size, before: Fault?) {
+  if @machine(place).fault is some(fault) and before != fault {
+    @notices.push(:jam(@name(place), fault))
+  }
+}
+
+fn Press.complete_turn(edit self) {
+  @notices.push(:turned)
+  @begin_step()
 }
 
 fn Press.announce(edit self, take notice: Notice) {

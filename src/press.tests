@@ -1,3 +1,4 @@
+import ./orders { Outcome, Task }
 import ./samples { at, small_layout }
 
 table Place {
@@ -22,9 +23,7 @@ fn Press.orders(edit self) -> List<(Place, Task)> {
   orders
 }
 
-fn Press.last_number(self, place: Place) -> Int {
-  if place is :drive { @drive.last_number } else { @posts[Int(place)].machine.last_number }
-}
+fn Press.last_number(self, place: Place) -> Int { @machine(Int(place)).last_number }
 
 fn Press.answer(edit self, place: Place, outcome: Outcome = :done, heat: Duration = 0s) {
   @report(Int(place), Report { number: @last_number(place), outcome, heat })
@@ -65,8 +64,7 @@ test "a garment goes round once, and then the press rests" {
 }
 
 test "all the stations work at once, and the turn waits for the last of them" {
-  var press = press_with(["a", "b", "c", "d", "e", "f"].map(id => (id, "logo")))
-  _ = press.run(:unload("a"))
+  var press = busy_press()
   expect press.posts.all(post => post.is_working())
 
   slowest = each(Place.all[..6])
@@ -120,4 +118,132 @@ test "a garment needs a known job, and an id that's free" {
   expect press.add("a", "plain") fails :id_in_use("a")
   _ = press.run()
   expect press.add("a", "plain") succeeds
+}
+
+// Returns a press with a garment at every station, and all of them at work. "e" is at white.
+fn busy_press() -> Press {
+  var press = press_with(["a", "b", "c", "d", "e", "f"].map(id => (id, "logo")))
+  _ = press.run(:unload("a"))
+  _ = press.take_notices()
+  press
+}
+
+fn Press.jam(edit self, place: Place) { @notify(Int(place), :jammed, at(0s)) }
+
+fn Press.answer_all_but(edit self, skipped: [Place]) {
+  for place in Place.all {
+    if not skipped.has(place) { @answer(place) }
+  }
+}
+
+fn Press.rejects(edit self) -> List<Notice> {
+  @take_notices().filter(notice => notice is :rejected(_, _))
+}
+
+test "after a jam, only the half-printed and the overheated garments are rejected" {
+  var press = busy_press()
+  press.jam(:white)
+  press.jam(:flash)
+  press.answer_all_but([:white, :flash])
+  press.answer(:white, :partial)
+  press.answer(:flash, :partial, 9s)
+  expect press.orders() == []
+
+  press.clear_jam(at(1m))
+  _ = press.run()
+  expect press.departures() == [
+    :finished("a"),
+    :finished("b"),
+    :finished("c"),
+    :rejected("d", :overheated("flash")),
+    :rejected("e", :half_printed("white")),
+    :finished("f"),
+  ]
+}
+
+test "after a jam that spoiled nothing, the work resumes where it was" {
+  var press = busy_press()
+  press.jam(:white)
+  press.answer_all_but([:white, :flash])
+  press.answer(:white, :untouched)
+  press.answer(:flash, :partial, 1s)
+  press.clear_jam(at(1m))
+  expect press.run(:turn) == [:print("e"), :flash("d", 3s), :turn]
+  press.answer(:drive)
+  _ = press.run()
+  expect press.rejects() == [] and press.is_empty()
+}
+
+test "after a jam, every station confirms again before the turn" {
+  var press = busy_press()
+  press.answer_all_but([])
+  press.jam(each(Place.all))
+  expect press.orders() == []
+  press.clear_jam(at(1m))
+  expect press.orders() == Place.all.map(place => (place, Task.check))
+}
+
+test "a jam during a turn halts the drive, and no work starts until the turn is complete" {
+  var press = press_with([("a", "logo")])
+  _ = press.run(:turn)
+  press.jam(:fan)
+  expect press.take_reminder(Int(Place.drive)) == :halt(press.last_number(:drive))
+  press.answer(:drive, :partial)
+  press.clear_jam(at(1m))
+  expect press.run(:print("a")) == [:turn, :print("a")]
+}
+
+test "a silent station jams the press, and its report still counts when it comes" {
+  var press = busy_press()
+  press.answer_all_but([:red])
+  for seconds in [10, 20, 30] {
+    expect not press.is_jammed() and press.next_deadline() == at(1s * seconds)
+    press.tick(at(1s * seconds))
+  }
+
+  expect press.take_notices().last() == :jam("red", :silent)
+  press.clear_jam(at(1m))
+  press.answer(:red)
+  expect press.run(:turn) == [:turn]
+}
+
+test "a print in doubt waits for the operator's finding" {
+  var press = busy_press()
+  press.answer_all_but([:red])
+  press.answer(:red, :unknown)
+  expect press.clear_jam(at(1m)) fails :needs_inspection("red")
+  expect press.end_doubt("white", :done) fails :not_in_doubt("white")
+
+  finding = each(Finding.all)
+  press.end_doubt("red", finding)
+  press.clear_jam(at(1m))
+  expect press.run(:turn).has(:print("b")) == (finding is :untouched)
+}
+
+test "a turn in doubt waits for the operator's finding" {
+  var press = press_with([("a", "logo")])
+  _ = press.run(:turn)
+  press.answer(:drive, :unknown)
+  expect press.clear_jam(at(1m)) fails :needs_inspection("drive")
+
+  finding = each(Finding.all)
+  press.end_doubt("drive", finding)
+  press.clear_jam(at(1m))
+  expect press.run(:print("a")).has(:turn) == (finding is :untouched)
+}
+
+test "during a jam, the operator can reject a garment that's aboard" {
+  var press = busy_press()
+  expect press.spoil("c") fails :not_jammed
+  expect press.clear_jam(at(0s)) fails :not_jammed
+  press.jam(:fan)
+  expect press.spoil("z") fails :not_aboard("z")
+  expect press.spoil("f") fails :not_aboard("f")
+  expect press.spoil("a") fails :being_unloaded("a")
+  press.spoil("c")
+
+  press.answer_all_but([])
+  press.clear_jam(at(1m))
+  expect not press.run().has(:print("c"))
+  expect press.rejects() == [:rejected("c", :seen_by_operator)]
 }

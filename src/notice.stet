@@ -12,11 +12,15 @@ pub type Notice =
   | rejected(garment: Name, Damage)
   | jam(machine: Name, Fault)
   | resumed
+  | stopping
+  | stranded(garment: Name, station: Name)
+  | unstarted(garment: Name, job: Name)
 
 // Why the press won't do what the operator asked.
 pub type Refusal =
   | no_such_job(Name)
   | id_in_use(Name)
+  | stopping
   | not_jammed
   | needs_inspection(machine: Name)
   | not_in_doubt(machine: Name)

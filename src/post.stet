@@ -119,6 +119,11 @@ pub fn Post.notify(edit self, event: Event, now: MonotonicTime, patience: Patien
 
 pub fn Post.take_reminder(edit self) -> Reminder? { @machine.take_reminder() }
 
+// Returns the garment if it's still waiting to be loaded.
+pub fn Post.withdraw(edit self) -> Garment? {
+  if @station.kind is :load and @has_work() and not @is_working() { @garment.take() } else { none }
+}
+
 // Begins a step with the garment that the carousel has brought, and returns the one that it took.
 pub fn Post.exchange(edit self, take arriving: Garment?) -> Garment? {
   proved require not @is_working()

@@ -13,11 +13,16 @@ pub type Press {
   pub readonly posts: List<Post>,
   pub readonly drive: Machine,
   pub readonly queue: Deque<Garment> = Deque(),
+  pub readonly is_stopping: Bool = false,
   patience: Patience,
   jobs: Map<Name, Frozen<Job>>,
   ids: Set<Name> = Set(),  // of the garments that are queued or aboard
   notices: List<Notice> = [],
 } where posts.size >= 2
+
+pub type Ending =
+  | finished   // Nothing is aboard.
+  | abandoned  // It's jammed, and nobody is there to clear it.
 
 pub fn Press.new(layout: Layout) -> Press {
   Press {
@@ -45,6 +50,7 @@ pub fn Press.is_jammed(self) -> Bool {
 pub fn Press.take_notices(edit self) -> List<Notice> { replace(edit @notices, []) }
 
 pub fn Press.add(edit self, id: Name, job_name: Name) {
+  if @is_stopping { fail Refusal.stopping }
   job = @jobs.get(job_name) else fail Refusal.no_such_job(job_name)
   if @ids.has(id) { fail Refusal.id_in_use(id) }
   @queue.push_back(Garment.new(id, job))
@@ -55,7 +61,12 @@ pub fn Press.add(edit self, id: Name, job_name: Name) {
 // Returns an order and the place of the machine that it's for. Call it until it returns none, and
 // every station that has something to do is working at once.
 pub fn Press.next_order(edit self, now: MonotonicTime) -> (Size, Order)? {
-  if @is_empty() and not @queue.is_empty() { @begin_step() }
+  if @is_stopping {
+    @withdraw_unloaded()
+  } else if @is_empty() and not @queue.is_empty() {
+    @begin_step()
+  }
+
   if @is_empty() or @is_jammed() or @drive.task is some(:turn) { return none }
 
   if @posts.find_where(post => post.needs_order()) is some(place) {
@@ -143,6 +154,34 @@ pub fn Press.spoil(edit self, id: Name) {
   if @posts[place].garment?.damage is some(damage) { @notices.push(:spoiled(id, damage)) }
 }
 
+// Stops loading. The garments that are aboard go on.
+pub fn Press.stop(edit self) {
+  if not @is_stopping { @notices.push(:stopping) }
+  @is_stopping = true
+}
+
+// Returns none while the press should keep running. Ask once `next_order` has returned none.
+pub fn Press.ending(self, has_operator: Bool) -> Ending? {
+  if @is_empty() and (@is_stopping or (not has_operator and @queue.is_empty())) { return :finished }
+  may_hear_more =
+    @drive.may_yet_report(@patience) or @posts.any(post => post.machine.may_yet_report(@patience))
+  if @is_jammed() and not has_operator and not may_hear_more { :abandoned } else { none }
+}
+
+// Returns a notice for each garment that hasn't left the press, in the queue's order.
+pub fn Press.leftovers(take self) -> List<Notice> {
+  @withdraw_unloaded()
+  aboard = @posts.reversed().filter_map(post => {
+    some(Notice.stranded(try post.garment?.id, post.station.name))
+  })
+
+  aboard + @queue.into_list().map(garment => Notice.unstarted(garment.id, garment.job.name))
+}
+
+fn Press.withdraw_unloaded(edit self) {
+  if @posts[0].withdraw() is some(garment) { @queue.push_front(garment) }
+}
+
 fn Press.announce_fault(edit self, place: Size, before: Fault?) {
   if @machine(place).fault is some(fault) and before != fault {
     @notices.push(:jam(@name(place), fault))
@@ -161,7 +200,7 @@ fn Press.announce(edit self, take notice: Notice) {
 
 // Moves every garment on by one post, and brings the next in the queue to the loader.
 fn Press.begin_step(edit self) {
-  var moving = @queue.pop_front()
+  var moving = if @is_stopping { none } else { @queue.pop_front() }
   for edit post in @posts { moving = post.exchange(moving) }
   if moving is not none { panic("the unloader's arm is empty before a turn") }
   @drive.begin_step()

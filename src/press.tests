@@ -247,3 +247,54 @@ test "during a jam, the operator can reject a garment that's aboard" {
   expect not press.run().has(:print("c"))
   expect press.rejects() == [:rejected("c", :seen_by_operator)]
 }
+
+test "a stop finishes what's aboard, and loads nothing more" {
+  var press = press_with([("a", "logo"), ("b", "plain"), ("c", "logo")])
+  _ = press.run(:load("b"))
+  press.stop()
+  expect press.add("d", "plain") fails :stopping
+  expect press.ending(has_operator: true) is none
+
+  // The loader already has the order for "b", so it's aboard unless that never began.
+  outcome = each(Outcome.done, :untouched)
+  press.answer(:loader, outcome)
+  press.answer_all_but([:loader])
+  expect not press.run().any(task => task is :load(_))
+  expect press.ending(has_operator: true) == :finished
+  if outcome is :done {
+    expect press.departures() == [:finished("a"), :finished("b")]
+    expect press.leftovers() == [:unstarted("c", "logo")]
+  } else {
+    expect press.departures() == [:finished("a")]
+    expect press.leftovers() == [:unstarted("b", "plain"), :unstarted("c", "logo")]
+  }
+}
+
+test "a stop during a jam waits for the operator" {
+  var press = busy_press()
+  press.answer_all_but([])
+  press.jam(:red)
+  press.stop()
+  expect press.orders() == [] and press.ending(has_operator: true) is none
+  press.clear_jam(at(1m))
+  _ = press.run()
+  expect press.departures().size == 6 and press.ending(has_operator: true) == :finished
+}
+
+test "with no operator, the press ends when its queue is done" {
+  var press = press_with([("a", "plain")])
+  expect press.ending(has_operator: false) is none
+  _ = press.run()
+  expect press.ending(has_operator: true) is none
+  expect press.ending(has_operator: false) == :finished
+}
+
+test "with no operator, a jam ends the run once the other stations have reported" {
+  var press = press_with([("a", "logo"), ("b", "logo")])
+  _ = press.run(:print("a"))
+  press.jam(:red)
+  expect press.ending(has_operator: false) is none
+  press.answer_all_but([])
+  expect press.ending(has_operator: false) == :abandoned
+  expect press.leftovers() == [:stranded("a", "white"), :stranded("b", "loader")]
+}

@@ -18,6 +18,8 @@ pub type Notice =
 
 // Why the press won't do what the operator asked.
 pub type Refusal =
+  | unknown_command
+  | bad_name
   | no_such_job(Name)
   | id_in_use(Name)
   | stopping

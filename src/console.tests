@@ -1,0 +1,62 @@
+import ./orders { Report }
+import ./samples { at, small_layout }
+
+// Returns all that the operator would read after typing the line.
+fn Press.type_line(edit self, line: Str) -> Text {
+  answer = obey(edit self, line, at(0s))
+  (answer + @take_notices().map(notice_line)).join("\n")
+}
+
+test "each command gets an answer" {
+  var press = Press.new(small_layout())
+  expect press.type_line("  add  a logo ") == "queued a"
+  expect press.type_line("") == ""
+  expect press.type_line("add a logo") == "refused: a is already queued or aboard"
+  expect press.type_line("add b mug") == "refused: there's no job named mug"
+  expect press.type_line("add b/c logo") == "refused: a name has only letters, digits and . _ -"
+  expect press.type_line("clear") == "refused: the press isn't jammed"
+  expect press.type_line("found red done") == "refused: no work is in doubt at red"
+  expect press.type_line(each("go", "add a", "found red fine")).starts_with("refused: the commands")
+  expect press.type_line("stop") == "stopping"
+  expect press.type_line("add b logo") == "refused: the press is stopping"
+}
+
+test "the operator is led through a jam" {
+  var press = Press.new(small_layout())
+  _ = press.type_line("add a logo")
+  _ = press.type_line("add b logo")
+  while press.next_order(at(0s)) is not none {}
+  press.report(0, Report { number: 1, outcome: :done })
+  expect press.next_order(at(0s)) is some((0, order)) and order.task == :load("a")
+  press.report(1, Report { number: 1, outcome: :done })
+  press.report(0, Report { number: 2, outcome: :partial })
+
+  advice = "look at its work, and type: found loader done|untouched"
+  expect press.type_line("") == "jam at loader: {advice}"
+  expect press.type_line("clear") == "refused: {advice}"
+  expect press.type_line("found loader done") == "done a at loader"
+  expect press.type_line("spoil a") == "spoiled a: the operator said so"
+  expect press.type_line("status") == """
+    status: jammed, 1 queued
+      loader: in_doubt, a (spoiled)
+      white: clear
+      flash: awaited
+      fan: awaited
+      red: awaited
+      unloader: awaited
+      drive: awaited
+    """
+  expect press.type_line("clear") == "resumed"
+}
+
+test "a queue file has a garment and its job on each line" {
+  var press = Press.new(small_layout())
+  add_queue(edit press, "a logo\r\n\nb plain")
+  expect press.leftovers() == [:unstarted("a", "logo"), :unstarted("b", "plain")]
+}
+
+test "a mistake in a queue file is reported with its line" {
+  var press = Press.new(small_layout())
+  line = each("b", "b logo twice", "b mug", "a plain", "b? logo")
+  expect add_queue(edit press, "a logo\n{line}\n") fails BadQueue { line_number: 2, .. }
+}

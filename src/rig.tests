@@ -1,0 +1,222 @@
+// The machinery, as the tests play it. It's written from PROTOCOL.md, and uses none of the
+// program's code. It knows what has really happened to each shirt, and fails the test at any order
+// that would do harm.
+//
+// A shirt whose id begins with "logo" has that job, and any other is plain red.
+
+pub const names: [Str] = ["loader", "white", "flash", "fan", "red", "unloader", "drive"]
+pub const white = 1
+pub const flash = 2
+pub const red = 4
+pub const drive = 6
+
+// For this long after an order, a machine hasn't touched anything yet.
+const approach = 300ms
+
+pub data Shirt {
+  id: Text,
+  colors: List<Text> = [],
+  is_half_printed: Bool = false,
+  heat: Duration = 0s,
+  is_cool: Bool = false,
+}
+
+pub fn Shirt.is_ruined(self) -> Bool { @is_half_printed or @heat > 8s }
+
+fn Shirt.is_complete(self) -> Bool {
+  if @id.starts_with("logo") {
+    @colors == ["white", "red"] and @heat >= 4s and @is_cool
+  } else {
+    @colors == ["red"] and @heat == 0s
+  }
+}
+
+data Work { verb: Text, shirt: Text, step: Int, length: Duration, elapsed: Duration = 0s }
+
+data Unit {
+  ticket: Text? = none,
+  report: Text? = none,
+  work: Work? = none,
+  is_jammed: Bool = false,
+  delay: Duration = 0s,  // how much too long its next work takes
+  balks: Int = 0,        // how many more orders it will leave untouched
+  confirmed_step: Int = -1,
+  said: List<Text> = [],
+}
+
+pub type Rig {
+  units: List<Unit> = List.filled(7, Unit {}),
+  arms: List<Shirt?> = List.filled(6, none),
+  is_between_stops: Bool = false,
+  pub readonly step: Int = 0,
+  pub readonly good: List<Text> = [],
+  pub readonly rejects: List<Text> = [],
+}
+
+pub fn Rig.new() -> Rig { Rig {} }
+
+pub fn Rig.take_said(edit self, place: Int) -> List<Text> { replace(edit @units[place].said, []) }
+
+pub fn Rig.is_empty(self) -> Bool { @arms.all(arm => arm is none) }
+
+// Whether the machine has begun to touch that shirt, and hasn't finished.
+pub fn Rig.is_working_on(self, place: Int, id: Str) -> Bool {
+  @units[place].work is some(work) and work.shirt == id and work.elapsed > approach
+}
+
+pub fn Rig.receive(edit self, place: Int, line: Str) {
+  words = line.words().list()
+  (verb, ticket) = (words[0], words[1])
+  if @units[place].is_jammed { return @units[place].said.push("jam") }
+  if verb == "ask" or verb == "halt" { return @answer(place, ticket, halts: verb == "halt") }
+
+  expect @units[place].work is none  // A machine has one order at a time.
+  expect verb == "check" or @units[place].ticket != ticket
+  shirt = words.get(2) else ""
+  if verb != "check" { @check_order(place, verb, shirt) }
+
+  edit unit = @units[place]
+  length = if words.get(3)?.to_int() is some(ms) { 1ms * ms } else { 1s }
+  unit.ticket = ticket
+  unit.report = none
+  unit.work = Work { verb, shirt, step: @step, length: length + unit.delay }
+  if verb == "check" { return @end_work(place, is_whole: true) }
+
+  unit.delay = 0s
+  if unit.balks > 0 {
+    unit.balks -= 1
+    @end_work(place, is_whole: false)
+  }
+}
+
+fn Rig.check_order(self, place: Int, verb: Str, id: Str) {
+  if place == drive {
+    // Every station is out of the way, and has said so in this step.
+    expect verb == "turn" and @arms[5] is none
+    expect @units[..drive].all(unit => unit.work is none and unit.confirmed_step == @step)
+    return
+  }
+
+  expect not @is_between_stops and @units[drive].work is none
+  if verb == "load" {
+    expect place == 0 and @arms[0] is none
+    return
+  }
+
+  shirt = @arms[place] else panic("{verb} at an empty arm")
+  expect shirt.id == id and shirt.is_ruined() == (verb == "reject")
+  if verb == "print" { expect not shirt.colors.has(names[place]) }
+  if verb == "unload" { expect shirt.is_complete() }
+}
+
+fn Rig.answer(edit self, place: Int, ticket: Str, halts: Bool) {
+  edit unit = @units[place]
+  if unit.ticket != ticket {
+    unit.said.push("{if unit.ticket is none { "unknown" } else { "untouched" }} {ticket}")
+  } else if unit.report is some(report) {
+    unit.said.push(report)
+  } else if halts {
+    expect place == flash or place == drive
+    @end_work(place, is_whole: false)
+  }
+}
+
+// A jammed machine gets no further, and its heat stays on.
+pub fn Rig.pass(edit self, time: Duration) {
+  for place in 0..=drive {
+    edit unit = @units[place]
+    edit work = unit.work else continue
+    if not unit.is_jammed or work.verb == "flash" { work.elapsed += time }
+    if not unit.is_jammed and work.elapsed >= work.length { @end_work(place, is_whole: true) }
+  }
+}
+
+fn Rig.end_work(edit self, place: Int, is_whole: Bool) {
+  work = @units[place].work.take() else return
+  outcome = if is_whole {
+    "done"
+  } else if work.elapsed > approach {
+    "partial"
+  } else {
+    "untouched"
+  }
+
+  if outcome != "untouched" { @apply(place, work, is_whole) }
+
+  edit unit = @units[place]
+  heat = if place == flash and outcome != "untouched" { " {work.elapsed.ms()}" } else { "" }
+  report = "{outcome} {unit.ticket else panic("work has a ticket")}{heat}"
+  unit.report = report
+  unit.said.push(report)
+  if is_whole { unit.confirmed_step = work.step }
+}
+
+fn Rig.apply(edit self, place: Int, work: Work, is_whole: Bool) {
+  match work.verb {
+    "check" => {}
+    "turn" => {
+      @is_between_stops = not is_whole
+      if is_whole {
+        @arms.insert(0, none)
+        @arms.truncate(6)
+        @step += 1
+      }
+    }
+    "load" => { @arms[0] = Shirt { id: work.shirt } }
+    "unload" | "reject" => if is_whole {
+      @arms[place] = none
+      if work.verb == "unload" { @good.push(work.shirt) } else { @rejects.push(work.shirt) }
+    }
+    else => {
+      edit shirt = @arms[place] else panic("the shirt has gone")
+      if work.verb == "flash" { shirt.heat += work.elapsed }
+      if work.verb == "cool" { shirt.is_cool = is_whole }
+      if work.verb == "print" {
+        shirt.colors.push(names[place])
+        shirt.is_half_printed = not is_whole
+      }
+    }
+  }
+}
+
+pub fn Rig.jam(edit self, place: Int) {
+  @units[place].is_jammed = true
+  @units[place].said.push("jam")
+}
+
+pub fn Rig.free_all(edit self) {
+  for place in 0..=drive {
+    if replace(edit @units[place].is_jammed, false) { @end_work(place, is_whole: false) }
+  }
+}
+
+// A slow flash station leaves its heat on for the extra time.
+pub fn Rig.slow_down(edit self, place: Int, delay: Duration) { @units[place].delay = delay }
+
+pub fn Rig.balk(edit self, place: Int, orders: Int) { @units[place].balks = orders }
+
+pub fn Rig.restart(edit self, place: Int) {
+  @end_work(place, is_whole: false)
+  edit unit = @units[place]
+  unit.ticket = none
+  unit.report = none
+  unit.said = []
+}
+
+// Returns what an honest operator types after looking at a machine whose work is in doubt.
+// `step` is how many turns the controller has announced.
+pub fn Rig.inspect(edit self, place: Int, step: Int) -> List<Text> {
+  var lines = List<Text>()
+  is_done = if place == drive {
+    @step > step
+  } else if edit @arms[place] is some(shirt) {
+    if shirt.is_ruined() and place != 5 { lines.push("spoil {shirt.id}") }
+    if place == flash and 0s < shirt.heat < 4s { shirt.heat = 4s }  // They dry it by hand.
+    place == 0 or shirt.colors.has(names[place]) or (place == flash and shirt.heat > 0s)
+  } else {
+    place == 5
+  }
+
+  lines.push("found {names[place]} {if is_done { "done" } else { "untouched" }}")
+  lines
+}

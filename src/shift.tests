@@ -1,0 +1,163 @@
+// Runs the press against the rig for a whole shift, with random trouble, and without any tasks.
+import random
+import ./console
+import ./press { Press }
+import ./rig { Rig }
+import ./samples { at, small_layout }
+import ./wire { Run }
+
+const run = Run { tag: "ab" }
+const tick = 100ms
+
+data Cable {
+  to_machine: List<Text> = [],
+  to_press: List<Text> = [],
+  delivered: List<Text> = [],  // every report that has reached the press
+  stalled_until: Duration = 0s,
+}
+
+type Shift {
+  press: Press,
+  rig: Rig,
+  cables: List<Cable> = List.filled(7, Cable {}),
+  elapsed: Duration = 0s,
+  journal: List<Text> = [],
+}
+
+type Trouble = jam | restart | slow | balk | stall | cut | echo
+
+fn Shift.cause(edit self, trouble: Trouble, place: Size, length: Duration) {
+  match trouble {
+    :jam => @rig.jam(place)
+    :restart => {
+      @rig.restart(place)
+      @reconnect(place)
+    }
+    :slow => @rig.slow_down(place, length)
+    :balk => @rig.balk(place, length.seconds() % 5)
+    :stall => { @cables[place].stalled_until = @elapsed + length }
+    :cut => @reconnect(place)
+    :echo => @cables[place].to_press.extend(@cables[place].delivered.last_items(5))
+  }
+}
+
+// Whatever was on its way is lost.
+fn Shift.reconnect(edit self, place: Size) {
+  @cables[place].to_machine.clear()
+  @cables[place].to_press.clear()
+  @press.notify(place, :disconnected, at(@elapsed))
+  @press.notify(place, :connected, at(@elapsed))
+}
+
+fn Shift.advance(edit self) {
+  @elapsed += tick
+  @rig.pass(tick)
+  for place in 0..=rig.drive { @deliver(place) }
+
+  now = at(@elapsed)
+  @press.tick(now)
+  for place in 0..=rig.drive {
+    reminder = @press.take_reminder(place) else continue
+    line = run.reminder_line(reminder) else {
+      @reconnect(place)
+      continue
+    }
+
+    @cables[place].to_machine.push(line)
+  }
+
+  while @press.next_order(now) is some((place, order)) {
+    expect not @press.is_jammed() and not (@press.is_stopping and order.task is :load(_))
+    @cables[place].to_machine.push(run.order_line(order))
+  }
+
+  @journal.append(@press.take_notices().map(console.notice_line))
+}
+
+fn Shift.deliver(edit self, place: Size) {
+  @cables[place].to_press.append(@rig.take_said(place))
+  if @elapsed < @cables[place].stalled_until { return }
+  for line in replace(edit @cables[place].to_machine, []) { @rig.receive(place, line) }
+  for line in replace(edit @cables[place].to_press, []) {
+    match run.parse(line, place == rig.flash) {
+      some(:jam) => @press.notify(place, :jammed, at(@elapsed))
+      some(:report(report)) => {
+        @press.report(place, report)
+        @cables[place].delivered.push(line)
+      }
+      else => panic("the press can't read {line}")
+    }
+  }
+}
+
+fn Shift.attend_to_jam(edit self) {
+  @rig.free_all()
+  for place in 0..=rig.drive {
+    if not @press.machine(place).is_in_doubt() { continue }
+    for line in @rig.inspect(place, @journal.count(entry => entry == "turned")) { @type_line(line) }
+  }
+
+  @type_line("clear")
+}
+
+fn Shift.type_line(edit self, line: Str) {
+  expect console.obey(edit @press, line, at(@elapsed)) == []
+}
+
+// Returns the garment of each line that begins with the word.
+fn Shift.garments(self, word: Str) -> List<Text> {
+  @journal
+    .filter(line => line.starts_with(word))
+    .map(line => { copy line.words().list()[1].trim_suffix(":") })
+}
+
+// The rig checks each order as it arrives, and this checks how the shift ends.
+fn work_shift(seed: Int, stops: Bool) -> Shift {
+  var rng = random.new(seed), shift = Shift { press: Press.new(small_layout()), rig: Rig.new() }
+  jobs = List.filled_by(8, n => if n % 3 == 2 { "plain" } else { "logo" })
+  ids = List.filled_by(8, n => "{jobs[n]}{n}")
+  for n, id in ids { shift.type_line("add {id} {jobs[n]}") }
+
+  calm = 3 + rng.below(60)
+  stop_at = tick * rng.below(600)
+  while shift.press.ending(has_operator: false) is not some(:finished) {
+    expect shift.elapsed < 10m  // The trouble ends after 3m, so the press is stuck.
+    if shift.elapsed < 3m and rng.below(calm) == 0 {
+      place = if rng.below(4) == 0 { rig.flash } else { rng.below(7) }  // It has the most rules.
+      shift.cause(Trouble.all[rng.below(Trouble.all.size)], place, 1s * rng.below(45))
+    }
+
+    if stops and shift.elapsed == stop_at { shift.type_line("stop") }
+    if shift.press.is_jammed() and rng.below(50) == 0 { shift.attend_to_jam() }
+    shift.advance()
+  }
+
+  shift.journal.append(shift.press.leftovers().map(console.notice_line))
+  (good, rejects) = (shift.rig.good, shift.rig.rejects)
+  expect shift.rig.is_empty()
+  expect shift.garments("finished") == good and shift.garments("rejected") == rejects
+  expect (good + rejects + shift.garments("unstarted")).sorted() == ids.sorted()
+  expect stops or shift.garments("unstarted").is_empty()
+  shift
+}
+
+test "whatever goes wrong, no order does harm, and every garment is accounted for" (
+  seed: u32,
+  stops: Bool,
+) {
+  _ = work_shift(seed, stops)
+}
+
+test "the random trouble reaches every kind of jam and damage" {
+  journal =
+    List.filled_by(200, seed => work_shift(seed, stops: false).journal.join("\n")).join("\n")
+  for text in [
+    "stuck", "doesn't answer", "keeps failing", "half printed", "overheated", "said so",
+  ] {
+    expect journal.contains(text)
+  }
+
+  for name in ["loader", "white", "flash", "unloader", "drive"] {
+    expect journal.contains("found {name}")
+  }
+}

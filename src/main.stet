@@ -1,20 +1,37 @@
-// carousel PRESS
+// carousel PRESS [QUEUE]
 import cli
+import codec
 import io
 import settings
 import system
+import ./console
+import ./controller
 import ./layout
-import ./press_file
+import ./link { Link }
+import ./press { Press }
+import ./press_file { Setup }
+import ./wire { Run }
 
-// Runs a carousel garment press.
+// Runs a carousel garment press. The operator types commands on standard input.
 data Options {
-  press: cli.File,  // a JSON file that describes the stations and the jobs
+  press: cli.File,   // a JSON file that describes the stations and the jobs
+  queue: cli.File?,  // the garments to begin with, as a line of GARMENT JOB for each
 }
 
-Options is cli.Cli { press as "PRESS" }
+Options is cli.Cli { press as "PRESS", queue as "QUEUE" }
+
+fn links_for(setup: Setup) -> List<Link> {
+  run = Run { tag: codec.hex(Random.bytes(4)) }
+  List.filled_by(setup.addresses.size, place => Link {
+    place,
+    address: setup.addresses[place],
+    is_flash: setup.layout.stations.get(place)?.kind == :flash,
+    run,
+  })
+}
 
 fn main() -> u8 {
-  _ = cli.read<Options>("carousel") catch e { return cli.report(e) }
+  options = cli.read<Options>("carousel") catch e { return cli.report(e) }
   setup = settings.load(() => press_file.read(cli.given<Options>().press.path())) catch e {
     return match e {
       cli.Error(wrong) => cli.report(wrong)
@@ -23,6 +40,16 @@ fn main() -> u8 {
     }
   }
 
-  Console.print("{setup.layout.stations.size} stations, {setup.layout.jobs.size} jobs")
-  0
+  var press = Press.new(setup.layout)
+  if options.queue is some(file) {
+    text = io.read_text(file.path()) catch e { return io.report(2, "carousel: {e}") }
+    console.add_queue(edit press, text) catch e {
+      return io.report(2, "carousel: {file}:{e.line_number}: {system.unquoted_line(e.reason)}")
+    }
+  }
+
+  match controller.run(press, links_for(setup)) {
+    :finished => 0
+    :abandoned => io.report(1, "carousel: the press is jammed, and there's no operator to clear it")
+  }
 }

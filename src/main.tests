@@ -7,9 +7,16 @@ fn with_files(scene: fn()) {
   scenarios.run(main, autostart: false, files: [("press.json", demo_press)], scene)
 }
 
-test "the demo's press file is read" with scenarios {
+test "with nothing to do and no operator, it ends at once" with scenarios {
+  with_files(() => { expect run_command("press.json").exit_code == 0 })
+}
+
+test "a mistake in the queue file is refused before anything starts" with scenarios {
   with_files(() => {
-    expect run_command("press.json") == CommandResult { stdout: "6 stations, 2 jobs\n" }
+    write_file("queue", "a logo\nb mug\n")
+    expect run_command("press.json queue")
+      == CommandResult { exit_code: 2, stderr: "carousel: queue:2: there's no job named mug\n" }
+    expect run_command("press.json missing").exit_code == 2
   })
 }
 

@@ -38,6 +38,7 @@ data Unit {
   report: Text? = none,
   work: Work? = none,
   is_jammed: Bool = false,
+  is_unplugged: Bool = false,
   delay: Duration = 0s,  // how much too long its next work takes
   balks: Int = 0,        // how many more orders it will leave untouched
   confirmed_step: Int = -1,
@@ -194,6 +195,15 @@ pub fn Rig.free_all(edit self) {
 pub fn Rig.slow_down(edit self, place: Int, delay: Duration) { @units[place].delay = delay }
 
 pub fn Rig.balk(edit self, place: Int, orders: Int) { @units[place].balks = orders }
+
+pub fn Rig.say(edit self, place: Int, line: Str) { @units[place].said.push(line) }
+
+// The machine drops its connection, with whatever it hadn't sent yet.
+pub fn Rig.unplug(edit self, place: Int) { @units[place].is_unplugged = true }
+
+pub fn Rig.take_unplugged(edit self, place: Int) -> Bool {
+  replace(edit @units[place].is_unplugged, false)
+}
 
 pub fn Rig.restart(edit self, place: Int) {
   @end_work(place, is_whole: false)

@@ -1,0 +1,205 @@
+// These tests run the real main on a simulated computer, with the rig across a simulated network.
+import conns { Conns }
+import net
+import tasks
+import server/scenarios { HostProcess, becomes_true, start_command, wait }
+import ./main
+import ./rig { Rig, flash, red, white }
+
+const press_file: Str = embed "rig.json"
+const queue_file = "logo1 logo\nlogo2 logo\nplain3 plain\nlogo4 logo\n"
+const whole_queue: List<Text> = ["logo1", "logo2", "plain3", "logo4"]
+
+shared port Floor = Workshop { read, change }
+
+type Workshop { rig: Rig }
+
+fn Workshop.read(self) -> Rig { @rig }
+
+fn Workshop.change(edit self, take rig: Rig) { @rig = rig }
+
+with Floor = Workshop { rig: Rig.new() }
+
+fn on_rig(act: nonblocking fn(edit Rig)) {
+  var rig = Floor.read()
+  act(edit rig)
+  Floor.change(rig)
+}
+
+// Serves each machine's newest connection. A key is a machine's place and a serial number.
+fn serve_rig() {
+  listeners = List.filled_by(7, place => {
+    net.listen("127.0.0.1", net.Port.of(7300 + place) else panic("it's a port")) catch e {
+      panic("{e}")
+    }
+  })
+
+  ids = listeners.map(listener => listener.id())
+  var all = Conns<(Int, Int)>.new(conns.Limits {
+    max_unsent_bytes: 1 << 20,
+    max_connections: 100,
+    idle_timeout: forever,
+    write_timeout: forever,
+  })
+
+  var serials = List.filled(7, 0), unread = List.filled(7, Text()), last = Clock.monotonic()
+  while not tasks.is_canceled() {
+    tasks.limit_waits(100ms, () => all.wait_and_accept(ids))
+    var rig = Floor.read()
+    rig.pass(Clock.monotonic() - last)
+    last = Clock.monotonic()
+    while all.next() is some(event) {
+      match take event {
+        :accepted(connection, listener) => {
+          place = ids.find(listener) else panic("it's one of the listeners")
+          all.abort((place, serials[place]))
+          serials[place] += 1
+          unread[place] = ""
+          _ = all.add((place, serials[place]), connection)
+        }
+        :data((place, serial), bytes) => if serial == serials[place] {
+          (lines, rest) = concat([unread[place], bytes]).cut_last('\n')
+          if rest is not none {
+            for line in lines.utf8_lossy().lines() { rig.receive(place, line) }
+          }
+
+          unread[place] = (rest else lines).utf8_lossy()
+        }
+        :read_closed(key) => all.abort(key)
+        :writable(_) | :closed(_, _) => {}
+      }
+    }
+
+    for place, serial in serials {
+      if rig.take_unplugged(place) { all.abort((place, serial)) }
+      for line in rig.take_said(place) { _ = all.send((place, serial), "{line}\n") }
+    }
+
+    Floor.change(rig)
+  }
+}
+
+fn with_press(scene: fn(HostProcess)) {
+  files: [(Str, [u8])] = [("press.json", press_file), ("queue", queue_file)]
+  scenarios.run(main.main, autostart: false, files: files, beside: serve_rig, () => {
+    scene(start_command("press.json queue"))
+  })
+}
+
+fn wait_to_read(carousel: HostProcess, line: Str) {
+  expect becomes_true(2m, () => carousel.stdout().lines().has(line))
+}
+
+fn wait_for_work(place: Int, id: Str) {
+  var steps = 0
+  while not Floor.read().is_working_on(place, id) {
+    steps += 1
+    expect steps < 1000
+    wait(100ms)
+  }
+}
+
+fn expect_ending(carousel: HostProcess, good: [Text], rejects: [Text] = []) {
+  carousel.close_input()
+  expect carousel.wait_for_exit(5m) == 0
+  expect Floor.read().good == good and Floor.read().rejects == rejects
+  expect Floor.read().is_empty() and carousel.stderr() == ""
+}
+
+test "the queue is printed, along with what the operator adds later" with scenarios {
+  with_press(carousel => {
+    wait_to_read(carousel, "finished logo4")
+    wait(1m)
+    carousel.type_text("add plain5 plain\n")
+    expect_ending(carousel, whole_queue + ["plain5"])
+    expect not carousel.stdout().contains("jam")
+  })
+}
+
+test "a jam spoils the shirts under the print head and the stuck heater" with scenarios {
+  with_press(carousel => {
+    wait_for_work(white, "logo2")
+    on_rig((edit rig) => {
+      rig.jam(white)
+      rig.jam(flash)
+    })
+
+    wait_to_read(carousel, "jam at flash: it's stuck")
+    wait(1m)
+    on_rig((edit rig) => rig.free_all())
+    wait_to_read(carousel, "spoiled logo1: overheated at flash")
+    carousel.type_text("clear\n")
+    expect_ending(carousel, ["plain3", "logo4"], rejects: ["logo1", "logo2"])
+    wait_to_read(carousel, "rejected logo2: half printed at white")
+  })
+}
+
+test "a report that's lost with its connection is asked for, and not printed again" with scenarios {
+  with_press(carousel => {
+    wait_for_work(red, "logo1")
+    on_rig((edit rig) => {
+      rig.pass(1s)
+      rig.unplug(red)
+    })
+
+    expect_ending(carousel, whole_queue)
+    expect carousel.stdout().contains("no connection to red")
+  })
+}
+
+test "a heater that runs on is halted before it spoils the shirt" with scenarios {
+  with_press(carousel => {
+    on_rig((edit rig) => rig.slow_down(flash, 1h))
+    expect_ending(carousel, whole_queue)
+  })
+}
+
+test "a station that restarts in mid-print has the operator look" with scenarios {
+  with_press(carousel => {
+    wait_for_work(red, "logo2")
+    on_rig((edit rig) => {
+      rig.restart(red)
+      rig.unplug(red)
+    })
+
+    wait_to_read(carousel, "jam at red: look at its work, and type: found red done|untouched")
+    carousel.type_text("spoil logo2\nfound red done\nclear\n")
+    expect_ending(carousel, ["logo1", "plain3", "logo4"], rejects: ["logo2"])
+  })
+}
+
+test "a silent station holds the press until the operator clears it" with scenarios {
+  with_press(carousel => {
+    on_rig((edit rig) => rig.slow_down(white, 45s))
+    wait_to_read(carousel, "jam at white: it doesn't answer")
+    wait(2m)
+    expect Floor.read().step == 1
+    carousel.type_text("clear\n")
+    expect_ending(carousel, whole_queue)
+  })
+}
+
+test "a station that talks nonsense is redialed" with scenarios {
+  line = each("ready", "done 3", "x".repeat(2000))
+  with_press(carousel => {
+    wait_for_work(white, "logo1")
+    on_rig((edit rig) => rig.say(white, line))
+    expect_ending(carousel, whole_queue)
+    expect carousel.stdout().count("connected to white") == 2
+  })
+}
+
+test "a jam with no operator ends the run, and lists what's left" with scenarios {
+  with_press(carousel => {
+    carousel.close_input()
+    wait_for_work(white, "logo2")
+    on_rig((edit rig) => rig.jam(white))
+    expect carousel.wait_for_exit(2m) == 1
+    expect carousel.stdout().lines().last_items(4) == [
+      "stranded logo1 at flash",
+      "stranded logo2 at white",
+      "stranded plain3 at loader",
+      "unstarted logo4 logo",
+    ]
+  })
+}

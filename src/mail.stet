@@ -1,0 +1,53 @@
+// How the tasks talk. Only the controller's task has the press. The others put what they hear in
+// its inbox, and it leaves work for them in queues that never make it wait.
+import queue
+import tasks
+import ./orders { Order, Reminder, Report }
+
+pub type Input =
+  | report(place: Size, Report)
+  | jam(place: Size)
+  | connected(place: Size)
+  | disconnected(place: Size, reason: Text)
+  | typed(Text)
+  | console_closed
+  | stop
+
+pub shared port Inbox = queue.Queue<Input> { handle }
+
+pub fn inbox(take request: queue.Request<Input>) -> queue.Response<Input> { Inbox.handle(request) }
+
+// Waits for room. The input is dropped if the task is canceled, which only happens when the run or
+// a connection is over. A machine is asked again on its next connection.
+pub fn tell(take input: Input) { _ = queue.put(inbox, input) }
+
+pub type Message = order(Order) | reminder(Reminder)
+
+pub shared port Outboxes = Trays { post, next, discard }
+
+// Each machine has a tray of the messages that are still to be sent to it.
+pub type Trays { trays: List<Deque<Message>> }
+
+const posted = tasks.Notify.new()
+
+pub fn Trays.new(count: Size) -> Trays { Trays { trays: List.filled(count, Deque()) } }
+
+pub fn Trays.post(edit self, place: Size, take message: Message) {
+  @trays[place].push_back(message)
+  posted.wake_all()
+}
+
+pub fn Trays.next(edit self, place: Size) -> Message? { @trays[place].pop_front() }
+
+pub fn Trays.discard(edit self, place: Size) { @trays[place].clear() }
+
+// Returns none if the task is canceled.
+pub fn wait_for_message(place: Size) -> Message? {
+  var message: Message? = none
+  _ = posted.wait_until(() => {
+    message = Outboxes.next(place)
+    message is not none
+  })
+
+  message
+}

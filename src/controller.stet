@@ -1,8 +1,11 @@
-// Runs a press: one task for its decisions, one for each machine, and one for the operator.
+// Runs a press. One task makes all the decisions, and others wait on each machine, the operator,
+// signals and the output, so that none of those can hold it up.
 import io
 import queue
+import sockets
 import tasks
 import ./console
+import ./journal { Journal }
 import ./link { Link }
 import ./mail { Inbox, Input, Outboxes, Trays }
 import ./press { Ending, Press }
@@ -11,22 +14,38 @@ const inbox_size = 1024
 
 type Controller { press: Press, has_operator: Bool = true }
 
-pub fn run(take press: Press, links: [Link]) -> Ending {
-  with Inbox = queue.Queue<Input>.new(inbox_size), Outboxes = Trays.new(links.size) {
-    var controller = Controller { press }
-    ending = tasks.cancel_when(
-      () => controller.control(),
-      () => {
-        _ = tasks.all(
-          () => tasks.each_index(links.size, i => links[i].keep_connected()),
-          read_console,
-        )
-      },
-    )
+pub data RunResult { ending: Ending, is_output_whole: Bool }
 
-    for notice in controller.press.leftovers() { Console.print(console.notice_line(notice)) }
-    ending
+pub fn run(take press: Press, links: [Link]) -> RunResult {
+  var controller = Controller { press }
+  with Inbox = queue.Queue<Input>.new(inbox_size),
+      Outboxes = Trays.new(links.size),
+      Journal = journal.new() {
+    (ending, is_output_whole) = tasks.all(() => controller.work(links), journal.write_out)
+    RunResult { ending, is_output_whole }
   }
+}
+
+fn Controller.work(edit self, links: [Link]) -> Ending {
+  ending = sockets.receive_signals([:int, :term, :hup], signals => {
+    tasks.cancel_when(() => @control(), () => gather_input(links, signals))
+  })
+
+  queue.close(mail.inbox)
+  for notice in @press.leftovers() { journal.add(console.notice_line(notice)) }
+  journal.close()
+  ending
+}
+
+// Runs until the task is canceled.
+fn gather_input(links: [Link], signals: sockets.SignalQueue) {
+  _ = tasks.all(
+    () => tasks.each_index(links.size, place => links[place].keep_connected()),
+    read_console,
+    () => {
+      while signals.next() is not none { mail.tell(:stop) }
+    },
+  )
 }
 
 fn Controller.control(edit self) -> Ending {
@@ -60,14 +79,14 @@ fn Controller.handle(edit self, input: Input) {
     :report(place, report) => @press.report(place, report)
     :jam(place) => @press.notify(place, :jammed, now)
     :connected(place) => {
-      Console.print("connected to {@press.name(place)}")
+      journal.add("connected to {@press.name(place)}")
       @press.notify(place, :connected, now)
     }
     :disconnected(place, reason) => {
-      Console.print("no connection to {@press.name(place)}: {reason}")
+      journal.add("no connection to {@press.name(place)}: {reason}")
       @press.notify(place, :disconnected, now)
     }
-    :typed(line) => for answer in console.obey(edit @press, line, now) { Console.print(answer) }
+    :typed(line) => for answer in console.obey(edit @press, line, now) { journal.add(answer) }
     :console_closed => { @has_operator = false }
     :stop => @press.stop()
   }
@@ -76,7 +95,7 @@ fn Controller.handle(edit self, input: Input) {
 }
 
 fn Controller.print_notices(edit self) {
-  for notice in @press.take_notices() { Console.print(console.notice_line(notice)) }
+  for notice in @press.take_notices() { journal.add(console.notice_line(notice)) }
 }
 
 fn read_console() {

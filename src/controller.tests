@@ -2,7 +2,8 @@
 import conns { Conns }
 import net
 import tasks
-import server/scenarios { HostProcess, becomes_true, start_command, wait }
+import unix
+import server/scenarios { HostProcess, becomes_true, start_command, wait, write_file }
 import ./main
 import ./rig { Rig, flash, red, white }
 
@@ -79,12 +80,12 @@ fn serve_rig() {
   }
 }
 
-fn with_press(scene: fn(HostProcess)) {
+fn with_files(scene: fn()) {
   files: [(Str, [u8])] = [("press.json", press_file), ("queue", queue_file)]
-  scenarios.run(main.main, autostart: false, files: files, beside: serve_rig, () => {
-    scene(start_command("press.json queue"))
-  })
+  scenarios.run(main.main, autostart: false, files: files, beside: serve_rig, scene)
 }
+
+fn with_press(scene: fn(HostProcess)) { with_files(() => scene(start_command("press.json queue"))) }
 
 fn wait_to_read(carousel: HostProcess, line: Str) {
   expect becomes_true(2m, () => carousel.stdout().lines().has(line))
@@ -201,5 +202,73 @@ test "a jam with no operator ends the run, and lists what's left" with scenarios
       "stranded plain3 at loader",
       "unstarted logo4 logo",
     ]
+  })
+}
+
+test "a signal stops the loading, and what's aboard is finished" with scenarios {
+  signal = each(unix.SignalKind.int, :term, :hup)
+  with_press(carousel => {
+    wait_for_work(white, "logo1")
+    carousel.signal(signal)
+    wait(1s)
+    carousel.signal(signal)  // A second one changes nothing.
+    expect carousel.wait_for_exit(2m) == 0
+    expect Floor.read().good == ["logo1", "logo2"] and Floor.read().is_empty()
+    expect carousel.stdout().ends_with("unstarted plain3 plain\nunstarted logo4 logo\n")
+  })
+}
+
+test "a jam during a shutdown can still be cleared" with scenarios {
+  with_press(carousel => {
+    wait_for_work(white, "logo1")
+    carousel.signal(:term)
+    on_rig((edit rig) => rig.jam(red))
+    expect carousel.wait_for_exit(2m) is none
+    on_rig((edit rig) => rig.free_all())
+    carousel.type_text("clear\n")
+    expect carousel.wait_for_exit(2m) == 0 and Floor.read().good == ["logo1", "logo2"]
+  })
+}
+
+test "if the output is closed, what's aboard is finished and reported" with scenarios {
+  with_press(carousel => {
+    wait_for_work(white, "logo1")
+    carousel.close_output()
+    expect carousel.wait_for_exit(2m) == 3
+    expect Floor.read().good == ["logo1", "logo2"] and Floor.read().is_empty()
+    expect carousel.stderr().contains("finished logo2\nunstarted plain3 plain\n")
+  })
+}
+
+test "whatever fails, and however the tasks interleave, every shirt comes out good" with scenarios {
+  set_time_limit(120s)
+  with_files(() => {
+    write_file("queue", "logo1 logo\nplain2 plain\n")
+
+    // Nothing is saved, so a run isn't meant to outlive a kill.
+    carousel = simulate(except: [:crash, :power_loss], () => {
+      started = start_command("press.json queue")
+      _ = becomes_true(30s, () => started.stdout().contains("finished plain2"))
+      started
+    })
+
+    for _ in 0..10 {
+      if carousel.exit_code() is not none or Floor.read().good.size == 2 { break }
+      carousel.type_text("clear\n")
+      wait(30s)
+    }
+
+    carousel.close_input()
+    exit_code = carousel.wait_for_exit(5m)
+    (good, errors) = (Floor.read().good, carousel.stderr())
+    expect Floor.read().is_empty() and Floor.read().rejects == []
+    if errors.starts_with("carousel: \"press.json\"") or errors.starts_with("carousel: \"queue\"") {
+      expect exit_code == 2 and good == []
+    } else if errors.contains("output was lost") {
+      expect exit_code == 3
+      expect ["logo1", "plain2"].all(id => good.has(id) != errors.contains("unstarted {id}"))
+    } else {
+      expect exit_code == 0 and good == ["logo1", "plain2"]
+    }
   })
 }

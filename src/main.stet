@@ -48,8 +48,9 @@ fn main() -> u8 {
     }
   }
 
-  match controller.run(press, links_for(setup)) {
-    :finished => 0
+  result = controller.run(press, links_for(setup))
+  match result.ending {
+    :finished => if result.is_output_whole { 0 } else { 3 }
     :abandoned => io.report(1, "carousel: the press is jammed, and there's no operator to clear it")
   }
 }

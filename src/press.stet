@@ -168,14 +168,15 @@ pub fn Press.ending(self, has_operator: Bool) -> Ending? {
   if @is_jammed() and not has_operator and not may_hear_more { :abandoned } else { none }
 }
 
-// Returns a notice for each garment that hasn't left the press, in the queue's order.
-pub fn Press.leftovers(take self) -> List<Notice> {
+// Call this when the run is over. Returns a notice for each garment that hasn't left the press, in
+// the queue's order.
+pub fn Press.leftovers(edit self) -> List<Notice> {
   @withdraw_unloaded()
   aboard = @posts.reversed().filter_map(post => {
     some(Notice.stranded(try post.garment?.id, post.station.name))
   })
 
-  aboard + @queue.into_list().map(garment => Notice.unstarted(garment.id, garment.job.name))
+  aboard + @queue.map(garment => Notice.unstarted(garment.id, garment.job.name))
 }
 
 fn Press.withdraw_unloaded(edit self) {

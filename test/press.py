@@ -1,0 +1,82 @@
+#!/usr/bin/env python3
+"""Runs the built program, $PROGRAM, with real sockets, pipes and signals, in an empty folder."""
+import asyncio
+import json
+import os
+import signal
+import sys
+from asyncio.subprocess import PIPE
+from contextlib import asynccontextmanager
+from pathlib import Path
+
+DEMO = Path(__file__).resolve().parent.parent / "demo"
+sys.dont_write_bytecode = True
+sys.path.insert(0, str(DEMO))
+import machinery
+
+
+@asynccontextmanager
+async def running(garments, stdout=PIPE, **options):
+    press = json.loads((DEMO / "press.json").read_text())
+    press["timeout_ms"] = 30_000  # A busy computer mustn't look like a silent station.
+    press["drive"] = "127.0.0.1:0"
+    for station in press["stations"]:
+        station["address"] = "127.0.0.1:0"
+    machines = await machinery.start(press, **options)
+    Path("press.json").write_text(json.dumps(press))
+    Path("queue").write_text("".join(f"{garment} logo\n" for garment in garments))
+    carousel = await asyncio.create_subprocess_exec(
+        os.environ["PROGRAM"], "press.json", "queue", stdin=PIPE, stdout=stdout
+    )
+    try:
+        yield carousel, machines
+    finally:
+        if carousel.returncode is None:
+            carousel.kill()
+        while any(machine.connection for machine in machines.values()):
+            await asyncio.sleep(0.05)
+
+
+async def read_until(carousel, *lines):
+    missing = set(lines)
+    while missing:
+        line = await carousel.stdout.readline()
+        assert line, f"the output ended without {missing}"
+        missing.discard(line.decode().strip())
+
+
+async def jam_and_shutdown():
+    async with running("abcde", jams=["white:b", "flash:a"]) as (carousel, machines):
+        await read_until(
+            carousel, "spoiled a: overheated at flash", "spoiled b: half printed at white"
+        )
+        carousel.send_signal(signal.SIGTERM)
+        await read_until(carousel, "stopping")
+        carousel.stdin.write(b"clear\n")
+        await read_until(carousel, "finished c", "unstarted d logo", "unstarted e logo")
+        assert await carousel.wait() == 0
+        assert machines["unloader"].orders == [("reject", "a"), ("reject", "b"), ("unload", "c")]
+        assert machines["white"].orders == [("print", garment) for garment in "abc"]
+        assert machines["red"].orders == [("print", "c")]
+
+
+async def long_queue_with_unread_output():
+    garments = [f"tee-{n}" for n in range(int(os.environ.get("GARMENTS", 5000)))]
+    read_end, write_end = os.pipe()
+    async with running(garments, stdout=write_end, pace=0) as (carousel, machines):
+        os.close(write_end)
+        carousel.stdin.close()
+
+        # The pipe fills long before this, and the press has to go on all the same.
+        while len(machines["unloader"].orders) < len(garments):
+            await asyncio.sleep(0.1)
+        with open(read_end) as output:
+            lines = (await asyncio.to_thread(output.read)).splitlines()
+        assert await carousel.wait() == 0
+        assert [line.split()[1] for line in lines if line.startswith("finished")] == garments
+        for color in ["white", "red"]:
+            assert machines[color].orders == [("print", garment) for garment in garments]
+
+
+for test in [jam_and_shutdown, long_queue_with_unread_output]:
+    asyncio.run(asyncio.wait_for(test(), 120))

@@ -81,3 +81,12 @@ pub fn Garment.spoil(edit self, take damage: Damage) {
 
 // Returns the garment as it arrives at the next station.
 pub fn Garment.moved_on(take self) -> Garment { Garment { ..self, is_done: false, heat: 0s } }
+
+// Whether two arms hold the same garment in the same condition, or are both empty.
+pub spec fn is_same(a: Garment?, b: Garment?) -> Bool {
+  match (a, b) {
+    (some(one), some(other)) => one.id == other.id and one.damage == other.damage
+    (none, none) => true
+    else => false
+  }
+}

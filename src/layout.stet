@@ -39,6 +39,8 @@ pub type Layout {
   pub readonly jobs: List<Job>,
   pub readonly patience: Patience,
 } where stations.size >= 2
+  claim @stations[@stations.size - 1].kind is :unload
+  claim every at in 1..@stations.size { @stations[at].kind is not :load }
 
 pub data Mistake { message: Text }
 

@@ -36,6 +36,21 @@ pub type Machine {
   claim if @wait is not none { @task is not none }
   claim if @standing is :clear { @task is none }
 
+  // An order is never just forgotten: it has a deadline, or the operator has been called.
+  claim if @task is not none { @wait is not none or @fault is not none }
+
+  claim every method except [report] {
+    if @standing is :clear { old @standing is :clear }
+  }
+  claim every method except [give] {
+    if old @needs_new_order() { @needs_new_order() }
+  }
+
+// No report on any order that's been given so far can make it clear.
+pub spec fn Machine.needs_new_order(self) -> Bool {
+  @standing is :suspect or (@standing is :unconfirmed and @task is none)
+}
+
 pub fn Machine.new() -> Machine { Machine {} }
 
 pub fn Machine.is_in_doubt(self) -> Bool { @task is not none and @wait is none }
@@ -84,13 +99,13 @@ pub fn Machine.report(edit self, report: Report, patience: Patience) -> Task? {
     return none
   }
 
+  @task = none
+  if @standing is :unconfirmed { @standing = :clear }
   if report.outcome is not :done {
     @failures += 1
     if @failures > patience.retries { @raise(:failing) }
   }
 
-  @task = none
-  if @standing is :unconfirmed { @standing = :clear }
   task
 }
 
@@ -101,12 +116,9 @@ pub fn Machine.end_doubt(edit self) -> Task? {
 }
 
 pub fn Machine.notify(edit self, event: Event, now: MonotonicTime, patience: Patience) {
-  // No event settles an order or makes a machine clear, and some take that back.
+  // No event settles an order, and some take back a confirmation.
   claim @task == old @task and @last_number == old @last_number
-  claim if @standing is :clear { old @standing is :clear }
-  claim if old @standing is :suspect or event is :disconnected | :jammed | :jam_cleared {
-    @standing is :suspect
-  }
+  claim if event is :disconnected | :jammed | :jam_cleared { @standing is :suspect }
 
   match event {
     :time_passed => @tick(now, patience)
@@ -163,7 +175,7 @@ pub fn Machine.begin_step(edit self) {
 
 // The operator has cleared the jam.
 fn Machine.resume(edit self, now: MonotonicTime, patience: Patience) {
-  @fault = none
+  if not @is_in_doubt() { @fault = none }
   @failures = 0
   @standing = :suspect
   if edit @wait is some(wait) and wait.timeouts > 0 {

@@ -1,5 +1,5 @@
 // A post is a place on the carousel: a station, and the garment on the arm that's in front of it.
-import ./garment { Garment }
+import ./garment { Garment, is_same }
 import ./layout { Patience, Station }
 import ./machine { Event, Machine }
 import ./notice { Notice, Refusal }
@@ -24,6 +24,16 @@ pub type Post {
 
   // A garment stays at the unloader only while there's work to do on it.
   claim if @station.kind is :unload and @garment is not none { @has_work() }
+
+  // Timeouts, jams and lost connections do nothing to a garment.
+  claim every method except [report, end_doubt, spoil, withdraw, exchange] {
+    identical(@garment, old @garment)
+  }
+
+  // A spoiled garment is never on its way to the good ones.
+  claim if @machine.task is some(:unload(_)) {
+    @station.kind is :unload and @garment is some(garment) and not garment.is_spoiled()
+  }
 
 pub fn Post.new(take station: Station) -> Post { Post { station, machine: Machine.new() } }
 
@@ -67,6 +77,16 @@ fn Post.time_allowed(self, task: Task, timeout: Duration) -> Duration {
 pub fn Post.report(edit self, report: Report, patience: Patience) -> Notice? {
   claim if not (old @machine).awaits(report.number) { result is none and identical(self, old self) }
   claim if report.outcome is not :untouched { @coats == old @coats }
+
+  // The report on its work spoils a garment exactly if it tells of half a print or too much heat.
+  claim if old @garment is some(before) and @garment is some(after) and not before.is_spoiled() {
+    after.is_spoiled()
+      == (old @is_working() and @machine.task is none and match @station.kind {
+        :print => report.outcome is :partial
+        :flash => before.heat + report.heat > Duration.from_ms(before.job.heat_limit_ms)
+        :load | :cool | :unload => false
+      })
+  }
 
   task = try @machine.report(report, patience)
   if task is :check { return none }
@@ -127,7 +147,8 @@ pub fn Post.withdraw(edit self) -> Garment? {
 // Begins a step with the garment that the carousel has brought, and returns the one that it took.
 pub fn Post.exchange(edit self, take arriving: Garment?) -> Garment? {
   proved require not @is_working()
-  claim @machine.standing is not :clear
+  claim @machine.needs_new_order()
+  claim is_same(@garment, old arriving) and is_same(result, old @garment)
 
   leaving = replace(edit @garment, arriving.map(garment => garment.moved_on()))
   @coats = proof_only(0)

@@ -2,7 +2,7 @@
 // has happened, and then asks it for orders and notices.
 //
 // A machine is known by its place: each station's is its post's index, and the drive's comes next.
-import ./garment { Garment }
+import ./garment { Garment, is_same }
 import ./layout { Job, Layout, Name, Patience, drive_name }
 import ./machine { Event, Fault, Machine }
 import ./notice { Notice, Refusal }
@@ -19,6 +19,26 @@ pub type Press {
   ids: Set<Name> = Set(),  // of the garments that are queued or aboard
   notices: List<Notice> = [],
 } where posts.size >= 2
+  claim @posts[@posts.size - 1].station.kind is :unload
+  claim every at in 1..@posts.size { @posts[at].station.kind is not :load }
+  claim @drive.task is none | some(:check | :turn)
+
+  // No station is working, or has work left, while the carousel may be moving.
+  claim if @drive.task is some(:turn) {
+    every post in @posts { not post.is_working() and not post.has_work() }
+  }
+
+  // An empty carousel doesn't turn.
+  claim if @drive.task is some(:turn) {
+    any post in @posts { post.garment is not none }
+  }
+
+  // Only a station's own report makes it clear.
+  claim every method except [report] {
+    @posts.size == old @posts.size and every at in 0..@posts.size {
+      if @posts[at].machine.standing is :clear { old @posts[at].machine.standing is :clear }
+    }
+  }
 
 pub type Ending =
   | finished   // Nothing is aboard.
@@ -61,6 +81,19 @@ pub fn Press.add(edit self, id: Name, job_name: Name) {
 // Returns an order and the place of the machine that it's for. Call it until it returns none, and
 // every station that has something to do is working at once.
 pub fn Press.next_order(edit self, now: MonotonicTime) -> (Size, Order)? {
+  // The carousel never turns until every station has confirmed that it's clear.
+  claim if result is some((_, order)) and order.task is :turn {
+    every post in @posts { post.machine.standing is :clear and not post.has_work() }
+  }
+
+  claim if old @is_jammed() { result is none }
+  claim if @is_stopping and result is some((_, order)) { order.task is not :load(_) }
+
+  // The press never stalls: with a garment aboard, it's jammed or it has a deadline for a report.
+  claim if result is none and not @is_empty() and not @is_jammed() {
+    @drive.wait is not none or any post in @posts { post.machine.wait is not none }
+  }
+
   if @is_stopping {
     @withdraw_unloaded()
   } else if @is_empty() and not @queue.is_empty() {
@@ -82,6 +115,19 @@ pub fn Press.next_order(edit self, now: MonotonicTime) -> (Size, Order)? {
 
 pub fn Press.report(edit self, place: Size, report: Report) {
   require place <= @posts.size
+
+  // A report that's late or repeated changes nothing at all.
+  claim if not (old self).machine(place).awaits(report.number) { identical(self, old self) }
+  claim every at in 0..@posts.size {
+    if @posts[at].machine.standing is :clear and old @posts[at].machine.standing is not :clear {
+      at == place and report.outcome is :done and not old @posts[at].machine.needs_new_order()
+    }
+  }
+
+  // Once a turn is done, no earlier confirmation counts.
+  claim if old @drive.task is some(:turn) and @drive.task is none and report.outcome is :done {
+    every post in @posts { post.machine.needs_new_order() }
+  }
 
   fault = @machine(place).fault
   if place < @posts.size {
@@ -126,6 +172,13 @@ pub fn Press.take_reminder(edit self, place: Size) -> Reminder? {
 
 // Someone has had their hands in the press, so every machine has to confirm again that it's clear.
 pub fn Press.clear_jam(edit self, now: MonotonicTime) {
+  claim if succeeds {
+    every post in @posts { post.machine.needs_new_order() }
+  }
+
+  // Every garment stays where it was, with the same work left.
+  claim every at in 0..@posts.size { identical(@posts[at].garment, old @posts[at].garment) }
+
   if not @is_jammed() { fail Refusal.not_jammed }
   for place in 0..=@posts.size {
     if @machine(place).is_in_doubt() { fail Refusal.needs_inspection(@name(place)) }
@@ -137,6 +190,10 @@ pub fn Press.clear_jam(edit self, now: MonotonicTime) {
 }
 
 pub fn Press.end_doubt(edit self, name: Name, finding: Finding) {
+  claim if old @drive.task is some(:turn) and @drive.task is none and finding is :done {
+    every post in @posts { post.machine.needs_new_order() }
+  }
+
   if name == drive_name and @drive.is_in_doubt() {
     if @drive.end_doubt() is some(:turn) and finding is :done { @complete_turn() }
     return
@@ -190,6 +247,8 @@ fn Press.announce_fault(edit self, place: Size, before: Fault?) {
 }
 
 fn Press.complete_turn(edit self) {
+  proved require @may_move()
+
   @notices.push(:turned)
   @begin_step()
 }
@@ -199,10 +258,21 @@ fn Press.announce(edit self, take notice: Notice) {
   @notices.push(notice)
 }
 
+spec fn Press.may_move(self) -> Bool {
+  @drive.task is not some(:turn)
+    and every post in @posts { not post.is_working() and not post.has_work() }
+}
+
 // Moves every garment on by one post, and brings the next in the queue to the loader.
 fn Press.begin_step(edit self) {
+  proved require @may_move()
+  claim every post in @posts { post.machine.needs_new_order() }
+
+  // No garment skips a station or comes back to one.
+  claim every at in 1..@posts.size { is_same(@posts[at].garment, old @posts[at - 1].garment) }
+
   var moving = if @is_stopping { none } else { @queue.pop_front() }
   for edit post in @posts { moving = post.exchange(moving) }
-  if moving is not none { panic("the unloader's arm is empty before a turn") }
+  prove moving is none  // No garment falls off the end.
   @drive.begin_step()
 }

@@ -19,3 +19,25 @@
 6. A silent station never leaves the press waiting without a word: it's asked again, and then the
    operator is called.
 7. After a shutdown begins nothing more is loaded, and what's aboard is finished.
+
+## Other rules
+- At a jam, the other stations finish the orders that they have. A turn is halted, and so is the
+  jammed station's own flash. A lost connection doesn't halt a turn.
+- Heat is what the flash station says it measured, so a late report alone never spoils a garment.
+  Heat that's exactly at the limit is fine.
+- A flash is halted when it's overdue by the timeout, or halfway from the job's flash time to its
+  limit if that's sooner. A flash that stopped short resumes for the time that's left, and cooling
+  starts over.
+- Half a print spoils its garment, but doesn't by itself jam the press. A spoiled garment gets no
+  more work, and rides on to the unloader.
+- Work is in doubt when a machine has forgotten a print, a flash, a turn, a load or an unload, or
+  when a load or an unload stopped partway. `clear` is refused until the operator has said what
+  they found.
+- `spoil` is refused for a garment that isn't loaded yet, or that the unloader has an order for.
+- A machine's retries start afresh at each turn and each `clear`.
+- A garment that's added in mid-step waits for the next step. An empty press doesn't turn, gives no
+  orders, and doesn't jam because a machine is switched off.
+- A garment's id can be used again once that garment has left.
+- A load that was ordered before a stop still counts as aboard, unless it never began.
+- A stop during a jam waits for the operator, however many signals come. To give up, end the input.
+- If standard output is lost, the press stops as at a shutdown, and prints to standard error.

@@ -49,12 +49,12 @@ These are about the decisions in src/press.stet and the modules below it.
 - A report spoils a garment exactly if it tells of half a print, or of heat beyond the job's limit.
   Timeouts, jams and lost connections do nothing to a garment. A garment is ordered to the rejects
   only if it's spoiled, and to the good ones only if it isn't.
-- No order is given during a jam, and no load after a stop.
+- A machine that says it's jammed jams the press until the operator clears it, and no order is given
+  meanwhile. No load is ordered after a stop.
 - With a garment aboard, the press always has an order to give, a deadline for a report, or a jam.
-  Too many missed deadlines jam it.
 
 ## What's only tested
-Reading files, commands and reports, the connections, halting a heater or a turn, signals, and that
+Reading files, commands and reports, the connections, acting on a missed deadline, halting a heater or a turn, signals, and that
 every garment comes out in the end with all its work done. The tests play the machinery, with jams,
 restarts, delays and lost lines, and fail at any order that would harm a shirt. test/press.py uses
 real sockets, pipes and signals. All of it assumes that the machines keep to PROTOCOL.md, and that

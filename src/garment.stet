@@ -57,6 +57,8 @@ pub fn Garment.record(edit self, station: Station, outcome: Outcome, heat: Durat
       or (station.kind is :print and outcome is :partial)
       or (station.kind is :flash and old @heat + heat > Duration.from_ms(@job.heat_limit_ms)))
 
+  claim if station.kind is :flash { @heat == old @heat + heat }
+
   // Work that wasn't finished is still to do, unless the garment is dry or spoiled.
   claim if @is_done and not old @is_done and outcome is not :done {
     @is_spoiled() or (station.kind is :flash and @heat >= @flash_time())

@@ -21,6 +21,7 @@ pub type Post {
 
   claim if @is_working() { @garment is not none }
   claim if @is_working() and @station.kind is :print { @machine.task is some(:print(_)) }
+  claim if @is_working() and @station.kind is :flash { @machine.task is some(:flash(_, _)) }
 
   // A garment stays at the unloader only while there's work to do on it.
   claim if @station.kind is :unload and @garment is not none { @has_work() }
@@ -78,10 +79,13 @@ pub fn Post.report(edit self, report: Report, patience: Patience) -> Notice? {
   claim if not (old @machine).awaits(report.number) { result is none and identical(self, old self) }
   claim if report.outcome is not :untouched { @coats == old @coats }
 
+  spec is_on_its_work =
+    old @is_working() and (old @machine).awaits(report.number) and report.outcome is not :unknown
+
   // The report on its work spoils a garment exactly if it tells of half a print or too much heat.
   claim if old @garment is some(before) and @garment is some(after) and not before.is_spoiled() {
     after.is_spoiled()
-      == (old @is_working() and @machine.task is none and match @station.kind {
+      == (is_on_its_work and match @station.kind {
         :print => report.outcome is :partial
         :flash => before.heat + report.heat > Duration.from_ms(before.job.heat_limit_ms)
         :load | :cool | :unload => false

@@ -33,6 +33,10 @@ pub type Press {
     any post in @posts { post.garment is not none }
   }
 
+  claim every method except [clear_jam] {
+    if old @is_jammed() { @is_jammed() }
+  }
+
   // Only a station's own report makes it clear.
   claim every method except [report] {
     @posts.size == old @posts.size and every at in 0..@posts.size {
@@ -124,9 +128,8 @@ pub fn Press.report(edit self, place: Size, report: Report) {
     }
   }
 
-  // Once a turn is done, no earlier confirmation counts.
   claim if old @drive.task is some(:turn) and @drive.task is none and report.outcome is :done {
-    every post in @posts { post.machine.needs_new_order() }
+    has_turned(old @posts, @posts)
   }
 
   fault = @machine(place).fault
@@ -143,6 +146,8 @@ pub fn Press.report(edit self, place: Size, report: Report) {
 // stop them would spoil more garments.
 pub fn Press.notify(edit self, place: Size, event: Event, now: MonotonicTime) {
   require place <= @posts.size
+  proved require event is not :jam_cleared  // That's for `clear_jam`, which tells every machine.
+  claim if event is :jammed { @is_jammed() }
 
   fault = @machine(place).fault
   if place < @posts.size {
@@ -191,7 +196,7 @@ pub fn Press.clear_jam(edit self, now: MonotonicTime) {
 
 pub fn Press.end_doubt(edit self, name: Name, finding: Finding) {
   claim if old @drive.task is some(:turn) and @drive.task is none and finding is :done {
-    every post in @posts { post.machine.needs_new_order() }
+    has_turned(old @posts, @posts)
   }
 
   if name == drive_name and @drive.is_in_doubt() {
@@ -258,6 +263,13 @@ fn Press.announce(edit self, take notice: Notice) {
   @notices.push(notice)
 }
 
+// No earlier confirmation counts, and no garment has skipped a station or come back to one.
+spec fn has_turned(before: [Post], after: [Post]) -> Bool {
+  after.size == before.size
+    and (every post in after { post.machine.needs_new_order() })
+    and every at in 1..after.size { is_same(after[at].garment, before[at - 1].garment) }
+}
+
 spec fn Press.may_move(self) -> Bool {
   @drive.task is not some(:turn)
     and every post in @posts { not post.is_working() and not post.has_work() }
@@ -266,10 +278,7 @@ spec fn Press.may_move(self) -> Bool {
 // Moves every garment on by one post, and brings the next in the queue to the loader.
 fn Press.begin_step(edit self) {
   proved require @may_move()
-  claim every post in @posts { post.machine.needs_new_order() }
-
-  // No garment skips a station or comes back to one.
-  claim every at in 1..@posts.size { is_same(@posts[at].garment, old @posts[at - 1].garment) }
+  claim has_turned(old @posts, @posts)
 
   var moving = if @is_stopping { none } else { @queue.pop_front() }
   for edit post in @posts { moving = post.exchange(moving) }

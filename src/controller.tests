@@ -261,7 +261,23 @@ test "whatever fails, and however the tasks interleave, every shirt comes out go
     carousel.close_input()
     exit_code = carousel.wait_for_exit(5m)
     (good, errors) = (Floor.read().good, carousel.stderr())
-    expect Floor.read().is_empty() and Floor.read().rejects == []
+    expect Floor.read().rejects == []
+
+    // The rest goes by what it printed on standard error, so it can't be checked if that was lost.
+    if Stderr.write.calls.any(call => call.result is :failed(_)) { return }
+
+    journal = carousel.stdout() + errors
+    if errors.contains("can't read commands") and journal.contains("jam at") {
+      // It takes two faults to get here, with a jam that nobody can clear.
+      expect exit_code == 1
+      expect ["logo1", "plain2"].all(id => {
+        good.has(id) != (journal.contains("stranded {id}") or journal.contains("unstarted {id}"))
+      })
+
+      return
+    }
+
+    expect Floor.read().is_empty()
     if errors.starts_with("carousel: \"press.json\"") or errors.starts_with("carousel: \"queue\"") {
       expect exit_code == 2 and good == []
     } else if errors.contains("output was lost") {

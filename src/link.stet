@@ -13,6 +13,9 @@ pub data Link { place: Size, address: settings.Peer, is_flash: Bool, run: Run }
 
 // Runs until the task is canceled.
 pub fn Link.keep_connected(self) {
+  // Only `converse`, which first empties the tray, takes messages from it.
+  claim never uses Outboxes except [Link.converse]
+
   var is_known_to_be_down = false
   loop {
     reason = {
@@ -33,6 +36,13 @@ pub fn Link.keep_connected(self) {
 fn Link.converse(self, connection: net.Conn) -> Text {
   // An order that has been held up mustn't arrive later, when the press may be jammed. So what's
   // left from one connection is never sent on the next, and the press asks what became of it.
+  claim before Link.speak(_, _) {
+    Net.reset_on_close called and Outboxes.discard(@place) called
+  }
+
+  // That question mustn't be thrown away with the rest.
+  claim before Outboxes.discard(_) { mail.tell never called }
+
   Net.reset_on_close(connection)
   Outboxes.discard(@place)
   mail.tell(:connected(@place))

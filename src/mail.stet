@@ -39,7 +39,11 @@ pub fn Trays.post(edit self, place: Size, take message: Message) {
 
 pub fn Trays.next(edit self, place: Size) -> Message? { @trays[place].pop_front() }
 
-pub fn Trays.discard(edit self, place: Size) { @trays[place].clear() }
+pub fn Trays.discard(edit self, place: Size) {
+  claim @trays[place].is_empty()
+
+  @trays[place].clear()
+}
 
 // Returns none if the task is canceled.
 pub fn wait_for_message(place: Size) -> Message? {

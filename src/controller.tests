@@ -240,51 +240,84 @@ test "if the output is closed, what's aboard is finished and reported" with scen
   })
 }
 
+// Runs two shirts through the press while things fail, checks how that ends, and returns the exit
+// code. What's expected goes by which calls really failed, and not by what the program says.
+fn run_with_faults(replay: Str = "") -> Int? {
+  ids: List<Text> = ["logo1", "plain2"]
+  write_file("queue", "logo1 logo\nplain2 plain\n")
+
+  // Nothing is saved, so a run isn't meant to outlive a kill.
+  carousel = simulate(except: [:crash, :power_loss], replay: replay, () => {
+    started = start_command("press.json queue")
+    _ = becomes_true(30s, () => started.stdout().contains("finished plain2"))
+    started
+  })
+
+  for _ in 0..10 {
+    if carousel.exit_code() is not none or Floor.read().good.size == 2 { break }
+    carousel.type_text("clear\n")
+    wait(30s)
+  }
+
+  carousel.close_input()
+  exit_code = carousel.wait_for_exit(5m)
+  (good, errors) = (Floor.read().good, carousel.stderr())
+  journal = carousel.stdout() + errors
+  is_input_lost = Stdin.read.calls.any(call => call.result is :failed(_))
+  is_output_lost = Stdout.write_unbuffered.calls.any(call => call.result is not :done)
+  are_errors_lost = Stderr.write.calls.any(call => call.result is :failed(_))
+
+  expect Floor.read().rejects == [] and good == ids[..good.size]
+  if Fs.read.calls.any(call => call.result is :failed(_)) {
+    expect exit_code == 2 and good == [] and Floor.read().is_empty()
+    expect are_errors_lost
+      or errors.starts_with("carousel: \"press.json\"")
+      or errors.starts_with("carousel: \"queue\"")
+    return exit_code
+  }
+
+  expect errors.contains("can't read commands") == is_input_lost
+  expect errors.contains("output was lost") == is_output_lost
+  if is_input_lost and journal.contains("jam at") {
+    expect exit_code == 1
+  } else if is_output_lost {
+    expect exit_code == 3 and Floor.read().is_empty()
+  } else {
+    expect exit_code == 0 and Floor.read().is_empty() and good == ids
+  }
+
+  // Each shirt is listed once, as what it is, unless there was nowhere left to print that.
+  if not (is_output_lost and are_errors_lost) {
+    for id in ids {
+      left_over = journal.count("stranded {id}") + journal.count("unstarted {id}")
+      expect (journal.count("finished {id}"), left_over)
+        == if good.has(id) { (1, 0) } else { (0, 1) }
+    }
+
+    expect exit_code == 1 or not journal.contains("stranded")
+  }
+
+  exit_code
+}
+
 test "whatever fails, and however the tasks interleave, every shirt comes out good" with scenarios {
   set_time_limit(120s)
+  with_files(() => { _ = run_with_faults() })
+}
+
+// The search above mostly tries one fault at a time, so these pairs are written out.
+test "with its input lost, a machine that's out of reach ends the run" with scenarios {
+  port = each(7300..=7306)
   with_files(() => {
-    write_file("queue", "logo1 logo\nplain2 plain\n")
+    expect run_with_faults(replay: "error(Stdin.read, 1, failed(other)), outage(port_{port}, 1)")
+      == 1
+  })
+}
 
-    // Nothing is saved, so a run isn't meant to outlive a kill.
-    carousel = simulate(except: [:crash, :power_loss], () => {
-      started = start_command("press.json queue")
-      _ = becomes_true(30s, () => started.stdout().contains("finished plain2"))
-      started
-    })
-
-    for _ in 0..10 {
-      if carousel.exit_code() is not none or Floor.read().good.size == 2 { break }
-      carousel.type_text("clear\n")
-      wait(30s)
-    }
-
-    carousel.close_input()
-    exit_code = carousel.wait_for_exit(5m)
-    (good, errors) = (Floor.read().good, carousel.stderr())
-    expect Floor.read().rejects == []
-
-    // The rest goes by what it printed on standard error, so it can't be checked if that was lost.
-    if Stderr.write.calls.any(call => call.result is :failed(_)) { return }
-
-    journal = carousel.stdout() + errors
-    if errors.contains("can't read commands") and journal.contains("jam at") {
-      // It takes two faults to get here, with a jam that nobody can clear.
-      expect exit_code == 1
-      expect ["logo1", "plain2"].all(id => {
-        good.has(id) != (journal.contains("stranded {id}") or journal.contains("unstarted {id}"))
-      })
-
-      return
-    }
-
-    expect Floor.read().is_empty()
-    if errors.starts_with("carousel: \"press.json\"") or errors.starts_with("carousel: \"queue\"") {
-      expect exit_code == 2 and good == []
-    } else if errors.contains("output was lost") {
-      expect exit_code == 3
-      expect ["logo1", "plain2"].all(id => good.has(id) != errors.contains("unstarted {id}"))
-    } else {
-      expect exit_code == 0 and good == ["logo1", "plain2"]
-    }
+test "with both of its outputs lost, it still empties the press" with scenarios {
+  // The third write tells of the first load, so the second shirt is never started.
+  faults = "error(Stdout.write_unbuffered, 3, failed(other)), error(Stderr.write, 1, failed(other))"
+  with_files(() => {
+    expect run_with_faults(replay: faults) == 3 and Floor.read().good == ["logo1"]
   })
 }

@@ -1,5 +1,5 @@
 // What a garment needs at each station, and what spoils it.
-import ./layout { Job, Name, Station }
+import ./layout { Job, Kind, Name, Station }
 import ./orders { Outcome, Task }
 
 pub type Damage = half_printed(station: Name) | overheated(station: Name) | seen_by_operator
@@ -12,6 +12,12 @@ pub type Garment {
   pub readonly is_done: Bool = false,
   pub readonly heat: Duration = 0s,
 } where heat >= 0s
+  claim if @heat > Duration.from_ms(@job.heat_limit_ms) { @damage is not none }
+
+  // Damage is never undone.
+  claim every method {
+    if old @damage is not none { @damage == old @damage }
+  }
 
 pub fn Garment.new(id: Name, take job: Frozen<Job>) -> Garment { Garment { id, job } }
 
@@ -68,9 +74,10 @@ pub fn Garment.record(edit self, station: Station, outcome: Outcome, heat: Durat
   match station.kind {
     :print => if outcome is :partial { @spoil(:half_printed(station.name)) }
     :flash => {
-      @heat += heat
-      if @heat >= @flash_time() { @is_done = true }
-      if @heat > @heat_limit() { @spoil(:overheated(station.name)) }
+      total = @heat + heat
+      if total >= @flash_time() { @is_done = true }
+      if total > @heat_limit() { @spoil(:overheated(station.name)) }
+      @heat = total
     }
     :load | :cool | :unload => {}
   }
@@ -84,11 +91,36 @@ pub fn Garment.spoil(edit self, take damage: Damage) {
 // Returns the garment as it arrives at the next station.
 pub fn Garment.moved_on(take self) -> Garment { Garment { ..self, is_done: false, heat: 0s } }
 
-// Whether two arms hold the same garment in the same condition, or are both empty.
-pub spec fn is_same(a: Garment?, b: Garment?) -> Bool {
-  match (a, b) {
-    (some(one), some(other)) => one.id == other.id and one.damage == other.damage
+// Whether an arm has brought its garment to the next station as it was, with that station's work
+// still to do, or has stayed empty.
+pub spec fn has_arrived(before: Garment?, after: Garment?) -> Bool {
+  match (before, after) {
+    (some(left), some(arrived)) => identical(arrived, Garment { ..left, is_done: false, heat: 0s })
     (none, none) => true
     else => false
   }
+}
+
+// What's on an arm once a station's work there has ended that way. The garment is spoiled exactly
+// by half a print or too much heat, and the work only counts as done if it is.
+pub spec fn is_after_work(
+  before: Garment?,
+  after: Garment?,
+  kind: Kind,
+  outcome: Outcome,
+  heat: Duration,
+) -> Bool {
+  given = before else return false
+  if kind is :unload and outcome is :done { return after is none }
+  left = after else return false
+
+  total_heat = if kind is :flash { given.heat + heat } else { given.heat }
+  is_half_printed = kind is :print and outcome is :partial
+  is_overheated = total_heat > Duration.from_ms(given.job.heat_limit_ms)
+  is_dry = kind is :flash and total_heat >= Duration.from_ms(given.job.flash_ms)
+  left.id == given.id
+    and identical(left.job, given.job)
+    and left.heat == total_heat
+    and (left.damage is not none) == (given.damage is not none or is_half_printed or is_overheated)
+    and left.is_done == (given.is_done or outcome is :done or is_dry)
 }

@@ -38,6 +38,7 @@ pub type Machine {
 
   // An order is never just forgotten: it has a deadline, or the operator has been called.
   claim if @task is not none { @wait is not none or @fault is not none }
+  claim if @task is some(:check) { @wait is not none }
 
   claim every method except [report] {
     if @standing is :clear { old @standing is :clear }

@@ -24,6 +24,10 @@ pub table Finding | outcome: Outcome {
   untouched       | :untouched
 }
 
+claim every finding: Finding {
+  finding.outcome == if finding is :done { Outcome.done } else { :untouched }
+}
+
 // `heat` is how long a flash station's heat was really on for that order.
 pub data Report { number: Int, outcome: Outcome, heat: Duration = 0s } where heat >= 0s
 

@@ -1,5 +1,5 @@
 // A post is a place on the carousel: a station, and the garment on the arm that's in front of it.
-import ./garment { Garment, is_same }
+import ./garment { Garment, has_arrived, is_after_work }
 import ./layout { Patience, Station }
 import ./machine { Event, Machine }
 import ./notice { Notice, Refusal }
@@ -26,7 +26,7 @@ pub type Post {
   // A garment stays at the unloader only while there's work to do on it.
   claim if @station.kind is :unload and @garment is not none { @has_work() }
 
-  // Timeouts, jams and lost connections do nothing to a garment.
+  // Nothing else touches a garment.
   claim every method except [report, end_doubt, spoil, withdraw, exchange] {
     identical(@garment, old @garment)
   }
@@ -42,7 +42,11 @@ fn Post.work(self) -> Task? { (try @garment).task_at(@station) }
 
 pub fn Post.has_work(self) -> Bool { @work() is not none }
 
-pub fn Post.is_working(self) -> Bool { @machine.task is some(task) and task is not :check }
+pub fn Post.is_working(self) -> Bool {
+  claim result == (@machine.task is not (none | some(:check)))
+
+  @machine.task is some(task) and task is not :check
+}
 
 // Whether the carousel may turn, as far as this post is concerned.
 pub fn Post.is_ready(self) -> Bool { @machine.standing is :clear and not @has_work() }
@@ -79,18 +83,7 @@ pub fn Post.report(edit self, report: Report, patience: Patience) -> Notice? {
   claim if not (old @machine).awaits(report.number) { result is none and identical(self, old self) }
   claim if report.outcome is not :untouched { @coats == old @coats }
 
-  spec is_on_its_work =
-    old @is_working() and (old @machine).awaits(report.number) and report.outcome is not :unknown
-
-  // The report on its work spoils a garment exactly if it tells of half a print or too much heat.
-  claim if old @garment is some(before) and @garment is some(after) and not before.is_spoiled() {
-    after.is_spoiled()
-      == (is_on_its_work and match @station.kind {
-        :print => report.outcome is :partial
-        :flash => before.heat + report.heat > Duration.from_ms(before.job.heat_limit_ms)
-        :load | :cool | :unload => false
-      })
-  }
+  claim has_taken_report(old self, self, report)
 
   task = try @machine.report(report, patience)
   if task is :check { return none }
@@ -98,9 +91,25 @@ pub fn Post.report(edit self, report: Report, patience: Patience) -> Notice? {
   record_work(edit @garment, @station, report.outcome, report.heat)
 }
 
+// Only a report that says how the station's present work ended does anything to the garment.
+pub spec fn has_taken_report(before: Post, after: Post, report: Report) -> Bool {
+  if before.is_working()
+      and before.machine.awaits(report.number)
+      and report.outcome is not :unknown {
+    is_after_work(before.garment, after.garment, before.station.kind, report.outcome, report.heat)
+  } else {
+    identical(after.garment, before.garment)
+  }
+}
+
 // The operator's finding stands in for the report that was in doubt.
 pub fn Post.end_doubt(edit self, finding: Finding) -> Notice? {
   claim if finding is not :untouched { @coats == old @coats }
+  claim if old @machine.is_in_doubt() {
+    is_after_work(old @garment, @garment, @station.kind, finding.outcome, 0s)
+  } else {
+    identical(self, old self)
+  }
 
   task = try @machine.end_doubt()
   if task is :print(_) and finding is :untouched { @coats = proof_only(@coats - 1) }
@@ -152,7 +161,7 @@ pub fn Post.withdraw(edit self) -> Garment? {
 pub fn Post.exchange(edit self, take arriving: Garment?) -> Garment? {
   proved require not @is_working()
   claim @machine.needs_new_order()
-  claim is_same(@garment, old arriving) and is_same(result, old @garment)
+  claim has_arrived(old arriving, @garment) and identical(result, old @garment)
 
   leaving = replace(edit @garment, arriving.map(garment => garment.moved_on()))
   @coats = proof_only(0)

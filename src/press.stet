@@ -2,12 +2,12 @@
 // has happened, and then asks it for orders and notices.
 //
 // A machine is known by its place: each station's is its post's index, and the drive's comes next.
-import ./garment { Garment, is_same }
+import ./garment { Garment, has_arrived, is_after_work }
 import ./layout { Job, Layout, Name, Patience, drive_name }
 import ./machine { Event, Fault, Machine }
 import ./notice { Notice, Refusal }
 import ./orders { Finding, Order, Reminder, Report }
-import ./post { Post }
+import ./post { Post, has_taken_report }
 
 pub type Press {
   pub readonly posts: List<Post>,
@@ -44,6 +44,12 @@ pub type Press {
     }
   }
 
+  // Timeouts, jams, lost connections and stops do nothing to a garment. Each of the exceptions says
+  // just what it does.
+  claim every pub method except [next_order, report, end_doubt, spoil, leftovers] {
+    are_untouched(old @posts, @posts)
+  }
+
 pub type Ending =
   | finished   // Nothing is aboard.
   | abandoned  // It's jammed, and nobody is there to clear it.
@@ -65,7 +71,11 @@ pub fn Press.name(self, place: Size) -> Name {
   if place == @posts.size { drive_name } else { @posts[place].station.name }
 }
 
-pub fn Press.is_empty(self) -> Bool { @posts.all(post => post.garment is none) }
+pub fn Press.is_empty(self) -> Bool {
+  claim result == every post in @posts { post.garment is none }
+
+  @posts.all(post => post.garment is none)
+}
 
 pub fn Press.is_jammed(self) -> Bool {
   @drive.fault is not none or @posts.any(post => post.machine.fault is not none)
@@ -92,6 +102,12 @@ pub fn Press.next_order(edit self, now: MonotonicTime) -> (Size, Order)? {
 
   claim if old @is_jammed() { result is none }
   claim if @is_stopping and result is some((_, order)) { order.task is not :load(_) }
+
+  // No garment moves, except between the queue and the loader, before it has been loaded.
+  claim are_untouched_except(0, old @posts, @posts)
+  claim identical(@posts[0].garment, old @posts[0].garment)
+    or (old @is_empty() and not @is_stopping)
+    or (@is_stopping and is_withdrawn(old @posts[0], @posts[0]))
 
   // The press never stalls: with a garment aboard, it's jammed or it has a deadline for a report.
   claim if result is none and not @is_empty() and not @is_jammed() {
@@ -128,9 +144,18 @@ pub fn Press.report(edit self, place: Size, report: Report) {
     }
   }
 
-  claim if old @drive.task is some(:turn) and @drive.task is none and report.outcome is :done {
+  // The garments move exactly when the drive says that its turn is done. A station's report is only
+  // about the garment in front of it.
+  spec is_on_turn = place == old @posts.size
+    and old @drive.task is some(:turn)
+    and (old @drive).awaits(report.number)
+  claim if is_on_turn and report.outcome is :done {
     has_turned(old @posts, @posts)
+  } else {
+    are_untouched_except(place, old @posts, @posts)
   }
+
+  claim if place < @posts.size { has_taken_report(old @posts[place], @posts[place], report) }
 
   fault = @machine(place).fault
   if place < @posts.size {
@@ -181,9 +206,6 @@ pub fn Press.clear_jam(edit self, now: MonotonicTime) {
     every post in @posts { post.machine.needs_new_order() }
   }
 
-  // Every garment stays where it was, with the same work left.
-  claim every at in 0..@posts.size { identical(@posts[at].garment, old @posts[at].garment) }
-
   if not @is_jammed() { fail Refusal.not_jammed }
   for place in 0..=@posts.size {
     if @machine(place).is_in_doubt() { fail Refusal.needs_inspection(@name(place)) }
@@ -195,8 +217,24 @@ pub fn Press.clear_jam(edit self, now: MonotonicTime) {
 }
 
 pub fn Press.end_doubt(edit self, name: Name, finding: Finding) {
-  claim if old @drive.task is some(:turn) and @drive.task is none and finding is :done {
+  // A finding is only about the work that's in doubt at the machine that it names.
+  spec is_on_turn =
+    name == drive_name and old @drive.task is some(:turn) and old @drive.is_in_doubt()
+  claim if is_on_turn and finding is :done {
     has_turned(old @posts, @posts)
+  } else {
+    every at, before in old @posts {
+      identical(@posts[at].garment, before.garment)
+        or (before.station.name == name
+          and before.machine.is_in_doubt()
+          and is_after_work(
+            before.garment,
+            @posts[at].garment,
+            before.station.kind,
+            finding.outcome,
+            0s,
+          ))
+    }
   }
 
   if name == drive_name and @drive.is_in_doubt() {
@@ -210,6 +248,17 @@ pub fn Press.end_doubt(edit self, name: Name, finding: Finding) {
 }
 
 pub fn Press.spoil(edit self, id: Name) {
+  claim if succeeds {
+    any post in @posts {
+      post.garment is some(garment) and garment.id == id and garment.is_spoiled()
+    }
+  }
+
+  claim every at, before in old @posts {
+    identical(@posts[at].garment, before.garment)
+      or (succeeds and @is_jammed() and is_condemned(before.garment, @posts[at].garment, id))
+  }
+
   if not @is_jammed() { fail Refusal.not_jammed }
   place = @posts.find_where(post => post.garment?.id == id) else fail Refusal.not_aboard(id)
   @posts[place].spoil()
@@ -233,6 +282,10 @@ pub fn Press.ending(self, has_operator: Bool) -> Ending? {
 // Call this when the run is over. Returns a notice for each garment that hasn't left the press, in
 // the queue's order.
 pub fn Press.leftovers(edit self) -> List<Notice> {
+  claim are_untouched_except(0, old @posts, @posts)
+  claim identical(@posts[0].garment, old @posts[0].garment)
+    or is_withdrawn(old @posts[0], @posts[0])
+
   @withdraw_unloaded()
   aboard = @posts.reversed().filter_map(post => {
     some(Notice.stranded(try post.garment?.id, post.station.name))
@@ -267,7 +320,40 @@ fn Press.announce(edit self, take notice: Notice) {
 spec fn has_turned(before: [Post], after: [Post]) -> Bool {
   after.size == before.size
     and (every post in after { post.machine.needs_new_order() })
-    and every at in 1..after.size { is_same(after[at].garment, before[at - 1].garment) }
+    and (before.last() is some(unloader) and unloader.garment is none)
+    and every at in 1..after.size { has_arrived(before[at - 1].garment, after[at].garment) }
+}
+
+// Every garment is where it was and as it was, with the same work left.
+spec fn are_untouched(before: [Post], after: [Post]) -> Bool {
+  after.size == before.size
+    and every at in 0..after.size { identical(after[at].garment, before[at].garment) }
+}
+
+spec fn are_untouched_except(place: Int, before: [Post], after: [Post]) -> Bool {
+  after.size == before.size and every at in 0..after.size {
+    at == place or identical(after[at].garment, before[at].garment)
+  }
+}
+
+// The loader's garment wasn't loaded or being loaded, and has been taken away.
+spec fn is_withdrawn(before: Post, after: Post) -> Bool {
+  before.garment is some(garment)
+    and not garment.is_done
+    and not before.is_working()
+    and after.garment is none
+}
+
+// It's the garment with that id, and all that has changed is that it's spoiled.
+spec fn is_condemned(before: Garment?, after: Garment?, id: Name) -> Bool {
+  before is some(was)
+    and after is some(now)
+    and was.id == id
+    and now.id == id
+    and now.is_spoiled()
+    and identical(now.job, was.job)
+    and now.is_done == was.is_done
+    and now.heat == was.heat
 }
 
 spec fn Press.may_move(self) -> Bool {

@@ -25,17 +25,31 @@ pub fn Garment.flash_time(self) -> Duration { Duration.from_ms(@job.flash_ms) }
 
 pub fn Garment.heat_limit(self) -> Duration { Duration.from_ms(@job.heat_limit_ms) }
 
+// Every garment is loaded and unloaded. In between, a good one gets its job's work and no other.
+pub spec fn Garment.is_owed_work(self, station: Station) -> Bool {
+  is_in_job = @damage is none and @job.stations.has(station.name)
+  not @is_done and (station.kind is :load | :unload or is_in_job)
+}
+
+// A flash is for the time that's left, cooling starts over, and a garment goes to the rejects
+// exactly if it's spoiled.
+pub spec fn Garment.is_right_task(self, task: Task, kind: Kind) -> Bool {
+  match task {
+    :load(id) => id == @id and kind is :load
+    :print(id) => id == @id and kind is :print
+    :flash(id, time) =>
+      id == @id and kind is :flash and @heat + time == Duration.from_ms(@job.flash_ms)
+    :cool(id, time) => id == @id and kind is :cool and time == Duration.from_ms(@job.cool_ms)
+    :unload(id) => id == @id and kind is :unload and @damage is none
+    :reject(id) => id == @id and kind is :unload and @damage is not none
+    :check | :turn => false
+  }
+}
+
 // Returns the work that's left for the station that the garment is at.
 pub fn Garment.task_at(self, station: Station) -> Task? {
-  // A garment goes to the rejects exactly if it's spoiled.
-  claim (result is some(:reject(_))) == (station.kind is :unload and not @is_done and @is_spoiled())
-  claim if result is some(:unload(_)) { not @is_spoiled() }
-
-  // It gets its job's colors and no others.
-  claim (result is some(:print(_))) == (station.kind is :print and @needs(station))
-
-  // A flash is never ordered for longer than the garment still needs.
-  claim if result is some(:flash(_, time)) { @heat + time == @flash_time() }
+  claim (result is not none) == @is_owed_work(station)
+  claim if result is some(task) { @is_right_task(task, station.kind) }
 
   if @is_done { return none }
   match station.kind {

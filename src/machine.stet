@@ -43,9 +43,23 @@ pub type Machine {
   claim every method except [report] {
     if @standing is :clear { old @standing is :clear }
   }
-  claim every method except [give] {
-    if old @needs_new_order() { @needs_new_order() }
-  }
+  claim every method except [give] { has_no_new_order(old self, self) }
+
+pub spec fn has_no_new_order(before: Machine, after: Machine) -> Bool {
+  after.last_number == before.last_number
+    and (after.task is none or after.task == before.task)
+    and if before.needs_new_order() { after.needs_new_order() }
+}
+
+// A machine has one order at a time, and no number is used twice.
+pub spec fn has_been_given(order: Order, before: Machine, after: Machine) -> Bool {
+  before.task is none
+    and after.task == order.task
+    and after.wait is not none
+    and after.standing is :unconfirmed
+    and after.last_number == order.number
+    and order.number > before.last_number
+}
 
 // No report on any order that's been given so far can make it clear.
 pub spec fn Machine.needs_new_order(self) -> Bool {
@@ -67,9 +81,7 @@ pub fn Machine.may_yet_report(self, patience: Patience) -> Bool {
 pub fn Machine.give(edit self, take task: Task, deadline: MonotonicTime) -> Order {
   proved require @task is none
 
-  // No number is used twice, and a machine isn't clear while it has an order.
-  claim result.number == @last_number and @last_number > old @last_number
-  claim @standing is not :clear
+  claim has_been_given(result, old self, self) and result.task == old task
 
   @last_number += 1
   @task = task
@@ -86,9 +98,7 @@ pub fn Machine.report(edit self, report: Report, patience: Patience) -> Task? {
     result is none and identical(self, old self)
   }
 
-  claim if @standing is :clear and old @standing is not :clear {
-    report.outcome is :done and old @standing is :unconfirmed
-  }
+  claim has_heard(report, old self, self)
 
   if not @awaits(report.number) { return none }
   task = @task else panic("a machine that's awaited has a task")
@@ -108,6 +118,25 @@ pub fn Machine.report(edit self, report: Report, patience: Patience) -> Task? {
   }
 
   task
+}
+
+// The awaited report ends the wait. It makes the machine clear exactly if it says `done`, and
+// nothing has happened since the order. Where it can't say what's on the arm, nobody guesses.
+pub spec fn has_heard(report: Report, before: Machine, after: Machine) -> Bool {
+  if before.wait is none or report.number != before.last_number { return identical(after, before) }
+  is_doubtful = match report.outcome {
+    :done | :untouched => false
+    :partial => before.task is some(:load(_) | :unload(_) | :reject(_))
+    :unknown => before.task is not some(:check | :cool(_, _))
+  }
+
+  after.wait is none
+    and (after.standing is :clear) == (report.outcome is :done and before.standing is :unconfirmed)
+    and if is_doubtful {
+      after.task == before.task and after.fault == :in_doubt
+    } else {
+      after.task is none
+    }
 }
 
 // Call this when the operator has inspected the machine. Returns the task that was in doubt.

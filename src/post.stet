@@ -40,7 +40,15 @@ pub fn Post.new(take station: Station) -> Post { Post { station, machine: Machin
 
 fn Post.work(self) -> Task? { (try @garment).task_at(@station) }
 
-pub fn Post.has_work(self) -> Bool { @work() is not none }
+pub fn Post.has_work(self) -> Bool {
+  claim result == (@garment is some(garment) and garment.is_owed_work(@station))
+
+  @work() is not none
+}
+
+pub spec fn Post.is_owed(self, task: Task) -> Bool {
+  @has_work() and @garment is some(garment) and garment.is_right_task(task, @station.kind)
+}
 
 pub fn Post.is_working(self) -> Bool {
   claim result == (@machine.task is not (none | some(:check)))

@@ -4,7 +4,7 @@
 // A machine is known by its place: each station's is its post's index, and the drive's comes next.
 import ./garment { Garment, has_arrived, is_after_work }
 import ./layout { Job, Layout, Name, Patience, drive_name }
-import ./machine { Event, Fault, Machine }
+import ./machine { Event, Fault, Machine, has_been_given, has_heard, has_no_new_order }
 import ./notice { Notice, Refusal }
 import ./orders { Finding, Order, Reminder, Report }
 import ./post { Post, has_taken_report }
@@ -41,6 +41,16 @@ pub type Press {
   claim every method except [report] {
     @posts.size == old @posts.size and every at in 0..@posts.size {
       if @posts[at].machine.standing is :clear { old @posts[at].machine.standing is :clear }
+    }
+  }
+
+  // The stations never change, and only `next_order` gives an order or takes a number.
+  claim every method {
+    every at in 0..@posts.size { @posts[at].station == old @posts[at].station }
+  }
+  claim every method except [next_order] {
+    has_no_new_order(old @drive, @drive) and every at in 0..@posts.size {
+      has_no_new_order(old @posts[at].machine, @posts[at].machine)
     }
   }
 
@@ -103,6 +113,37 @@ pub fn Press.next_order(edit self, now: MonotonicTime) -> (Size, Order)? {
   claim if old @is_jammed() { result is none }
   claim if @is_stopping and result is some((_, order)) { order.task is not :load(_) }
 
+  // The order is recorded at the machine that it's for, and at no other.
+  claim if result is some((place, order)) {
+    place <= @posts.size and has_been_given(order, (old self).machine(place), @machine(place))
+  }
+
+  claim every place in 0..=@posts.size {
+    result?.0 == place or has_no_new_order((old self).machine(place), @machine(place))
+  }
+
+  // A station is only ordered to do the work that its garment is owed.
+  claim if result is some((place, order)) and order.task is not :check {
+    if place == @posts.size { order.task is :turn } else { @posts[place].is_owed(order.task) }
+  }
+
+  // A check only takes the place of work or a turn if the machine is suspect, or has been at rest.
+  claim if result is some((place, order)) and order.task is :check {
+    (place < @posts.size and not @posts[place].has_work())
+      or (old self).machine(place).standing is :suspect
+      or old @is_empty()
+  }
+
+  // All the stations work at once: the orders go on until each has one, or has nothing left to do.
+  claim if result is none
+      and not @is_empty()
+      and not @is_jammed()
+      and @drive.task is not some(:turn) {
+    every post in @posts {
+      post.machine.wait is not none or (post.machine.standing is :clear and not post.has_work())
+    }
+  }
+
   // No garment moves, except between the queue and the loader, before it has been loaded.
   claim are_untouched_except(0, old @posts, @posts)
   claim identical(@posts[0].garment, old @posts[0].garment)
@@ -156,6 +197,8 @@ pub fn Press.report(edit self, place: Size, report: Report) {
   }
 
   claim if place < @posts.size { has_taken_report(old @posts[place], @posts[place], report) }
+  claim (is_on_turn and report.outcome is :done)
+    or has_heard(report, (old self).machine(place), @machine(place))
 
   fault = @machine(place).fault
   if place < @posts.size {

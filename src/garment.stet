@@ -11,6 +11,8 @@ pub type Garment {
   // These two are about the station that it's at now.
   pub readonly is_done: Bool = false,
   pub readonly heat: Duration = 0s,
+  // The stations that have reported its work as done, or have heated it for the whole flash time.
+  pub readonly worked_at: ProofOnly<List<Name>> = proof_only([]),
 } where heat >= 0s
   claim if @heat > Duration.from_ms(@job.heat_limit_ms) { @damage is not none }
 
@@ -44,6 +46,10 @@ pub spec fn Garment.is_right_task(self, task: Task, kind: Kind) -> Bool {
     :reject(id) => id == @id and kind is :unload and @damage is not none
     :check | :turn => false
   }
+}
+
+pub spec fn Garment.has_missed(self, station: Station) -> Bool {
+  @damage is none and @job.stations.has(station.name) and not @worked_at.has(station.name)
 }
 
 // Returns the work that's left for the station that the garment is at.
@@ -83,6 +89,10 @@ pub fn Garment.record(edit self, station: Station, outcome: Outcome, heat: Durat
   claim if @is_done and not old @is_done and outcome is not :done {
     @is_spoiled() or (station.kind is :flash and @heat >= @flash_time())
   }
+
+  spec is_dry = station.kind is :flash and @heat + heat >= Duration.from_ms(@job.flash_ms)
+  @worked_at =
+    proof_only(if outcome is :done or is_dry { @worked_at + [station.name] } else { @worked_at })
 
   if outcome is :done { @is_done = true }
   match station.kind {

@@ -41,6 +41,13 @@ pub type Layout {
 } where stations.size >= 2
   claim @stations[@stations.size - 1].kind is :unload
   claim every at in 1..@stations.size { @stations[at].kind is not :load }
+  claim every at in 0..@stations.size - 1 { @stations[at].kind is not :unload }
+  claim @stations[0].kind is :load
+
+  // No two stations print the same color.
+  claim every at, station in @stations {
+    every other in @stations[..at] { other.name != station.name }
+  }
 
 pub data Mistake { message: Text }
 

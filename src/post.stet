@@ -23,6 +23,8 @@ pub type Post {
   claim if @is_working() and @station.kind is :print { @machine.task is some(:print(_)) }
   claim if @is_working() and @station.kind is :flash { @machine.task is some(:flash(_, _)) }
 
+  claim if @garment is some(garment) and garment.is_done { not garment.has_missed(@station) }
+
   // A garment stays at the unloader only while there's work to do on it.
   claim if @station.kind is :unload and @garment is not none { @has_work() }
 

@@ -21,7 +21,15 @@ pub type Press {
 } where posts.size >= 2
   claim @posts[@posts.size - 1].station.kind is :unload
   claim every at in 1..@posts.size { @posts[at].station.kind is not :load }
+  claim every at in 0..@posts.size - 1 { @posts[at].station.kind is not :unload }
   claim @drive.task is none | some(:check | :turn)
+
+  // No good garment has gone past a station of its job without that station's work.
+  claim every at, post in @posts {
+    if post.garment is some(garment) {
+      every passed in 0..at { not garment.has_missed(@posts[passed].station) }
+    }
+  }
 
   // No station is working, or has work left, while the carousel may be moving.
   claim if @drive.task is some(:turn) {
@@ -65,6 +73,10 @@ pub type Ending =
   | abandoned  // It's jammed, and nobody is there to clear it.
 
 pub fn Press.new(layout: Layout) -> Press {
+  claim result.posts.map(post => post.station) == layout.stations
+  claim result.is_empty() and not result.is_jammed() and not result.is_stopping
+  claim every post in result.posts { post.machine.needs_new_order() }
+
   Press {
     posts: layout.stations.map(station => Post.new(station)),
     drive: Machine.new(),
@@ -132,6 +144,12 @@ pub fn Press.next_order(edit self, now: MonotonicTime) -> (Size, Order)? {
     (place < @posts.size and not @posts[place].has_work())
       or (old self).machine(place).standing is :suspect
       or old @is_empty()
+  }
+
+  // A garment only goes to the good ones with all of its job's work done.
+  claim if result is some((place, order)) and order.task is :unload(_) {
+    @posts[place].garment is some(garment)
+      and every post in @posts[..@posts.size - 1] { not garment.has_missed(post.station) }
   }
 
   // All the stations work at once: the orders go on until each has one, or has nothing left to do.

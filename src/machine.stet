@@ -31,7 +31,7 @@ pub type Machine {
   pub readonly standing: Standing = :suspect,
   pub readonly fault: Fault? = none,
   failures: Int = 0,
-  reminder: Reminder? = none,
+  pub readonly reminder: Reminder? = none,
 }
   claim if @wait is not none { @task is not none }
   claim if @standing is :clear { @task is none }
@@ -39,6 +39,17 @@ pub type Machine {
   // An order is never just forgotten: it has a deadline, or the operator has been called.
   claim if @task is not none { @wait is not none or @fault is not none }
   claim if @task is some(:check) { @wait is not none }
+
+  // A reminder is about the order that's awaited. A print is never halted, and no work is ever
+  // swapped for a check, whose `done` would pass for that work's.
+  claim match @reminder {
+    none => true
+    some(:redial) => @wait is not none
+    some(:ask(number)) => @awaits(number)
+    some(:halt(number)) => @awaits(number) and @is_halted()
+    some(:check(number)) => @awaits(number) and @task is some(:check)
+  }
+  claim if @is_halted() { @task is some(:flash(_, _) | :turn) }
 
   claim every method except [report] {
     if @standing is :clear { old @standing is :clear }
@@ -64,6 +75,42 @@ pub spec fn has_been_given(order: Order, before: Machine, after: Machine) -> Boo
 // No report on any order that's been given so far can make it clear.
 pub spec fn Machine.needs_new_order(self) -> Bool {
   @standing is :suspect or (@standing is :unconfirmed and @task is none)
+}
+
+pub spec fn Machine.is_halted(self) -> Bool { @wait is some(wait) and wait.is_halted }
+
+// It's about to be sent a halt if its order is to be halted, and otherwise to be asked again.
+pub spec fn Machine.is_reminded(self) -> Bool {
+  if @is_halted() { @reminder is some(:halt(_)) } else { @reminder is some(:ask(_) | :check(_)) }
+}
+
+// A missed deadline brings a reminder and a new deadline, halts a heater or a turn, and calls the
+// operator once the retries are used up. Before the deadline, nothing happens.
+pub spec fn has_been_chased(
+  before: Machine,
+  after: Machine,
+  now: MonotonicTime,
+  patience: Patience,
+) -> Bool {
+  if before.wait is some(missed) and now >= missed.deadline {
+    after.wait is some(next)
+      and next.deadline == now + patience.timeout
+      and next.timeouts == missed.timeouts + 1
+      and next.is_halted == (before.task is some(:flash(_, _) | :turn))
+      and (if missed.is_unheard { after.reminder is some(:redial) } else { after.is_reminded() })
+      and (after.fault is not none)
+        == (before.fault is not none or missed.timeouts >= patience.retries)
+  } else {
+    identical(after, before)
+  }
+}
+
+// It's awaited just as before, so nothing has put off its halt or the call for the operator.
+pub spec fn has_same_wait(before: Machine, after: Machine) -> Bool {
+  after.task == before.task
+    and after.wait?.deadline == before.wait?.deadline
+    and after.wait?.timeouts == before.wait?.timeouts
+    and if before.is_halted() { after.is_halted() }
 }
 
 pub fn Machine.new() -> Machine { Machine {} }
@@ -162,13 +209,7 @@ pub fn Machine.notify(edit self, event: Event, now: MonotonicTime, patience: Pat
 
 // Acts on a deadline that has passed.
 fn Machine.tick(edit self, now: MonotonicTime, patience: Patience) {
-  // Every missed deadline brings a reminder, and too many of them call the operator.
-  claim if old @wait is some(before) and now >= before.deadline {
-    @reminder is not none
-      and @wait is some(after)
-      and after.timeouts == before.timeouts + 1
-      and if after.timeouts > patience.retries { @fault is not none }
-  }
+  claim has_been_chased(old self, self, now, patience)
 
   wait = @wait else return
   if now < wait.deadline { return }

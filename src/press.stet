@@ -4,7 +4,10 @@
 // A machine is known by its place: each station's is its post's index, and the drive's comes next.
 import ./garment { Garment, has_arrived, is_after_work }
 import ./layout { Job, Layout, Name, Patience, drive_name }
-import ./machine { Event, Fault, Machine, has_been_given, has_heard, has_no_new_order }
+import ./machine {
+  Event, Fault, Machine, has_been_chased, has_been_given, has_heard, has_no_new_order,
+  has_same_wait,
+}
 import ./notice { Notice, Refusal }
 import ./orders { Finding, Order, Reminder, Report }
 import ./post { Post, has_taken_report }
@@ -14,7 +17,7 @@ pub type Press {
   pub readonly drive: Machine,
   pub readonly queue: Deque<Garment> = Deque(),
   pub readonly is_stopping: Bool = false,
-  patience: Patience,
+  pub readonly patience: Patience,
   jobs: Map<Name, Frozen<Job>>,
   ids: Set<Name> = Set(),  // of the garments that are queued or aboard
   notices: List<Notice> = [],
@@ -60,6 +63,10 @@ pub type Press {
     has_no_new_order(old @drive, @drive) and every at in 0..@posts.size {
       has_no_new_order(old @posts[at].machine, @posts[at].machine)
     }
+  }
+
+  claim every pub method except [next_order, report, notify, tick, clear_jam, end_doubt] {
+    every place in 0..=@posts.size { has_same_wait((old self).machine(place), @machine(place)) }
   }
 
   // Timeouts, jams, lost connections and stops do nothing to a garment. Each of the exceptions says
@@ -131,7 +138,9 @@ pub fn Press.next_order(edit self, now: MonotonicTime) -> (Size, Order)? {
   }
 
   claim every place in 0..=@posts.size {
-    result?.0 == place or has_no_new_order((old self).machine(place), @machine(place))
+    result?.0 == place
+      or (has_no_new_order((old self).machine(place), @machine(place))
+        and has_same_wait((old self).machine(place), @machine(place)))
   }
 
   // A station is only ordered to do the work that its garment is owed.
@@ -144,6 +153,33 @@ pub fn Press.next_order(edit self, now: MonotonicTime) -> (Size, Order)? {
     (place < @posts.size and not @posts[place].has_work())
       or (old self).machine(place).standing is :suspect
       or old @is_empty()
+  }
+
+  // A report is due within the timeout, beyond the time that the work takes. A heater's is due
+  // while there's still time to halt it, which is at most halfway from the flash time to the limit.
+  claim if result is some((place, order)) {
+    @machine(place).wait is some(wait) and wait.timeouts == 0 and match order.task {
+      :flash(_, time) => @posts[place].garment is some(garment)
+        and wait.deadline
+          == now + (
+            time + min(
+              @patience.timeout,
+              (Duration.from_ms(garment.job.heat_limit_ms) - Duration.from_ms(garment.job.flash_ms))
+                / 2,
+            )
+          )
+      :cool(_, time) => wait.deadline == now + (time + @patience.timeout)
+      else => wait.deadline == now + @patience.timeout
+    }
+  }
+
+  // So the halt isn't due after the garment has been ruined. A layout refuses any other job.
+  claim if result is some((place, order))
+      and order.task is :flash(_, _)
+      and @posts[place].garment is some(garment)
+      and garment.job.flash_ms < garment.job.heat_limit_ms {
+    @machine(place).wait is some(wait)
+      and wait.deadline <= now + (Duration.from_ms(garment.job.heat_limit_ms) - garment.heat)
   }
 
   // A garment only goes to the good ones with all of its job's work done.
@@ -214,6 +250,10 @@ pub fn Press.report(edit self, place: Size, report: Report) {
     are_untouched_except(place, old @posts, @posts)
   }
 
+  claim every other in 0..=@posts.size {
+    other == place or has_same_wait((old self).machine(other), @machine(other))
+  }
+
   claim if place < @posts.size { has_taken_report(old @posts[place], @posts[place], report) }
   claim (is_on_turn and report.outcome is :done)
     or has_heard(report, (old self).machine(place), @machine(place))
@@ -235,6 +275,35 @@ pub fn Press.notify(edit self, place: Size, event: Event, now: MonotonicTime) {
   proved require event is not :jam_cleared  // That's for `clear_jam`, which tells every machine.
   claim if event is :jammed { @is_jammed() }
 
+  // A jam halts a turn, and the jammed station's own heater.
+  claim if event is :jammed {
+    every at in 0..=@posts.size {
+      if (at == place or at == @posts.size)
+          and @machine(at).task is some(:flash(_, _) | :turn)
+          and @machine(at).wait is not none
+          and not (old self).machine(at).is_halted() {
+        @machine(at).reminder == :halt(@machine(at).last_number)
+      }
+    }
+  }
+
+  claim if event is :jammed | :disconnected { @machine(place).standing is :suspect }
+
+  // On a new connection it's asked again, or halted again.
+  claim if event is :connected and @machine(place).wait is not none {
+    @machine(place).is_reminded()
+  }
+
+  claim every at in 0..=@posts.size {
+    if event is not :time_passed {
+      has_same_wait((old self).machine(at), @machine(at))
+    } else if at == place {
+      has_been_chased((old self).machine(at), @machine(at), now, @patience)
+    } else {
+      identical(@machine(at), (old self).machine(at))
+    }
+  }
+
   fault = @machine(place).fault
   if place < @posts.size {
     @posts[place].notify(event, now, @patience)
@@ -248,16 +317,40 @@ pub fn Press.notify(edit self, place: Size, event: Event, now: MonotonicTime) {
 
 // Acts on the deadlines that have passed.
 pub fn Press.tick(edit self, now: MonotonicTime) {
-  for place in 0..=@posts.size { @notify(place, :time_passed, now) }
+  claim every place in 0..=@posts.size {
+    has_been_chased((old self).machine(place), @machine(place), now, @patience)
+  }
+
+  for place in 0..=@posts.size {
+    invariant every at in 0..=@posts.size {
+      if at < place {
+        has_been_chased((old self).machine(at), @machine(at), now, @patience)
+      } else {
+        identical(@machine(at), (old self).machine(at))
+      }
+    }
+
+    @notify(place, :time_passed, now)
+  }
 }
 
 pub fn Press.next_deadline(self) -> MonotonicTime? {
+  claim every place in 0..=@posts.size {
+    if @machine(place).wait is some(wait) { result is some(next) and next <= wait.deadline }
+  }
+
   var deadlines = @posts.filter_map(post => post.machine.wait?.deadline)
   if @drive.wait is some(wait) { deadlines.push(wait.deadline) }
   deadlines.min()
 }
 
 pub fn Press.take_reminder(edit self, place: Size) -> Reminder? {
+  require place <= @posts.size
+  claim result == (old self).machine(place).reminder
+  claim every other in 0..=@posts.size {
+    other == place or identical(@machine(other), (old self).machine(other))
+  }
+
   if place == @posts.size { @drive.take_reminder() } else { @posts[place].take_reminder() }
 }
 
@@ -278,6 +371,11 @@ pub fn Press.clear_jam(edit self, now: MonotonicTime) {
 }
 
 pub fn Press.end_doubt(edit self, name: Name, finding: Finding) {
+  claim every place in 0..=@posts.size {
+    (old @name(place) == name and (old self).machine(place).is_in_doubt())
+      or has_same_wait((old self).machine(place), @machine(place))
+  }
+
   // A finding is only about the work that's in doubt at the machine that it names.
   spec is_on_turn =
     name == drive_name and old @drive.task is some(:turn) and old @drive.is_in_doubt()

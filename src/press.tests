@@ -207,6 +207,24 @@ test "a silent station jams the press, and its report still counts when it comes
   expect press.run(:turn) == [:turn]
 }
 
+test "the next deadline is the earliest, so a slow printer doesn't put off a heater's halt" {
+  var press = busy_press()
+  expect press.next_deadline() == at(6s)
+  press.tick(at(6s))
+  expect press.take_reminder(Int(Place.flash)) == :halt(press.last_number(:flash))
+  expect press.take_reminder(Int(Place.white)) is none and press.next_deadline() == at(10s)
+}
+
+test "a drive that goes silent is halted, and then jams the press" {
+  var press = press_with([("a", "logo")])
+  _ = press.run(:turn)
+  expect press.next_deadline() == at(10s)
+  press.tick(at(10s))
+  expect press.take_reminder(Int(Place.drive)) == :halt(press.last_number(:drive))
+  for seconds in [20, 30] { press.tick(at(1s * seconds)) }
+  expect press.take_notices().last() == :jam("drive", :silent)
+}
+
 test "a print in doubt waits for the operator's finding" {
   var press = busy_press()
   press.answer_all_but([:red])

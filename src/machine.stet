@@ -43,8 +43,7 @@ pub type Machine {
   // A reminder is about the order that's awaited. A print is never halted, and no work is ever
   // swapped for a check, whose `done` would pass for that work's.
   claim match @reminder {
-    none => true
-    some(:redial) => @wait is not none
+    none | some(:redial) => true
     some(:ask(number)) => @awaits(number)
     some(:halt(number)) => @awaits(number) and @is_halted()
     some(:check(number)) => @awaits(number) and @task is some(:check)
@@ -237,6 +236,16 @@ fn Machine.halt(edit self) {
     wait.is_halted = true
     @remind()
   }
+}
+
+// Gives up on an overdue check that's no longer needed, and on its connection, which may be dead.
+pub fn Machine.drop_late_check(edit self, now: MonotonicTime) {
+  wait = @wait else return
+  if @task is not some(:check) or now < wait.deadline { return }
+  @task = none
+  @wait = none
+  @reminder = :redial
+  @standing = :suspect
 }
 
 pub fn Machine.begin_step(edit self) {

@@ -160,6 +160,8 @@ pub fn Post.notify(edit self, event: Event, now: MonotonicTime, patience: Patien
   @machine.notify(event, now, patience)
 }
 
+pub fn Post.drop_late_check(edit self, now: MonotonicTime) { @machine.drop_late_check(now) }
+
 pub fn Post.take_reminder(edit self) -> Reminder? { @machine.take_reminder() }
 
 // Returns the garment if it's still waiting to be loaded.

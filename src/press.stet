@@ -317,8 +317,21 @@ pub fn Press.notify(edit self, place: Size, event: Event, now: MonotonicTime) {
 
 // Acts on the deadlines that have passed.
 pub fn Press.tick(edit self, now: MonotonicTime) {
-  claim every place in 0..=@posts.size {
-    has_been_chased((old self).machine(place), @machine(place), now, @patience)
+  claim if old @is_empty() {
+    @is_jammed() == old @is_jammed() and every place in 0..=@posts.size {
+      if @machine(place).wait is some(wait) { now < wait.deadline }
+    }
+  } else {
+    every place in 0..=@posts.size {
+      has_been_chased((old self).machine(place), @machine(place), now, @patience)
+    }
+  }
+
+  // An empty press doesn't call the operator, so its machines can be switched off.
+  if @is_empty() {
+    for edit post in @posts { post.drop_late_check(now) }
+    @drive.drop_late_check(now)
+    return
   }
 
   for place in 0..=@posts.size {

@@ -316,3 +316,19 @@ test "with no operator, a jam ends the run once the other stations have reported
   expect press.ending(has_operator: false) == :abandoned
   expect press.leftovers() == [:stranded("a", "white"), :stranded("b", "loader")]
 }
+
+test "a station that's switched off as the last garment leaves doesn't jam the empty press" {
+  var press = press_with([("a", "plain")])
+  _ = press.run(:unload("a"))
+  press.notify(Int(Place.white), :disconnected, at(0s))
+  press.answer_all_but([:white])
+  expect press.is_empty()
+
+  for seconds in [10, 20, 30, 40] { press.tick(at(1s * seconds)) }
+  expect not press.is_jammed() and press.next_deadline() is none
+  expect press.take_reminder(Int(Place.white)) == :redial
+
+  // It still has to confirm that it's clear before the next turn.
+  press.add("b", "plain")
+  expect press.orders().has((:white, :check))
+}

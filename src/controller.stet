@@ -7,6 +7,7 @@ import tasks
 import ./console
 import ./journal { Journal }
 import ./link { Link }
+import ./machine { Event }
 import ./mail { Inbox, Input, Outboxes, Trays }
 import ./press { Ending, Press }
 
@@ -17,6 +18,8 @@ type Controller { press: Press, has_operator: Bool = true }
 pub data RunResult { ending: Ending, is_output_whole: Bool }
 
 pub fn run(take press: Press, links: [Link]) -> RunResult {
+  claim never uses Outboxes.post except [Controller.dispatch]
+
   var controller = Controller { press }
   with Inbox = queue.Queue<Input>.new(inbox_size),
       Outboxes = Trays.new(links.size),
@@ -49,6 +52,9 @@ fn gather_input(links: [Link], signals: sockets.SignalQueue) {
 }
 
 fn Controller.control(edit self) -> Ending {
+  // The run only ends when the press says that it may.
+  claim @press.ending(@has_operator) == result
+
   loop {
     @dispatch()
     if @press.ending(@has_operator) is some(ending) { return ending }
@@ -63,6 +69,16 @@ fn Controller.control(edit self) -> Ending {
 }
 
 fn Controller.dispatch(edit self) {
+  // What's posted is what the press decided, for the machine that it named.
+  claim before Outboxes.post(place, message) {
+    match message {
+      :order(order) =>
+        last Press.next_order returned some((to, given)) and to == place and given == order
+      :reminder(reminder) =>
+        last Press.take_reminder(_, place) returned some(due) and due == reminder
+    }
+  }
+
   now = Clock.monotonic()
   @press.tick(now)
   for place in 0..=@press.posts.size {
@@ -74,6 +90,21 @@ fn Controller.dispatch(edit self) {
 }
 
 fn Controller.handle(edit self, input: Input) {
+  // The press hears of each thing that happens.
+  claim match input {
+    :report(place, report) => Press.report(_, place, report) called
+    :jam(place) => Press.notify(_, place, Event.jammed) called and @press.is_jammed()
+    :connected(place) => Press.notify(_, place, Event.connected) called
+    :disconnected(place, _) => Press.notify(_, place, Event.disconnected) called
+    :stop => @press.is_stopping
+    :typed(_) | :console_closed => true
+  }
+
+  // Only the operator clears a jam, gives a finding or spoils a garment by hand.
+  claim if input is not :typed(_) {
+    Press.clear_jam never called and Press.end_doubt never called and Press.spoil never called
+  }
+
   now = Clock.monotonic()
   match input {
     :report(place, report) => @press.report(place, report)

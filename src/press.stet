@@ -48,6 +48,8 @@ pub type Press {
     if old @is_jammed() { @is_jammed() }
   }
 
+  claim every method except [stop] { @is_stopping == old @is_stopping }
+
   // Only a station's own report makes it clear.
   claim every method except [report] {
     @posts.size == old @posts.size and every at in 0..@posts.size {
@@ -107,12 +109,24 @@ pub fn Press.is_empty(self) -> Bool {
 }
 
 pub fn Press.is_jammed(self) -> Bool {
+  claim result == any place in 0..=@posts.size { @machine(place).fault is not none }
+
   @drive.fault is not none or @posts.any(post => post.machine.fault is not none)
 }
 
 pub fn Press.take_notices(edit self) -> List<Notice> { replace(edit @notices, []) }
 
 pub fn Press.add(edit self, id: Name, job_name: Name) {
+  claim succeeds == (not @is_stopping and @jobs.has(job_name) and not (old @ids).has(id))
+  claim if succeeds {
+    @queue.size == old @queue.size + 1
+      and @queue.last() is some(garment)
+      and garment.id == id
+      and garment.damage is none
+      and @jobs.get(job_name) is some(job)
+      and identical(garment.job, job)
+  }
+
   if @is_stopping { fail Refusal.stopping }
   job = @jobs.get(job_name) else fail Refusal.no_such_job(job_name)
   if @ids.has(id) { fail Refusal.id_in_use(id) }
@@ -245,7 +259,7 @@ pub fn Press.report(edit self, place: Size, report: Report) {
     and old @drive.task is some(:turn)
     and (old @drive).awaits(report.number)
   claim if is_on_turn and report.outcome is :done {
-    has_turned(old @posts, @posts)
+    has_turned(old @posts, @posts) and @drive.task is none
   } else {
     are_untouched_except(place, old @posts, @posts)
   }
@@ -370,7 +384,20 @@ pub fn Press.take_reminder(edit self, place: Size) -> Reminder? {
 // Someone has had their hands in the press, so every machine has to confirm again that it's clear.
 pub fn Press.clear_jam(edit self, now: MonotonicTime) {
   claim if succeeds {
-    every post in @posts { post.machine.needs_new_order() }
+    not @is_jammed() and every place in 0..=@posts.size { @machine(place).standing is :suspect }
+  } else {
+    identical(self, old self)
+  }
+
+  // It's refused just if there's no jam, or some work is still in doubt.
+  claim succeeds
+    == (old @is_jammed()
+      and every place in 0..=@posts.size { not (old self).machine(place).is_in_doubt() })
+
+  // Each order that's still out is asked about, and isn't given again.
+  claim every place in 0..=@posts.size {
+    @machine(place).task == (old self).machine(place).task
+      and if succeeds and @machine(place).task is not none { @machine(place).is_reminded() }
   }
 
   if not @is_jammed() { fail Refusal.not_jammed }
@@ -378,8 +405,19 @@ pub fn Press.clear_jam(edit self, now: MonotonicTime) {
     if @machine(place).is_in_doubt() { fail Refusal.needs_inspection(@name(place)) }
   }
 
+  prove every at, post in @posts {
+    identical(@machine(at), post.machine) and not post.machine.is_in_doubt()
+  }
+
+  prove not @machine(@posts.size).is_in_doubt()
   for edit post in @posts { post.notify(:jam_cleared, now, @patience) }
   @drive.notify(:jam_cleared, now, @patience)
+  prove every post in @posts { post.machine.standing is :suspect }
+  prove every post in @posts { post.machine.fault is none }
+  prove every post in @posts {
+    if post.machine.wait is not none { post.machine.is_reminded() }
+  }
+
   @notices.push(:resumed)
 }
 
@@ -393,7 +431,7 @@ pub fn Press.end_doubt(edit self, name: Name, finding: Finding) {
   spec is_on_turn =
     name == drive_name and old @drive.task is some(:turn) and old @drive.is_in_doubt()
   claim if is_on_turn and finding is :done {
-    has_turned(old @posts, @posts)
+    has_turned(old @posts, @posts) and @drive.task is none
   } else {
     every at, before in old @posts {
       identical(@posts[at].garment, before.garment)
@@ -439,12 +477,22 @@ pub fn Press.spoil(edit self, id: Name) {
 
 // Stops loading. The garments that are aboard go on.
 pub fn Press.stop(edit self) {
+  claim @is_stopping
+
   if not @is_stopping { @notices.push(:stopping) }
   @is_stopping = true
 }
 
 // Returns none while the press should keep running. Ask once `next_order` has returned none.
 pub fn Press.ending(self, has_operator: Bool) -> Ending? {
+  // A run only leaves a garment aboard at a jam that nobody can clear.
+  claim if result is some(:finished) {
+    @is_empty() and (@is_stopping or (not has_operator and @queue.is_empty()))
+  }
+
+  claim if result is some(:abandoned) { @is_jammed() and not has_operator }
+  claim if @is_stopping and @is_empty() { result is some(:finished) }
+
   if @is_empty() and (@is_stopping or (not has_operator and @queue.is_empty())) { return :finished }
   may_hear_more =
     @drive.may_yet_report(@patience) or @posts.any(post => post.machine.may_yet_report(@patience))

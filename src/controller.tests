@@ -1,6 +1,8 @@
 // These tests run the real main on a simulated computer, with the rig across a simulated network.
 import conns { Conns }
+import fake_net { Network }
 import net
+import sim
 import tasks
 import unix
 import server/scenarios { HostProcess, becomes_true, start_command, wait, write_file }
@@ -180,6 +182,80 @@ test "a silent station holds the press until the operator clears it" with scenar
   })
 }
 
+test "the press file sets how soon a silent station jams the press" with scenarios {
+  with_files(() => {
+    write_file(
+      "press.json",
+      press_file.replace(`"jobs"`, `"timeout_ms": 3000, "retries": 4, "jobs"`),
+    )
+    carousel = start_command("press.json queue")
+    on_rig((edit rig) => rig.slow_down(white, 1h))
+    wait_for_work(white, "logo1")
+    wait(14s)
+    expect not carousel.stdout().contains("jam at")
+    wait(1s)
+    expect carousel.stdout().contains("jam at white: it doesn't answer")
+  })
+}
+
+test "a heater is halted on time while another station is slow too" with scenarios {
+  with_press(carousel => {
+    wait_for_work(white, "logo1")
+    on_rig((edit rig) => {
+      rig.slow_down(white, 15s)
+      rig.slow_down(flash, 1h)
+    })
+
+    expect_ending(carousel, whole_queue)
+  })
+}
+
+// Returns the lines that have reached a machine since the first `count`, and that begin so.
+fn heard_since(count: Size, start: Str) -> List<Text> {
+  Floor.read().heard[count..].filter(line => line.starts_with(start))
+}
+
+test "a jam overrules the last report of a step, if it comes right behind it" with scenarios {
+  with_press(carousel => {
+    on_rig((edit rig) => rig.slow_down(white, 5s))
+    wait_for_work(white, "logo1")
+    wait(3s)
+    count = Floor.read().heard.size
+    on_rig((edit rig) => {
+      rig.pass(3s)
+      rig.jam(white)
+    })
+
+    wait(1m)
+    expect carousel.stdout().contains("done logo1 at white") and heard_since(count, "") == []
+  })
+}
+
+test "a station that has confirmed and then drops out holds up the turn" with scenarios {
+  with_press(carousel => {
+    on_rig((edit rig) => rig.slow_down(white, 5s))
+    wait_for_work(white, "logo1")
+    count = Floor.read().heard.size
+    Network.opens(7300 + red, Sim.now() + 60_000)  // It refuses connections for a minute.
+    on_rig((edit rig) => rig.unplug(red))
+    wait_to_read(carousel, "jam at red: it doesn't answer")
+    expect carousel.stdout().contains("done logo1 at white") and heard_since(count, "turn") == []
+
+    wait(1m)
+    carousel.type_text("clear\n")
+    expect_ending(carousel, whole_queue)
+  })
+}
+
+test "a second run doesn't use the first run's tickets" with scenarios {
+  with_files(() => {
+    expect_ending(start_command("press.json queue"), whole_queue)
+    first = Floor.read().heard
+    expect_ending(start_command("press.json queue"), whole_queue + whole_queue)
+    expect not heard_since(first.size, "").any(line => first.has(line))
+  })
+}
+
 test "a station that talks nonsense is redialed" with scenarios {
   line = each("ready", "done 3", "x".repeat(2000))
   with_press(carousel => {
@@ -227,6 +303,32 @@ test "a jam during a shutdown can still be cleared" with scenarios {
     on_rig((edit rig) => rig.free_all())
     carousel.type_text("clear\n")
     expect carousel.wait_for_exit(2m) == 0 and Floor.read().good == ["logo1", "logo2"]
+  })
+}
+
+test "two jams, a signal and the operator can all come at once" with scenarios {
+  with_press(carousel => {
+    wait_for_work(white, "logo2")
+    simulate(only: [], () => {
+      on_rig((edit rig) => {
+        rig.jam(white)
+        rig.jam(red)
+      })
+
+      carousel.signal(:term)
+      carousel.type_text("clear\nadd plain5 plain\nclear\n")
+      wait(200ms)
+    })
+
+    wait(10s)
+
+    // The machines haven't been freed, so no `clear` can have got the press going.
+    expect Floor.read().step == 2
+    on_rig((edit rig) => rig.free_all())
+    wait(1s)
+    carousel.type_text("clear\n")
+    expect_ending(carousel, ["logo1", "plain3"], rejects: ["logo2"])
+    expect carousel.stdout().lines().has("unstarted logo4 logo")
   })
 }
 

@@ -266,6 +266,15 @@ test "during a jam, the operator can reject a garment that's aboard" {
   expect press.rejects() == [:rejected("c", :seen_by_operator)]
 }
 
+test "a rejected garment's id can be used again" {
+  var press = busy_press()
+  press.answer(:white, :partial)
+  press.answer_all_but([:white])
+  expect press.add("e", "logo") fails :id_in_use("e")
+  _ = press.run()
+  expect press.add("e", "logo") succeeds
+}
+
 test "a stop finishes what's aboard, and loads nothing more" {
   var press = press_with([("a", "logo"), ("b", "plain"), ("c", "logo")])
   _ = press.run(:load("b"))

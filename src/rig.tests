@@ -50,6 +50,7 @@ pub type Rig {
   arms: List<Shirt?> = List.filled(6, none),
   is_between_stops: Bool = false,
   pub readonly step: Int = 0,
+  pub readonly heard: List<Text> = [],  // every line that has reached a machine
   pub readonly good: List<Text> = [],
   pub readonly rejects: List<Text> = [],
 }
@@ -66,6 +67,7 @@ pub fn Rig.is_working_on(self, place: Int, id: Str) -> Bool {
 }
 
 pub fn Rig.receive(edit self, place: Int, line: Str) {
+  @heard.push(line)
   words = line.words().list()
   (verb, ticket) = (words[0], words[1])
   if @units[place].is_jammed { return @units[place].said.push("jam") }

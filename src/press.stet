@@ -9,7 +9,7 @@ import ./machine {
   has_same_wait,
 }
 import ./notice { Notice, Refusal }
-import ./orders { Finding, Order, Reminder, Report }
+import ./orders { Finding, Order, Reminder, Report, Task }
 import ./post { Post, has_taken_report }
 
 pub type Press {
@@ -169,25 +169,15 @@ pub fn Press.next_order(edit self, now: MonotonicTime) -> (Size, Order)? {
       or old @is_empty()
   }
 
-  // A report is due within the timeout, beyond the time that the work takes. A heater's is due
-  // while there's still time to halt it, which is at most halfway from the flash time to the limit.
   claim if result is some((place, order)) {
-    @machine(place).wait is some(wait) and wait.timeouts == 0 and match order.task {
-      :flash(_, time) => @posts[place].garment is some(garment)
-        and wait.deadline
-          == now + (
-            time + min(
-              @patience.timeout,
-              (Duration.from_ms(garment.job.heat_limit_ms) - Duration.from_ms(garment.job.flash_ms))
-                / 2,
-            )
-          )
-      :cool(_, time) => wait.deadline == now + (time + @patience.timeout)
-      else => wait.deadline == now + @patience.timeout
-    }
+    @machine(place).wait is some(wait)
+      and wait.timeouts == 0
+      and not wait.is_unheard
+      and wait.deadline
+        == now + time_to_report(order.task, @posts.get(place)?.garment, @patience.timeout)
   }
 
-  // So the halt isn't due after the garment has been ruined. A layout refuses any other job.
+  // A heater's halt is due before the garment is ruined. A layout refuses a job with no margin.
   claim if result is some((place, order))
       and order.task is :flash(_, _)
       and @posts[place].garment is some(garment)
@@ -215,7 +205,7 @@ pub fn Press.next_order(edit self, now: MonotonicTime) -> (Size, Order)? {
   // No garment moves, except between the queue and the loader, before it has been loaded.
   claim are_untouched_except(0, old @posts, @posts)
   claim identical(@posts[0].garment, old @posts[0].garment)
-    or (old @is_empty() and not @is_stopping)
+    or (old @is_empty() and has_taken_next(old self, self))
     or (@is_stopping and is_withdrawn(old @posts[0], @posts[0]))
 
   // The press never stalls: with a garment aboard, it's jammed or it has a deadline for a report.
@@ -259,7 +249,7 @@ pub fn Press.report(edit self, place: Size, report: Report) {
     and old @drive.task is some(:turn)
     and (old @drive).awaits(report.number)
   claim if is_on_turn and report.outcome is :done {
-    has_turned(old @posts, @posts) and @drive.task is none
+    has_turned(old @posts, @posts) and has_taken_next(old self, self) and @drive.task is none
   } else {
     are_untouched_except(place, old @posts, @posts)
   }
@@ -394,6 +384,19 @@ pub fn Press.clear_jam(edit self, now: MonotonicTime) {
     == (old @is_jammed()
       and every place in 0..=@posts.size { not (old self).machine(place).is_in_doubt() })
 
+  // An overdue machine gets one more timeout, and no other deadline moves.
+  claim every place in 0..=@posts.size {
+    if (old self).machine(place).wait is some(before) {
+      @machine(place).wait is some(after)
+        and after.deadline
+          == if succeeds and before.timeouts > 0 {
+            now + @patience.timeout
+          } else {
+            before.deadline
+          }
+    }
+  }
+
   // Each order that's still out is asked about, and isn't given again.
   claim every place in 0..=@posts.size {
     @machine(place).task == (old self).machine(place).task
@@ -431,7 +434,7 @@ pub fn Press.end_doubt(edit self, name: Name, finding: Finding) {
   spec is_on_turn =
     name == drive_name and old @drive.task is some(:turn) and old @drive.is_in_doubt()
   claim if is_on_turn and finding is :done {
-    has_turned(old @posts, @posts) and @drive.task is none
+    has_turned(old @posts, @posts) and has_taken_next(old self, self) and @drive.task is none
   } else {
     every at, before in old @posts {
       identical(@posts[at].garment, before.garment)
@@ -544,6 +547,30 @@ spec fn has_turned(before: [Post], after: [Post]) -> Bool {
     and every at in 1..after.size { has_arrived(before[at - 1].garment, after[at].garment) }
 }
 
+// A report is due within the timeout, beyond the time that the work takes. A heater's is due at
+// most halfway from the flash time to the limit, while there's still time to halt it.
+spec fn time_to_report(task: Task, arm: Garment?, timeout: Duration) -> Duration {
+  match (task, arm) {
+    (:flash(_, time), some(garment)) => {
+      margin = Duration.from_ms(garment.job.heat_limit_ms) - Duration.from_ms(garment.job.flash_ms)
+      time + min(timeout, margin / 2)
+    }
+    (:cool(_, time), _) => time + timeout
+    else => timeout
+  }
+}
+
+// The first garment in the queue has come to the loader, unless the press is stopping.
+spec fn has_taken_next(before: Press, after: Press) -> Bool {
+  if before.is_stopping or before.queue.is_empty() {
+    after.posts[0].garment is none and identical(after.queue, before.queue)
+  } else {
+    has_arrived(before.queue[0], after.posts[0].garment)
+      and after.queue.size == before.queue.size - 1
+      and every at in 0..after.queue.size { identical(after.queue[at], before.queue[at + 1]) }
+  }
+}
+
 // Every garment is where it was and as it was, with the same work left.
 spec fn are_untouched(before: [Post], after: [Post]) -> Bool {
   after.size == before.size
@@ -584,10 +611,20 @@ spec fn Press.may_move(self) -> Bool {
 // Moves every garment on by one post, and brings the next in the queue to the loader.
 fn Press.begin_step(edit self) {
   proved require @may_move()
-  claim has_turned(old @posts, @posts)
+  claim has_turned(old @posts, @posts) and has_taken_next(old self, self)
 
   var moving = if @is_stopping { none } else { @queue.pop_front() }
-  for edit post in @posts { moving = post.exchange(moving) }
+  spec entering = moving
+  for at, edit post in @posts {
+    invariant if at == 0 {
+      identical(moving, entering)
+    } else {
+      has_arrived(entering, @posts[0].garment)
+    }
+
+    moving = post.exchange(moving)
+  }
+
   prove moving is none  // No garment falls off the end.
   @drive.begin_step()
 }

@@ -19,6 +19,9 @@ pub data RunResult { ending: Ending, is_output_whole: Bool }
 
 pub fn run(take press: Press, links: [Link]) -> RunResult {
   claim never uses Outboxes.post except [Controller.dispatch]
+  claim never uses Press.clear_jam except [Controller.handle]
+  claim never uses Press.end_doubt except [Controller.handle]
+  claim never uses Press.spoil except [Controller.handle]
 
   var controller = Controller { press }
   with Inbox = queue.Queue<Input>.new(inbox_size),

@@ -36,7 +36,10 @@
 - `spoil` is refused for a garment that isn't loaded yet, or that the unloader has an order for.
 - A machine's retries start afresh at each turn and each `clear`.
 - A garment that's added in mid-step waits for the next step. An empty press doesn't turn, gives no
-  orders, and doesn't jam because a machine is switched off.
+  orders, and doesn't jam because a machine is switched off. If a check from its last step is
+  overdue, it gives that up and redials.
+- An order for work that's still unsent when its connection is lost is never sent. The machine is
+  asked about it, and an `untouched` then counts as a failed try.
 - A garment's id can be used again once that garment has left.
 - A load that was ordered before a stop still counts as aboard, unless it never began.
 - A stop during a jam waits for the operator, however many signals come. To give up, end the input.

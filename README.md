@@ -40,22 +40,57 @@ It exits with 0 when the carousel is empty, 1 after such a jam, 2 for a mistake 
 files, and 3 if its output was lost. It's a scheduler, and doesn't replace the press's own guards.
 
 ## What's proved
-These are about the decisions in src/press.stet and the modules below it.
-- A turn is ordered only when every station is clear and has no work left. Only its own `done`
-  report makes a station clear, and after a turn or a cleared jam that has to be for a new order.
-- A report on any order but the one that's awaited changes nothing.
-- A station is ordered to print a garment again only if the last order is known to have left it
-  untouched. A turn moves each garment on by exactly one station.
-- A report spoils a garment exactly if it tells of half a print, or of heat beyond the job's limit.
-  Timeouts, jams and lost connections do nothing to a garment. A garment is ordered to the rejects
-  only if it's spoiled, and to the good ones only if it isn't.
-- A machine that says it's jammed jams the press until the operator clears it, and no order is given
-  meanwhile. No load is ordered after a stop.
-- With a garment aboard, the press always has an order to give, a deadline for a report, or a jam.
+These hold for any layout, and for reports, events and commands in any order. They're about what the
+controller decides, from what it has been told.
+- **Turns.** A turn is ordered only when every station is clear and has no work left. Only its own
+  `done` makes a station clear, and after a turn, a cleared jam or a lost connection that has to be
+  for a new order.
+- **Late reports.** A report on any order but the one that's awaited changes nothing, and no
+  machine's order number is used twice in a run.
+- **Moving.** The garments aboard move on, by exactly one station, when the drive reports its turn
+  `done` or the operator finds it so. Otherwise they stay put until they're unloaded.
+- **Colors.** A station is ordered to print a garment again only if the last order is known to have
+  left it untouched. No two stations have the same color.
+- **Spoiling.** A garment aboard is spoiled exactly by a report of half a print or of heat beyond
+  its job's limit, or by the operator's `spoil` during a jam. Timeouts, jams, lost connections and
+  `clear` do nothing to it. It's ordered to the rejects only if it's spoiled, and to the good ones
+  only if it isn't.
+- **No missed work.** A station is ordered to do just what its garment's job still needs, with a
+  flash for the time that's left and cooling from the start. Unless the press is jammed or turning,
+  every station with work left has an order: that work, or first a check. A garment is ordered to
+  the good ones only once each station of its job has been reported or found done with it, or has
+  heated it for the whole flash time.
+- **Jams.** A machine that says it's jammed jams the press until the operator clears it, and no
+  order is given meanwhile. A halt is then due for any turn, and for that station's own flash, but
+  never for a print. `clear` is refused just if there's no jam, or work is still in doubt.
+- **Silence and heat.** With a garment aboard, the press always has an order to give, a deadline for
+  a report, or a jam. When it's told that a deadline has passed, it asks again, halts a flash or a
+  turn, or redials, and it jams once the retries are used up. A flash's first deadline is at most
+  halfway from its time to the job's limit. Time passing never jams an empty press.
+- **Stopping.** No load is ordered after a stop, and a stop is never taken back. The controller only
+  stops deciding with a garment aboard at a jam that has no operator.
+- **Sending.** Only what the press decided is posted to a machine, and only to the one that it
+  named. Before anything is sent on a new connection, the messages that were waiting are thrown
+  away, and the connection is set to drop what it still holds when it's closed.
 
 ## What's only tested
-Reading files, commands and reports, the connections, acting on a missed deadline, halting a heater or a turn, signals, and that
-every garment comes out in the end with all its work done. The tests play the machinery, with jams,
-restarts, delays and lost lines, and fail at any order that would harm a shirt. test/press.py uses
-real sockets, pipes and signals. All of it assumes that the machines keep to PROTOCOL.md, and that
-the operator's findings are true.
+The proofs stop at the press's decisions and the calls next to them. These parts are only tested:
+- Reading the files, commands, signals and reports, and wording the orders and the output. That
+  includes keeping one run's tickets apart from another's.
+- That the controller wakes at each deadline, and that each order and reminder then goes out once
+  and in order. So it's proved that a heater's halt is due in time, and tested that it's sent.
+- That a lost connection is noticed and made again, and that a machine which keeps failing jams the
+  press.
+- That the queue is kept whole, and that every garment comes out in the end, or is listed.
+
+The tests play the machinery, with jams, restarts, delays and lost lines, and fail at any order that
+would harm a shirt. A simulation runs the whole program under most of the single faults that it
+could meet, and under two chosen kinds of pair. `stet test --for 5m` tries more. test/press.py uses
+real sockets, pipes and signals.
+
+It isn't proved that the program never panics. That each report or event names one of the press's
+machines is checked at run time.
+
+All of it assumes that the machines keep to PROTOCOL.md, and that the operator's findings are true.
+An order that's already in the network when a jam begins can still arrive, and a halt can't reach a
+heater that's cut off.

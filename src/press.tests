@@ -266,6 +266,20 @@ test "during a jam, the operator can reject a garment that's aboard" {
   expect press.rejects() == [:rejected("c", :seen_by_operator)]
 }
 
+test "a garment that's ruined as it's loaded or unloaded can be rejected" {
+  (place, id) = each<(Place, Name)>((:loader, "f"), (:unloader, "a"))
+  var press = busy_press()
+  press.answer_all_but([place])
+  press.answer(place, each(Outcome.partial, :unknown))
+  expect press.spoil(id) succeeds
+  press.end_doubt(press.name(Int(place)), each(Finding.all))
+  press.clear_jam(at(1m))
+  expect not press.run().has(:print(id))
+
+  departures = press.departures()
+  expect departures.size == 6 and departures.has(:rejected(id, :seen_by_operator))
+}
+
 test "a rejected garment's id can be used again" {
   var press = busy_press()
   press.answer(:white, :partial)

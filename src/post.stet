@@ -126,8 +126,20 @@ pub fn Post.end_doubt(edit self, finding: Finding) -> Notice? {
   record_work(edit @garment, @station, finding.outcome, 0s)
 }
 
+// The operator can reject any garment that they're asked to look at, and any other that's on its
+// arm, unless the unloader is taking it away.
+pub spec fn Post.may_be_spoiled(self) -> Bool {
+  @machine.is_in_doubt() or match @station.kind {
+    :load => @garment is some(garment) and garment.is_done
+    :unload => not @is_working()
+    :print | :flash | :cool => true
+  }
+}
+
 // The operator has seen that the garment is ruined.
 pub fn Post.spoil(edit self) {
+  claim succeeds == old @may_be_spoiled()
+
   is_leaving = @station.kind is :unload and @is_working()
   edit garment = @garment else panic("the caller found the garment here")
   if @station.kind is :load and not garment.is_done { fail Refusal.not_aboard(garment.id) }

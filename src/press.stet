@@ -461,6 +461,11 @@ pub fn Press.end_doubt(edit self, name: Name, finding: Finding) {
 }
 
 pub fn Press.spoil(edit self, id: Name) {
+  claim succeeds
+    == (old @is_jammed()
+      and (old @posts).find_where(post => post.garment?.id == id) is some(at)
+      and old @posts[at].may_be_spoiled())
+
   claim if succeeds {
     any post in @posts {
       post.garment is some(garment) and garment.id == id and garment.is_spoiled()

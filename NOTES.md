@@ -33,7 +33,9 @@
 - Work is in doubt when a machine has forgotten a print, a flash, a turn, a load or an unload, or
   when a load or an unload stopped partway. `clear` is refused until the operator has said what
   they found.
-- `spoil` is refused for a garment that isn't loaded yet, or that the unloader has an order for.
+- `spoil` is refused for a garment that isn't loaded yet, or that the unloader has an order for,
+  unless that load or unload is in doubt. If it's spoiled and then found `untouched`, it's still
+  loaded, or unloaded to the rejects.
 - A machine's retries start afresh at each turn and each `clear`.
 - A garment that's added in mid-step waits for the next step. An empty press doesn't turn, gives no
   orders, and doesn't jam because a machine is switched off. If a check from its last step is

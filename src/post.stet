@@ -33,9 +33,11 @@ pub type Post {
     identical(@garment, old @garment)
   }
 
-  // A spoiled garment is never on its way to the good ones.
+  // A spoiled garment is never on its way to the good ones. An unload that's in doubt has stopped.
   claim if @machine.task is some(:unload(_)) {
-    @station.kind is :unload and @garment is some(garment) and not garment.is_spoiled()
+    @station.kind is :unload
+      and @garment is some(garment)
+      and (not garment.is_spoiled() or @machine.is_in_doubt())
   }
 
 pub fn Post.new(take station: Station) -> Post { Post { station, machine: Machine.new() } }
@@ -142,13 +144,26 @@ pub fn Post.spoil(edit self) {
 
   is_leaving = @station.kind is :unload and @is_working()
   edit garment = @garment else panic("the caller found the garment here")
-  if @station.kind is :load and not garment.is_done { fail Refusal.not_aboard(garment.id) }
-  if is_leaving { fail Refusal.being_unloaded(garment.id) }
+  if not @machine.is_in_doubt() {
+    if @station.kind is :load and not garment.is_done { fail Refusal.not_aboard(garment.id) }
+    if is_leaving { fail Refusal.being_unloaded(garment.id) }
+  }
+
   garment.spoil(:seen_by_operator)
 }
 
 fn record_work(edit arm: Garment?, station: Station, outcome: Outcome, heat: Duration) -> Notice? {
   require heat >= 0s
+
+  // A garment that leaves is announced, and as finished only if it isn't spoiled.
+  claim if arm is none {
+    old arm is some(left) and match left.damage {
+      some(damage) => result == :rejected(left.id, damage)
+      none => result == :finished(left.id)
+    }
+  } else {
+    result is not some(:finished(_) | :rejected(_, _))
+  }
 
   edit garment = arm else panic("work is only ordered for a garment")
   was_spoiled = garment.is_spoiled()

@@ -222,7 +222,7 @@ pub fn Rig.inspect(edit self, place: Int, step: Int) -> List<Text> {
   is_done = if place == drive {
     @step > step
   } else if edit @arms[place] is some(shirt) {
-    if shirt.is_ruined() and place != 5 { lines.push("spoil {shirt.id}") }
+    if shirt.is_ruined() { lines.push("spoil {shirt.id}") }
     if place == flash and 0s < shirt.heat < 4s { shirt.heat = 4s }  // They dry it by hand.
     place == 0 or shirt.colors.has(names[place]) or (place == flash and shirt.heat > 0s)
   } else {

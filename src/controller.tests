@@ -266,6 +266,17 @@ test "a station that talks nonsense is redialed" with scenarios {
   })
 }
 
+test "a machine that loses its connection after every report jams the press" with scenarios {
+  place = each(white, rig.drive)
+  with_press(carousel => {
+    on_rig((edit rig) => rig.babble(place))
+    carousel.close_input()
+    expect carousel.wait_for_exit(1m) == 1
+    expect carousel.stdout().count("jam at") == 1
+    expect carousel.stdout().contains("jam at {rig.names[place]}: it keeps losing its connection")
+  })
+}
+
 test "a jam with no operator ends the run, and lists what's left" with scenarios {
   with_press(carousel => {
     carousel.close_input()

@@ -39,6 +39,7 @@ data Unit {
   work: Work? = none,
   is_jammed: Bool = false,
   is_unplugged: Bool = false,
+  is_babbling: Bool = false,
   delay: Duration = 0s,  // how much too long its next work takes
   balks: Int = 0,        // how many more orders it will leave untouched
   confirmed_step: Int = -1,
@@ -57,7 +58,11 @@ pub type Rig {
 
 pub fn Rig.new() -> Rig { Rig {} }
 
-pub fn Rig.take_said(edit self, place: Int) -> List<Text> { replace(edit @units[place].said, []) }
+pub fn Rig.take_said(edit self, place: Int) -> List<Text> {
+  edit unit = @units[place]
+  if unit.is_babbling and not unit.said.is_empty() { unit.said.push("ready") }
+  replace(edit unit.said, [])
+}
 
 pub fn Rig.is_empty(self) -> Bool { @arms.all(arm => arm is none) }
 
@@ -199,6 +204,9 @@ pub fn Rig.slow_down(edit self, place: Int, delay: Duration) { @units[place].del
 pub fn Rig.balk(edit self, place: Int, orders: Int) { @units[place].balks = orders }
 
 pub fn Rig.say(edit self, place: Int, line: Str) { @units[place].said.push(line) }
+
+// From now on, the machine follows all that it says with a line that isn't a report.
+pub fn Rig.babble(edit self, place: Int) { @units[place].is_babbling = true }
 
 // The machine drops its connection, with whatever it hadn't sent yet.
 pub fn Rig.unplug(edit self, place: Int) { @units[place].is_unplugged = true }

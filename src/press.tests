@@ -355,3 +355,36 @@ test "a station that's switched off as the last garment leaves doesn't jam the e
   press.add("b", "plain")
   expect press.orders().has((:white, :check))
 }
+
+type Reply = done | says(Outcome) | nothing | done_then_drops | drops_then_done
+
+fn Press.reconnect(edit self, place: Place, now: MonotonicTime) {
+  @notify(Int(place), :disconnected, now)
+  @notify(Int(place), :connected, now)
+}
+
+fn Press.reply(edit self, place: Place, reply: Reply, now: MonotonicTime) {
+  if @machine(Int(place)).wait is none or reply is :nothing { return }
+  if reply is :drops_then_done { @reconnect(place, now) }
+  @answer(place, if reply is :says(outcome) { outcome } else { :done })
+  if reply is :done_then_drops { @reconnect(place, now) }
+}
+
+// A habit is what a machine does in each second, over and over. Those without one work well.
+test "whatever its machines keep doing, the press finishes or calls the operator" (
+  habits: Map<Place, List<Reply>>,
+) {
+  var press = press_with([("a", "logo"), ("b", "plain")]), second = 0
+  while press.ending(has_operator: false) is none and not press.is_jammed() {
+    expect second < 3600
+    now = at(1s * second)
+    press.tick(now)
+    while press.next_order(now) is not none {}
+    for place in Place.all {
+      habit = habits.get(place) else []
+      press.reply(place, if habit.is_empty() { :done } else { habit[second % habit.size] }, now)
+    }
+
+    second += 1
+  }
+}

@@ -36,6 +36,8 @@
 - `spoil` is refused for a garment that isn't loaded yet, or that the unloader has an order for,
   unless that load or unload is in doubt. If it's spoiled and then found `untouched`, it's still
   loaded, or unloaded to the rejects.
+- Lost connections may hold up a press with no work under way for as long as silence may, which is
+  `retries` + 1 timeouts from the first. The next one then jams it.
 - A machine's retries start afresh at each turn and each `clear`.
 - A garment that's added in mid-step waits for the next step. An empty press doesn't turn, gives no
   orders, and doesn't jam because a machine is switched off. If a check from its last step is

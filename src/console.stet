@@ -104,6 +104,7 @@ fn describe_fault(machine: Name, fault: Fault) -> Text {
     :jammed => "it's stuck"
     :silent => "it doesn't answer"
     :failing => "it keeps failing"
+    :dropping => "it keeps losing its connection"
     :in_doubt => "look at its work, and type: found {machine} done|untouched"
   }
 }

@@ -6,6 +6,7 @@ pub type Fault =
   | jammed    // It said so.
   | silent    // It hasn't answered its reminders.
   | failing   // It has used up its retries.
+  | dropping  // Its connection never lasts until the press can go on.
   | in_doubt  // Someone has to look at what it did.
 
 // Only a `done` report makes a machine clear, and only if nothing has made it suspect since that
@@ -282,6 +283,6 @@ pub fn Machine.take_reminder(edit self) -> Reminder? { @reminder.take() }
 fn Machine.may_halt(self) -> Bool { @task is some(task) and task.may_halt() }
 
 // The first fault is the one that's reported.
-fn Machine.raise(edit self, fault: Fault) {
+pub fn Machine.raise(edit self, fault: Fault) {
   if @fault is none { @fault = fault }
 }

@@ -1,7 +1,7 @@
 // A post is a place on the carousel: a station, and the garment on the arm that's in front of it.
 import ./garment { Garment, has_arrived, is_after_work }
 import ./layout { Patience, Station }
-import ./machine { Event, Machine }
+import ./machine { Event, Fault, Machine }
 import ./notice { Notice, Refusal }
 import ./orders { Finding, Order, Outcome, Reminder, Report, Task }
 
@@ -186,6 +186,8 @@ fn record_work(edit arm: Garment?, station: Station, outcome: Outcome, heat: Dur
 pub fn Post.notify(edit self, event: Event, now: MonotonicTime, patience: Patience) {
   @machine.notify(event, now, patience)
 }
+
+pub fn Post.raise(edit self, fault: Fault) { @machine.raise(fault) }
 
 pub fn Post.drop_late_check(edit self, now: MonotonicTime) { @machine.drop_late_check(now) }
 

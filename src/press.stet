@@ -21,6 +21,8 @@ pub type Press {
   jobs: Map<Name, Frozen<Job>>,
   ids: Set<Name> = Set(),  // of the garments that are queued or aboard
   notices: List<Notice> = [],
+  // When a lost connection first held the press up, unless it has gone on since.
+  held_since: MonotonicTime? = none,
 } where posts.size >= 2
   claim @posts[@posts.size - 1].station.kind is :unload
   claim every at in 1..@posts.size { @posts[at].station.kind is not :load }
@@ -222,13 +224,16 @@ pub fn Press.next_order(edit self, now: MonotonicTime) -> (Size, Order)? {
   if @is_empty() or @is_jammed() or @drive.task is some(:turn) { return none }
 
   if @posts.find_where(post => post.needs_order()) is some(place) {
-    return (place, @posts[place].next_order(now, @patience.timeout))
+    order = @posts[place].next_order(now, @patience.timeout)
+    if order.task is not :check { @held_since = none }
+    return (place, order)
   }
 
   if @drive.task is not none { return none }
   deadline = now + @patience.timeout
   if @drive.standing is :suspect { return (@posts.size, @drive.give(:check, deadline)) }
   if not @posts.all(post => post.is_ready()) { return none }
+  @held_since = none
   (@posts.size, @drive.give(:turn, deadline))
 }
 
@@ -293,6 +298,12 @@ pub fn Press.notify(edit self, place: Size, event: Event, now: MonotonicTime) {
 
   claim if event is :jammed | :disconnected { @machine(place).standing is :suspect }
 
+  // A lost connection never jams an empty press, or one that's getting on with its work.
+  spec is_at_work = old @drive.task is some(:turn) or any post in old @posts { post.is_working() }
+  claim if event is :disconnected and (is_at_work or old @is_empty()) {
+    @is_jammed() == old @is_jammed()
+  }
+
   // On a new connection it's asked again, or halted again.
   claim if event is :connected and @machine(place).wait is not none {
     @machine(place).is_reminded()
@@ -316,7 +327,27 @@ pub fn Press.notify(edit self, place: Size, event: Event, now: MonotonicTime) {
     @drive.notify(event, now, @patience)
   }
 
+  if event is :disconnected and @is_only_checking() { @limit_holdup(place, now) }
   @announce_fault(place, fault)
+}
+
+// Whether the press would go on, if only its machines had confirmed that they're clear.
+fn Press.is_only_checking(self) -> Bool {
+  not @is_empty()
+    and not @is_jammed()
+    and @drive.task is not some(:turn)
+    and not @posts.any(post => post.is_working())
+}
+
+// A machine can answer every check, and lose each confirmation with its connection. That may hold
+// the press up only for as long as silence may.
+fn Press.limit_holdup(edit self, place: Size, now: MonotonicTime) {
+  require place <= @posts.size
+
+  since = @held_since else now
+  @held_since = since
+  if now - since < @patience.timeout * (@patience.retries + 1) { return }
+  if place == @posts.size { @drive.raise(:dropping) } else { @posts[place].raise(:dropping) }
 }
 
 // Acts on the deadlines that have passed.
@@ -421,6 +452,7 @@ pub fn Press.clear_jam(edit self, now: MonotonicTime) {
     if post.machine.wait is not none { post.machine.is_reminded() }
   }
 
+  @held_since = none
   @notices.push(:resumed)
 }
 

@@ -370,6 +370,39 @@ fn Press.reply(edit self, place: Place, reply: Reply, now: MonotonicTime) {
   if reply is :done_then_drops { @reconnect(place, now) }
 }
 
+test "lost connections hold the press up for as long as silence may, and again after a clear" {
+  var press = press_with([("a", "logo")])
+  _ = press.run(:load("a"))
+  press.answer_all_but([])
+  place = each(Place.fan, :drive)
+  for start in [1m, 2m] {
+    press.reconnect(place, at(start))
+    press.reconnect(place, at(start + 29999ms))
+    expect not press.is_jammed()
+    press.reconnect(place, at(start + 30s))
+    expect press.take_notices().last() == :jam(press.name(Int(place)), :dropping)
+    press.clear_jam(at(start + 1m))
+  }
+}
+
+test "lost connections never add up to a jam while the press gets on with its work" {
+  var press = press_with([("a", "logo"), ("b", "logo")]), minute = 0
+  while press.ending(has_operator: false) is none {
+    orders = press.orders()
+    is_work = orders.any(order => order.1 is not :check)
+    if is_work {
+      for _ in 0..5 {
+        minute += 1
+        press.reconnect(:red, at(1m * minute))
+      }
+    }
+
+    press.answer_all_but([])
+    if is_work { press.reconnect(:red, at(1m * minute)) }  // This one holds the press up.
+    expect not press.is_jammed()
+  }
+}
+
 // A habit is what a machine does in each second, over and over. Those without one work well.
 test "whatever its machines keep doing, the press finishes or calls the operator" (
   habits: Map<Place, List<Reply>>,

@@ -356,6 +356,22 @@ test "a station that's switched off as the last garment leaves doesn't jam the e
   expect press.orders().has((:white, :check))
 }
 
+test "machines that were switched off and on during a rest don't jam the press" {
+  var press = press_with([("a", "plain")])
+  _ = press.run()
+  press.add("b", "plain")
+
+  // A power cut closes no connection, so each is only found to be dead when it's next used.
+  for (place, task) in press.orders() {
+    press.reconnect(place, at(0s))
+    press.answer(place, if task is :check { :done } else { :unknown })
+  }
+
+  expect not press.is_jammed()
+  _ = press.run()
+  expect press.departures() == [:finished("a"), :finished("b")]
+}
+
 type Reply = done | says(Outcome) | nothing | done_then_drops | drops_then_done
 
 fn Press.reconnect(edit self, place: Place, now: MonotonicTime) {

@@ -171,6 +171,15 @@ pub fn Press.next_order(edit self, now: MonotonicTime) -> (Size, Order)? {
       or old @is_empty()
   }
 
+  // And then it always does, since the machine may have restarted, and work could end in doubt.
+  claim if result is some((place, order)) and order.task is not :check {
+    (old self).machine(place).standing is not :suspect and not old @is_empty()
+  }
+
+  claim if old @is_empty() and not @is_empty() {
+    every place in 0..=@posts.size { result?.0 == place or @machine(place).standing is :suspect }
+  }
+
   claim if result is some((place, order)) {
     @machine(place).wait is some(wait)
       and wait.timeouts == 0

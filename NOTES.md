@@ -41,7 +41,7 @@
 - A machine's retries start afresh at each turn and each `clear`.
 - A garment that's added in mid-step waits for the next step. An empty press doesn't turn, gives no
   orders, and doesn't jam because a machine is switched off. If a check from its last step is
-  overdue, it gives that up and redials.
+  overdue, it gives that up and redials. After a rest, each machine is checked before it gets work.
 - An order for work that's still unsent when its connection is lost is never sent. The machine is
   asked about it, and an `untouched` then counts as a failed try.
 - A garment's id can be used again once that garment has left.

@@ -14,7 +14,14 @@ pub type Fault =
 pub type Standing = suspect | unconfirmed | clear
 
 // What can happen to a machine, apart from an order or a report.
-pub type Event = time_passed | connected | disconnected | jammed | other_jammed | jam_cleared
+pub type Event =
+  | time_passed
+  | connected
+  | disconnected
+  | rested  // The press has been empty, so it may have been switched off and on unnoticed.
+  | jammed
+  | other_jammed
+  | jam_cleared
 
 pub data Wait {
   deadline: MonotonicTime,
@@ -195,12 +202,12 @@ pub fn Machine.end_doubt(edit self) -> Task? {
 pub fn Machine.notify(edit self, event: Event, now: MonotonicTime, patience: Patience) {
   // No event settles an order, and some take back a confirmation.
   claim @task == old @task and @last_number == old @last_number
-  claim if event is :disconnected | :jammed | :jam_cleared { @standing is :suspect }
+  claim if event is :disconnected | :rested | :jammed | :jam_cleared { @standing is :suspect }
 
   match event {
     :time_passed => @tick(now, patience)
     :connected => @remind()  // The order or its report may have been lost with the old connection.
-    :disconnected => { @standing = :suspect }
+    :disconnected | :rested => { @standing = :suspect }
     :jammed => @jam()
     :other_jammed => if @task is some(:turn) { @halt() }
     :jam_cleared => @resume(now, patience)

@@ -227,7 +227,7 @@ pub fn Press.next_order(edit self, now: MonotonicTime) -> (Size, Order)? {
   if @is_stopping {
     @withdraw_unloaded()
   } else if @is_empty() and not @queue.is_empty() {
-    @begin_step()
+    @end_rest(now)
   }
 
   if @is_empty() or @is_jammed() or @drive.task is some(:turn) { return none }
@@ -561,6 +561,19 @@ pub fn Press.leftovers(edit self) -> List<Notice> {
   })
 
   aboard + @queue.map(garment => Notice.unstarted(garment.id, garment.job.name))
+}
+
+// Brings the next garment to an empty press, which needs no turn for that.
+fn Press.end_rest(edit self, now: MonotonicTime) {
+  proved require @is_empty()
+  claim has_turned(old @posts, @posts) and has_taken_next(old self, self)
+  claim @drive.standing is :suspect and every post in @posts { post.machine.standing is :suspect }
+  claim has_same_wait(old @drive, @drive)
+    and every at in 0..@posts.size { has_same_wait(old @posts[at].machine, @posts[at].machine) }
+
+  @begin_step()
+  for edit post in @posts { post.notify(:rested, now, @patience) }
+  @drive.notify(:rested, now, @patience)
 }
 
 fn Press.withdraw_unloaded(edit self) {

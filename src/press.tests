@@ -106,7 +106,9 @@ test "garments leave in the queue's order, even after a rest" {
   var press = press_with([("a", "logo"), ("b", "plain")])
   _ = press.run()
   press.add("c", "plain")
-  expect press.orders().size == 7  // No confirmation from before the rest counts.
+
+  // No confirmation from before the rest counts.
+  expect press.orders() == Place.all.map(place => (place, Task.check))
   for place in Place.all { press.answer(place) }
   _ = press.run()
   expect press.departures() == [:finished("a"), :finished("b"), :finished("c")]

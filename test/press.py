@@ -6,7 +6,7 @@ import os
 import signal
 import sys
 from asyncio.subprocess import PIPE
-from contextlib import asynccontextmanager
+from contextlib import asynccontextmanager, suppress
 from pathlib import Path
 
 DEMO = Path(__file__).resolve().parent.parent / "demo"
@@ -16,7 +16,7 @@ import machinery
 
 
 @asynccontextmanager
-async def running(garments, stdout=PIPE, **options):
+async def running(garments, stdout=PIPE, stderr=None, **options):
     press = json.loads((DEMO / "press.json").read_text())
     press["timeout_ms"] = 30_000  # A busy computer mustn't look like a silent station.
     press["drive"] = "127.0.0.1:0"
@@ -26,7 +26,7 @@ async def running(garments, stdout=PIPE, **options):
     Path("press.json").write_text(json.dumps(press))
     Path("queue").write_text("".join(f"{garment} logo\n" for garment in garments))
     carousel = await asyncio.create_subprocess_exec(
-        os.environ["PROGRAM"], "press.json", "queue", stdin=PIPE, stdout=stdout
+        os.environ["PROGRAM"], "press.json", "queue", stdin=PIPE, stdout=stdout, stderr=stderr
     )
     try:
         yield carousel, machines
@@ -78,5 +78,37 @@ async def long_queue_with_unread_output():
             assert machines[color].orders == [("print", garment) for garment in garments]
 
 
-for test in [jam_and_shutdown, long_queue_with_unread_output]:
+def full_pipe():
+    read_end, write_end = os.pipe()
+    os.set_blocking(write_end, False)
+    with suppress(BlockingIOError):
+        while True:
+            os.write(write_end, b"\n" * 4096)
+    os.set_blocking(write_end, True)
+    return read_end, write_end
+
+
+async def lost_output_with_unread_errors():
+    output, stdout = os.pipe()
+    errors, stderr = full_pipe()
+    async with running("a", stdout=stdout, stderr=stderr) as (carousel, machines):
+        os.close(stdout)
+        os.close(stderr)
+        while not machines["white"].orders:
+            await asyncio.sleep(0.01)
+        os.close(output)
+
+        # Nothing can be printed now, and the shirt still has to get past the heater and out.
+        for _ in range(300):
+            if machines["unloader"].orders:
+                break
+            await asyncio.sleep(0.1)
+        assert machines["unloader"].orders == [("unload", "a")]
+        with open(errors) as unread:
+            lines = (await asyncio.to_thread(unread.read)).strip().splitlines()
+        assert await carousel.wait() == 3
+        assert lines[0].startswith("carousel: output was lost") and lines[-1] == "finished a"
+
+
+for test in [jam_and_shutdown, long_queue_with_unread_output, lost_output_with_unread_errors]:
     asyncio.run(asyncio.wait_for(test(), 120))

@@ -23,6 +23,10 @@ pub fn run(take press: Press, links: [Link]) -> RunResult {
   claim never uses Press.end_doubt except [Controller.handle]
   claim never uses Press.spoil except [Controller.handle]
 
+  // These block every task while their reader is paused, and a heater's halt can't wait for that.
+  claim never uses Log
+  claim never uses Console except [io.write_stdout]
+
   var controller = Controller { press }
   with Inbox = queue.Queue<Input>.new(inbox_size),
       Outboxes = Trays.new(links.size),

@@ -24,7 +24,7 @@ pub fn run(take press: Press, links: [Link]) -> RunResult {
   claim never uses Press.spoil except [Controller.handle]
 
   // These block every task while their reader is paused, and a heater's halt can't wait for that.
-  claim never uses Log
+  claim never uses Log except [journal.write_error]
   claim never uses Console except [io.write_stdout]
 
   var controller = Controller { press }
@@ -138,7 +138,7 @@ fn Controller.print_notices(edit self) {
 
 fn read_console() {
   io.each_stdin_line(line => mail.tell(:typed(line.utf8_lossy()))) catch e {
-    if not tasks.is_canceled() { Log.line("carousel: can't read commands: {e}") }
+    if not tasks.is_canceled() { journal.complain("can't read commands: {e}") }
   }
 
   mail.tell(:console_closed)

@@ -353,6 +353,13 @@ test "if the output is closed, what's aboard is finished and reported" with scen
   })
 }
 
+// It's written once if it's due, and then it's there to read unless that very write failed.
+fn expect_complaint(errors: Str, words: Str, is_due: Bool) {
+  writes = Stderr.write.calls.filter(call => call.args.bytes.contains(words))
+  expect writes.size == if is_due { 1 } else { 0 }
+  expect errors.contains(words) == writes.any(call => call.result is :done)
+}
+
 // Runs two shirts through the press while things fail, checks how that ends, and returns the exit
 // code. What's expected goes by which calls really failed, and not by what the program says.
 fn run_with_faults(replay: Str = "") -> Int? {
@@ -389,8 +396,8 @@ fn run_with_faults(replay: Str = "") -> Int? {
     return exit_code
   }
 
-  expect errors.contains("can't read commands") == is_input_lost
-  expect errors.contains("output was lost") == is_output_lost
+  expect_complaint(errors, "can't read commands", is_due: is_input_lost)
+  expect_complaint(errors, "output was lost", is_due: is_output_lost)
   if is_input_lost and journal.contains("jam at") {
     expect exit_code == 1
   } else if is_output_lost {
@@ -429,7 +436,9 @@ test "with its input lost, a machine that's out of reach ends the run" with scen
 
 test "with both of its outputs lost, it still empties the press" with scenarios {
   // The third write tells of the first load, so the second shirt is never started.
-  faults = "error(Stdout.write_unbuffered, 3, failed(other)), error(Stderr.write, 1, failed(other))"
+  lost_output = "error(Stdout.write_unbuffered, 3, failed(other))"
+  call = each(1, 2)  // the complaint about that, or the lines that were lost
+  faults = "{lost_output}, error(Stderr.write, {call}, failed(other))"
   with_files(() => {
     expect run_with_faults(replay: faults) == 3 and Floor.read().good == ["logo1"]
   })

@@ -154,6 +154,16 @@ pub fn Machine.report(edit self, report: Report, patience: Patience) -> Task? {
 
   claim has_heard(report, old self, self)
 
+  // Each failed try is counted, and the operator is called just when the retries are used up.
+  claim if result is not none {
+    if report.outcome is :done {
+      @failures == old @failures and @fault == old @fault
+    } else {
+      @failures == old @failures + 1
+        and (@fault is not none) == (old @fault is not none or old @failures >= patience.retries)
+    }
+  }
+
   if not @awaits(report.number) { return none }
   task = @task else panic("a machine that's awaited has a task")
   @wait = none
@@ -263,6 +273,9 @@ pub fn Machine.begin_step(edit self) {
 
 // The operator has cleared the jam.
 fn Machine.resume(edit self, now: MonotonicTime, patience: Patience) {
+  // A machine that has been heard from is asked again before it's redialed.
+  claim @wait?.is_unheard == old @wait?.is_unheard
+
   if not @is_in_doubt() { @fault = none }
   @failures = 0
   @standing = :suspect

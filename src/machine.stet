@@ -66,6 +66,7 @@ pub type Machine {
 pub spec fn has_no_new_order(before: Machine, after: Machine) -> Bool {
   after.last_number == before.last_number
     and (after.task is none or after.task == before.task)
+    and (if before.standing is :suspect { after.standing is :suspect })
     and if before.needs_new_order() { after.needs_new_order() }
 }
 

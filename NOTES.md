@@ -7,6 +7,19 @@
   nothing is saved, and each run takes the arms to be empty.
 - **What if nobody knows whether a color went on,** because its station restarted mid-order? To
   print again might double it, and to reject might waste a good garment, so the operator looks.
+- **Should a station that spoils garment after garment jam the press?** It doesn't, so a printer
+  that stops halfway every time ruins the whole queue. It could jam after a few in a row.
+- **Should heat count when no flash was ordered?** A heater that jams after its `done` has no order
+  to report that on, and any heat in its answer to a check is ignored. So the garment leaves as good
+  unless the operator spoils it. Counting it would change PROTOCOL.md.
+- **Should a machine refuse a second controller?** It serves its newest connection, so two runs at
+  once both load, print and turn, and a garment can get a color twice.
+- **Should an order expire?** One that's held up in the network can start a turn during a jam, with
+  its halt right behind it. Preventing that takes a deadline in each order, or the press's guards.
+- **Should an unanswered halt be redialed sooner?** It's redialed after a whole timeout, so a heater
+  that runs on behind a dead connection may spoil its garment first. That garment is then rejected.
+- **May the operator finish a halted turn by hand?** Not today. `found drive done` is only for a turn
+  in doubt, so after `clear` the carousel would go one stop too far.
 
 ## Rules that must always hold
 1. The carousel never turns until every station has confirmed that it's clear, in this step and
@@ -28,8 +41,9 @@
 - A flash is halted when it's overdue by the timeout, or halfway from the job's flash time to its
   limit if that's sooner. A flash that stopped short resumes for the time that's left, and cooling
   starts over.
-- Half a print spoils its garment, but doesn't by itself jam the press. A spoiled garment gets no
-  more work, and rides on to the unloader.
+- Half a print spoils its garment. Like any work that stops short, it counts as a failed try, so it
+  only jams the press by itself if `retries` is 0. A spoiled garment gets no more work, and rides on
+  to the unloader.
 - Work is in doubt when a machine has forgotten a print, a flash, a turn, a load or an unload, or
   when a load or an unload stopped partway. `clear` is refused until the operator has said what
   they found.
@@ -46,5 +60,6 @@
   asked about it, and an `untouched` then counts as a failed try.
 - A garment's id can be used again once that garment has left.
 - A load that was ordered before a stop still counts as aboard, unless it never began.
-- A stop during a jam waits for the operator, however many signals come. To give up, end the input.
+- A stop during a jam waits for the operator if anything is aboard, however many signals come. To
+  give up, end the input.
 - If standard output is lost, the press stops as at a shutdown, and prints to standard error.

@@ -12,7 +12,8 @@ That plays a press whose white station jams halfway through tee-2. When you read
 type `clear`. The other three shirts are finished, and tee-2 is rejected. Ctrl-D then ends the run.
 
 ## Running a press
-The arguments are `PRESS [QUEUE]`. Start with the arms empty and the carousel at a stop.
+The arguments are `PRESS [QUEUE]`. Start with the arms empty and the carousel at a stop, and run only
+one controller at a time.
 
 PRESS is a JSON file like demo/press.json. Its `stations` are in the order that a garment passes
 them: one that loads, any that print, flash or cool, and one that unloads. A print station is named
@@ -30,7 +31,7 @@ operator types these on standard input:
 | `status` | Shows each machine, and the garment in front of it |
 | `spoil GARMENT` | During a jam, marks a garment that you can see is ruined |
 | `found MACHINE done`, `found MACHINE untouched` | Says what became of work that's in doubt. If it's half done, finish it by hand or `spoil` the garment, and say `done`. For the drive, `done` means that it reached the next stop |
-| `clear` | Resumes after a jam, once you've freed the machines |
+| `clear` | Resumes after a jam, once you've freed the machines. Leave a halted turn for the drive to finish |
 | `stop` | Stops loading, finishes what's aboard, lists the rest as `unstarted` and exits. So do SIGINT, SIGTERM and SIGHUP |
 
 When standard input ends, it finishes the whole queue and exits. Nobody can clear a jam then, so a
@@ -51,22 +52,26 @@ controller decides, from what it has been told.
   `done` or the operator finds it so. Otherwise they stay put until they're unloaded.
 - **Colors.** A station is ordered to print a garment again only if the last order is known to have
   left it untouched. No two stations have the same color.
-- **Spoiling.** A garment aboard is spoiled exactly by a report of half a print or of heat beyond
-  its job's limit, or by the operator's `spoil` during a jam. Timeouts, jams, lost connections and
-  `clear` do nothing to it. It's ordered to the rejects only if it's spoiled, and to the good ones
-  only if it isn't.
+- **Spoiling.** A garment aboard is spoiled exactly by a report of half a print, by reports on its
+  flash that add up to more than its job's limit, or by the operator's `spoil` during a jam. Heat
+  when no flash was ordered isn't counted, so that's for the operator to judge. Timeouts, jams, lost
+  connections and `clear` do nothing to it. It's ordered to the rejects only if it's spoiled, and to
+  the good ones only if it isn't.
 - **No missed work.** A station is ordered to do just what its garment's job still needs, with a
   flash for the time that's left and cooling from the start. Unless the press is jammed or turning,
   every station with work left has an order: that work, or first a check. A garment is ordered to
   the good ones only once each station of its job has been reported or found done with it, or has
   heated it for the whole flash time.
+- **Checks.** After a lost connection, a cleared jam or a spell with the press empty, a machine is
+  sent a check before it gets any work.
 - **Jams.** A machine that says it's jammed jams the press until the operator clears it, and no
   order is given meanwhile. A halt is then due for any turn, and for that station's own flash, but
   never for a print. `clear` is refused just if there's no jam, or work is still in doubt.
 - **Silence and heat.** With a garment aboard, the press always has an order to give, a deadline for
   a report, or a jam. When it's told that a deadline has passed, it asks again, halts a flash or a
   turn, or redials, and it jams once the retries are used up. A flash's first deadline is at most
-  halfway from its time to the job's limit. Time passing never jams an empty press.
+  halfway from its time to the job's limit. Time passing and lost connections never jam an empty
+  press.
 - **Stopping.** No load is ordered after a stop, and a stop is never taken back. The controller only
   stops deciding with a garment aboard at a jam that has no operator.
 - **Sending.** Only what the press decided is posted to a machine, and only to the one that it
@@ -79,8 +84,10 @@ The proofs stop at the press's decisions and the calls next to them. These parts
   includes keeping one run's tickets apart from another's.
 - That the controller wakes at each deadline, and that each order and reminder then goes out once
   and in order. So it's proved that a heater's halt is due in time, and tested that it's sent.
-- That a lost connection is noticed and made again, and that a machine which keeps failing jams the
-  press.
+- That a lost connection is noticed and made again, and that a machine which keeps failing or losing
+  its connection jams the press. So it's proved that there's always a next order or a deadline, and
+  tested that the orders get somewhere.
+- That the press goes on while nobody reads its output or its errors.
 - That the queue is kept whole, and that every garment comes out in the end, or is listed.
 
 The tests play the machinery, with jams, restarts, delays and lost lines, and fail at any order that

@@ -215,6 +215,15 @@ fn heard_since(count: Size, start: Str) -> List<Text> {
   Floor.read().heard[count..].filter(line => line.starts_with(start))
 }
 
+// The same for all but the checks, and without their tickets.
+fn orders_since(count: Size) -> List<Text> {
+  heard_since(count, "").filter(line => not line.starts_with("check")).map(line => {
+    var words = line.words().list()
+    _ = words.remove(1)
+    words.join(" ")
+  })
+}
+
 test "a jam overrules the last report of a step, if it comes right behind it" with scenarios {
   with_press(carousel => {
     on_rig((edit rig) => rig.slow_down(white, 5s))
@@ -228,6 +237,33 @@ test "a jam overrules the last report of a step, if it comes right behind it" wi
 
     wait(1m)
     expect carousel.stdout().contains("done logo1 at white") and heard_since(count, "") == []
+  })
+}
+
+test "a halted turn that's finished by hand isn't ordered again" with scenarios {
+  with_files(() => {
+    write_file("queue", "logo1 logo\nlogo2 logo\nlogo3 logo\n")
+    carousel = start_command("press.json queue")
+    wait_for_work(white, "logo1")
+    wait_for_work(rig.drive, "")
+    on_rig((edit rig) => rig.jam(red))
+    expect becomes_true(1s, () => Floor.read().is_between_stops)
+    wait(1s)
+
+    on_rig((edit rig) => {
+      rig.reach_next_stop()
+      rig.free_all()
+    })
+
+    count = Floor.read().heard.size
+    carousel.type_text("found drive done\nfound drive done\nclear\n")
+    wait_to_read(carousel, "resumed")
+    expect carousel.stdout().contains("turned\nrefused: no work is in doubt at drive\nresumed\n")
+
+    expect_ending(carousel, ["logo1", "logo2", "logo3"])
+    orders = orders_since(count)
+    expect orders[..3].sorted() == ["flash logo1 4000", "load logo3", "print logo2"]
+    expect orders[3] == "turn"
   })
 }
 

@@ -195,6 +195,31 @@ test "a jam during a turn halts the drive, and no work starts until the turn is 
   expect press.run(:print("a")) == [:turn, :print("a")]
 }
 
+test "a turn can be found done just in a jam, once it has stopped short and isn't under way" {
+  var press = press_with([("a", "logo")])
+  _ = press.run(:turn)
+  press.jam(:red)
+  expect press.end_doubt("drive", :done) fails :not_in_doubt("drive")
+  press.answer(:drive, :untouched)
+  expect press.end_doubt("drive", :done) fails :not_in_doubt("drive")
+
+  press.clear_jam(at(0s))
+  _ = press.run(:turn)
+  press.answer(:drive, :partial)
+  expect press.end_doubt("drive", :done) fails :not_in_doubt("drive")  // There's no jam.
+  _ = press.run(:turn)
+  press.jam(:red)
+  expect press.end_doubt("drive", :done) fails :not_in_doubt("drive")
+
+  // This try never began, so the carousel is still where the one before left it.
+  press.answer(:drive, :untouched)
+  expect press.end_doubt("drive", :untouched) fails :not_in_doubt("drive")
+  expect press.end_doubt("drive", :done) succeeds
+  expect press.end_doubt("drive", :done) fails :not_in_doubt("drive")
+  press.clear_jam(at(0s))
+  expect press.run(:turn) == [:print("a"), :turn]
+}
+
 test "a silent station jams the press, and its report still counts when it comes" {
   var press = busy_press()
   press.answer_all_but([:red])

@@ -49,7 +49,7 @@ data Unit {
 pub type Rig {
   units: List<Unit> = List.filled(7, Unit {}),
   arms: List<Shirt?> = List.filled(6, none),
-  is_between_stops: Bool = false,
+  pub readonly is_between_stops: Bool = false,
   pub readonly step: Int = 0,
   pub readonly heard: List<Text> = [],  // every line that has reached a machine
   pub readonly good: List<Text> = [],
@@ -162,14 +162,7 @@ fn Rig.end_work(edit self, place: Int, is_whole: Bool) {
 fn Rig.apply(edit self, place: Int, work: Work, is_whole: Bool) {
   match work.verb {
     "check" => {}
-    "turn" => {
-      @is_between_stops = not is_whole
-      if is_whole {
-        @arms.insert(0, none)
-        @arms.truncate(6)
-        @step += 1
-      }
-    }
+    "turn" => if is_whole { @reach_next_stop() } else { @is_between_stops = true }
     "load" => { @arms[0] = Shirt { id: work.shirt } }
     "unload" | "reject" => if is_whole {
       @arms[place] = none
@@ -185,6 +178,14 @@ fn Rig.apply(edit self, place: Int, work: Work, is_whole: Bool) {
       }
     }
   }
+}
+
+// The drive does this, or the operator by hand.
+pub fn Rig.reach_next_stop(edit self) {
+  @is_between_stops = false
+  @arms.insert(0, none)
+  @arms.truncate(6)
+  @step += 1
 }
 
 pub fn Rig.jam(edit self, place: Int) {

@@ -22,6 +22,7 @@ type Shift {
   cables: List<Cable> = List.filled(7, Cable {}),
   elapsed: Duration = 0s,
   journal: List<Text> = [],
+  halted_step: Int? = none,  // the last step whose turn the press has heard stop short
 }
 
 type Trouble = jam | restart | slow | balk | stall | cut | echo
@@ -82,6 +83,12 @@ fn Shift.deliver(edit self, place: Size) {
     match run.parse(line, place == rig.flash) {
       some(:jam) => @press.notify(place, :jammed, at(@elapsed))
       some(:report(report)) => {
+        if place == rig.drive
+            and report.outcome is :partial
+            and @press.drive.awaits(report.number) {
+          @halted_step = @rig.step
+        }
+
         @press.report(place, report)
         @cables[place].delivered.push(line)
       }
@@ -90,14 +97,26 @@ fn Shift.deliver(edit self, place: Size) {
   }
 }
 
-fn Shift.attend_to_jam(edit self) {
+fn Shift.attend_to_jam(edit self, pushes: Bool) {
   @rig.free_all()
   for place in 0..=rig.drive {
     if not @press.machine(place).is_in_doubt() { continue }
     for line in @rig.inspect(place, @journal.count(entry => entry == "turned")) { @type_line(line) }
   }
 
+  if pushes { @push_carousel() }
   @type_line("clear")
+}
+
+// The operator finishes a turn that has stopped short. At any other time, saying so is refused.
+fn Shift.push_carousel(edit self) {
+  if @halted_step == @rig.step and @press.drive.task is not some(:turn) {
+    @rig.reach_next_stop()
+    @type_line("found drive done")
+    @journal.push("pushed by hand")
+  }
+
+  expect @press.end_doubt("drive", :done) fails :not_in_doubt("drive")
 }
 
 fn Shift.type_line(edit self, line: Str) {
@@ -128,13 +147,16 @@ fn work_shift(seed: Int, stops: Bool) -> Shift {
     }
 
     if stops and shift.elapsed == stop_at { shift.type_line("stop") }
-    if shift.press.is_jammed() and rng.below(50) == 0 { shift.attend_to_jam() }
+    if shift.press.is_jammed() and rng.below(50) == 0 {
+      shift.attend_to_jam(pushes: rng.below(2) == 0)
+    }
+
     shift.advance()
   }
 
   shift.journal.append(shift.press.leftovers().map(console.notice_line))
   (good, rejects) = (shift.rig.good, shift.rig.rejects)
-  expect shift.rig.is_empty()
+  expect shift.rig.is_empty() and shift.journal.count(line => line == "turned") == shift.rig.step
   expect shift.garments("finished") == good and shift.garments("rejected") == rejects
   expect (good + rejects + shift.garments("unstarted")).sorted() == ids.sorted()
   expect stops or shift.garments("unstarted").is_empty()
@@ -152,7 +174,7 @@ test "the random trouble reaches every kind of jam and damage" {
   journal =
     List.filled_by(200, seed => work_shift(seed, stops: false).journal.join("\n")).join("\n")
   for text in [
-    "stuck", "doesn't answer", "keeps failing", "half printed", "overheated", "said so",
+    "stuck", "doesn't answer", "keeps failing", "half printed", "overheated", "said so", "by hand",
   ] {
     expect journal.contains(text)
   }

@@ -18,8 +18,6 @@
   its halt right behind it. Preventing that takes a deadline in each order, or the press's guards.
 - **Should an unanswered halt be redialed sooner?** It's redialed after a whole timeout, so a heater
   that runs on behind a dead connection may spoil its garment first. That garment is then rejected.
-- **May the operator finish a halted turn by hand?** Not today. `found drive done` is only for a turn
-  in doubt, so after `clear` the carousel would go one stop too far.
 
 ## Rules that must always hold
 1. The carousel never turns until every station has confirmed that it's clear, in this step and
@@ -32,6 +30,7 @@
 6. A silent station never leaves the press waiting without a word: it's asked again, and then the
    operator is called.
 7. After a shutdown begins nothing more is loaded, and what's aboard is finished.
+8. The garments move on exactly once for each turn, whoever finishes it.
 
 ## Other rules
 - At a jam, the other stations finish the orders that they have. A turn is halted, and so is the

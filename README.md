@@ -31,7 +31,8 @@ operator types these on standard input:
 | `status` | Shows each machine, and the garment in front of it |
 | `spoil GARMENT` | During a jam, marks a garment that you can see is ruined |
 | `found MACHINE done`, `found MACHINE untouched` | Says what became of work that's in doubt. If it's half done, finish it by hand or `spoil` the garment, and say `done`. For the drive, `done` means that it reached the next stop |
-| `clear` | Resumes after a jam, once you've freed the machines. Leave a halted turn for the drive to finish |
+| `found drive done` | During a jam, also says that you've pushed the carousel to the next stop. It's refused until the drive has reported `partial` on this turn, and while a turn order awaits its report |
+| `clear` | Resumes after a jam, once you've freed the machines. The drive finishes a halted turn, unless you've said that you did |
 | `stop` | Stops loading, finishes what's aboard, lists the rest as `unstarted` and exits. So do SIGINT, SIGTERM and SIGHUP |
 
 When standard input ends, it finishes the whole queue and exits. Nobody can clear a jam then, so a
@@ -49,7 +50,8 @@ controller decides, from what it has been told.
 - **Late reports.** A report on any order but the one that's awaited changes nothing, and no
   machine's order number is used twice in a run.
 - **Moving.** The garments aboard move on, by exactly one station, when the drive reports its turn
-  `done` or the operator finds it so. Otherwise they stay put until they're unloaded.
+  `done` or the operator finds it so, and only once for each turn. Otherwise they stay put until
+  they're unloaded. No station has work between a turn's `partial` and its end.
 - **Colors.** A station is ordered to print a garment again only if the last order is known to have
   left it untouched. No two stations have the same color.
 - **Spoiling.** A garment aboard is spoiled exactly by a report of half a print, by reports on its

@@ -23,6 +23,7 @@ pub type Press {
   notices: List<Notice> = [],
   // When a lost connection first held the press up, unless it has gone on since.
   held_since: MonotonicTime? = none,
+  has_partial_turn: Bool = false,  // The drive has reported `partial` on this step's turn.
 } where posts.size >= 2
   claim @posts[@posts.size - 1].station.kind is :unload
   claim every at in 1..@posts.size { @posts[at].station.kind is not :load }
@@ -36,15 +37,17 @@ pub type Press {
     }
   }
 
-  // No station is working, or has work left, while the carousel may be moving.
-  claim if @drive.task is some(:turn) {
+  // No station is working, or has work left, while the carousel may be moving or between stops.
+  claim if @drive.task is some(:turn) or @has_partial_turn {
     every post in @posts { not post.is_working() and not post.has_work() }
   }
 
   // An empty carousel doesn't turn.
-  claim if @drive.task is some(:turn) {
+  claim if @drive.task is some(:turn) or @has_partial_turn {
     any post in @posts { post.garment is not none }
   }
+
+  claim every pub method except [report, end_doubt] { @has_partial_turn == old @has_partial_turn }
 
   claim every method except [clear_jam] {
     if old @is_jammed() { @is_jammed() }
@@ -268,6 +271,13 @@ pub fn Press.report(edit self, place: Size, report: Report) {
     are_untouched_except(place, old @posts, @posts)
   }
 
+  claim @has_partial_turn
+    == if is_on_turn and report.outcome is :done | :partial {
+      report.outcome is :partial
+    } else {
+      old @has_partial_turn
+    }
+
   claim every other in 0..=@posts.size {
     other == place or has_same_wait((old self).machine(other), @machine(other))
   }
@@ -279,8 +289,9 @@ pub fn Press.report(edit self, place: Size, report: Report) {
   fault = @machine(place).fault
   if place < @posts.size {
     if @posts[place].report(report, @patience) is some(notice) { @announce(notice) }
-  } else if @drive.report(report, @patience) is some(:turn) and report.outcome is :done {
-    @complete_turn()
+  } else if @drive.report(report, @patience) is some(:turn) {
+    if report.outcome is :partial { @has_partial_turn = true }
+    if report.outcome is :done { @complete_turn() }
   }
 
   @announce_fault(place, fault)
@@ -471,13 +482,22 @@ pub fn Press.end_doubt(edit self, name: Name, finding: Finding) {
       or has_same_wait((old self).machine(place), @machine(place))
   }
 
-  // A finding is only about the work that's in doubt at the machine that it names.
-  spec is_on_turn =
-    name == drive_name and old @drive.task is some(:turn) and old @drive.is_in_doubt()
-  claim if is_on_turn and finding is :done {
-    has_turned(old @posts, @posts) and has_taken_next(old self, self) and @drive.task is none
+  // A finding is only about the work that's in doubt at the machine that it names, or a turn that
+  // has stopped short in a jam. Once a turn is found done, nobody can finish it again.
+  spec is_turn_open = if old @drive.task is some(:turn) {
+    old @drive.is_in_doubt()
   } else {
-    every at, before in old @posts {
+    old @has_partial_turn and old @is_jammed()
+  }
+
+  claim if name == drive_name and is_turn_open and finding is :done {
+    succeeds
+      and has_turned(old @posts, @posts)
+      and has_taken_next(old self, self)
+      and @drive.task is not some(:turn)
+      and not @has_partial_turn
+  } else {
+    @has_partial_turn == old @has_partial_turn and every at, before in old @posts {
       identical(@posts[at].garment, before.garment)
         or (before.station.name == name
           and before.machine.is_in_doubt()
@@ -496,9 +516,15 @@ pub fn Press.end_doubt(edit self, name: Name, finding: Finding) {
     return
   }
 
+  if name == drive_name and finding is :done and @may_turn_by_hand() { return @complete_turn() }
+
   place = @posts.find_where(post => post.station.name == name and post.machine.is_in_doubt())
     else fail Refusal.not_in_doubt(name)
   if @posts[place].end_doubt(finding) is some(notice) { @announce(notice) }
+}
+
+fn Press.may_turn_by_hand(self) -> Bool {
+  @is_jammed() and @has_partial_turn and @drive.task is not some(:turn)
 }
 
 pub fn Press.spoil(edit self, id: Name) {
@@ -671,6 +697,7 @@ spec fn Press.may_move(self) -> Bool {
 fn Press.begin_step(edit self) {
   proved require @may_move()
   claim has_turned(old @posts, @posts) and has_taken_next(old self, self)
+  claim not @has_partial_turn
 
   var moving = if @is_stopping { none } else { @queue.pop_front() }
   spec entering = moving
@@ -686,4 +713,5 @@ fn Press.begin_step(edit self) {
 
   prove moving is none  // No garment falls off the end.
   @drive.begin_step()
+  @has_partial_turn = false
 }

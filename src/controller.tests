@@ -157,6 +157,50 @@ test "a heater that runs on is halted before it spoils the shirt" with scenarios
   })
 }
 
+// The first shirt is at the flash station, and is done there. White holds up the turn, while the
+// flash station jams with its heat on. Then the operator clears that.
+fn scorch_first_shirt(carousel: HostProcess, total: Duration) {
+  wait_to_read(carousel, "turned")
+  wait_for_work(rig.drive, "")
+  on_rig((edit rig) => rig.slow_down(white, 8s))
+  wait_for_work(white, "logo2")
+  wait(5s)
+  on_rig((edit rig) => {
+    rig.jam(flash)
+    rig.scorch(total)
+  })
+
+  wait_to_read(carousel, "jam at flash: it's stuck")
+  on_rig((edit rig) => rig.free_all())
+  carousel.type_text("clear\n")
+}
+
+test "heat after a flash's report spoils the shirt, just if it goes over the limit" with scenarios {
+  total = each(8000ms, 8001ms)
+  with_press(carousel => {
+    scorch_first_shirt(carousel, total)
+    if total == 8000ms {
+      expect_ending(carousel, whole_queue)
+    } else {
+      expect_ending(carousel, whole_queue[1..], rejects: ["logo1"])
+      wait_to_read(carousel, "spoiled logo1: overheated at flash")
+    }
+
+    expect carousel.stdout().count("done logo1 at flash") == 1
+  })
+}
+
+test "heat on a shirt whose job has no limit is left to the operator" with scenarios {
+  with_files(() => {
+    write_file("queue", "plain1 plain\nlogo2 logo\n")
+    carousel = start_command("press.json queue")
+    scorch_first_shirt(carousel, 600ms)
+    wait_to_read(carousel, "jam at flash: it heated plain1 for 600 ms")
+    carousel.type_text("clear\n")
+    expect_ending(carousel, ["plain1", "logo2"])
+  })
+}
+
 test "a station that restarts in mid-print has the operator look" with scenarios {
   with_press(carousel => {
     wait_for_work(red, "logo2")

@@ -307,6 +307,33 @@ test "a garment that's ruined as it's loaded or unloaded can be rejected" {
   expect departures.size == 6 and departures.has(:rejected(id, :seen_by_operator))
 }
 
+// Returns a press whose garment has just come to the flash station, which has been sent a check.
+fn press_checking_flash(job: Name) -> Press {
+  var press = press_with([("a", job)])
+  for _ in 0..2 {
+    _ = press.run(:turn)
+    press.answer(:drive)
+  }
+
+  press.reconnect(:flash, at(0s))
+  expect press.orders().has((:flash, :check))
+  press.answer_all_but([:flash])
+  _ = press.take_notices()
+  press
+}
+
+test "a check's heat counts once toward the flash, however often it's reported" {
+  var press = press_checking_flash("logo")
+  for _ in 0..2 { press.answer(:flash, :done, 1500ms) }
+  expect press.take_notices() == [] and press.orders() == [(:flash, :flash("a", 2500ms))]
+}
+
+test "a check's heat can be the whole flash" {
+  var press = press_checking_flash("logo")
+  for _ in 0..2 { press.answer(:flash, :done, 8s) }
+  expect press.take_notices() == [:worked("a", "flash")] and press.orders() == [(:drive, :turn)]
+}
+
 test "a rejected garment's id can be used again" {
   var press = busy_press()
   press.answer(:white, :partial)

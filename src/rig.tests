@@ -27,7 +27,7 @@ fn Shirt.is_complete(self) -> Bool {
   if @id.starts_with("logo") {
     @colors == ["white", "red"] and @heat >= 4s and @is_cool
   } else {
-    @colors == ["red"] and @heat == 0s
+    @colors == ["red"]
   }
 }
 
@@ -50,6 +50,7 @@ pub type Rig {
   units: List<Unit> = List.filled(7, Unit {}),
   arms: List<Shirt?> = List.filled(6, none),
   pub readonly is_between_stops: Bool = false,
+  stray_heat: Duration = 0s,  // what the flash station has still to report, outside any order
   pub readonly step: Int = 0,
   pub readonly heard: List<Text> = [],  // every line that has reached a machine
   pub readonly good: List<Text> = [],
@@ -78,8 +79,12 @@ pub fn Rig.receive(edit self, place: Int, line: Str) {
   if @units[place].is_jammed { return @units[place].said.push("jam") }
   if verb == "ask" or verb == "halt" { return @answer(place, ticket, halts: verb == "halt") }
 
+  if verb == "check" and @units[place].ticket == ticket {
+    return @answer(place, ticket, halts: false)
+  }
+
   expect @units[place].work is none  // A machine has one order at a time.
-  expect verb == "check" or @units[place].ticket != ticket
+  expect @units[place].ticket != ticket
   shirt = words.get(2) else ""
   if verb != "check" { @check_order(place, verb, shirt) }
 
@@ -114,6 +119,7 @@ fn Rig.check_order(self, place: Int, verb: Str, id: Str) {
   shirt = @arms[place] else panic("{verb} at an empty arm")
   expect shirt.id == id and shirt.is_ruined() == (verb == "reject")
   if verb == "print" { expect not shirt.colors.has(names[place]) }
+  if verb == "flash" { expect id.starts_with("logo") }
   if verb == "unload" { expect shirt.is_complete() }
 }
 
@@ -151,8 +157,14 @@ fn Rig.end_work(edit self, place: Int, is_whole: Bool) {
 
   if outcome != "untouched" { @apply(place, work, is_whole) }
 
+  time_on = if place == flash and work.verb == "check" {
+    replace(edit @stray_heat, 0s)
+  } else {
+    work.elapsed
+  }
+
   edit unit = @units[place]
-  heat = if place == flash and outcome != "untouched" { " {work.elapsed.ms()}" } else { "" }
+  heat = if place == flash and outcome != "untouched" { " {time_on.ms()}" } else { "" }
   report = "{outcome} {unit.ticket else panic("work has a ticket")}{heat}"
   unit.report = report
   unit.said.push(report)
@@ -191,6 +203,13 @@ pub fn Rig.reach_next_stop(edit self) {
 pub fn Rig.jam(edit self, place: Int) {
   @units[place].is_jammed = true
   @units[place].said.push("jam")
+}
+
+// The flash station's heat stays on with no order, until its shirt has had that much in all.
+pub fn Rig.scorch(edit self, total: Duration) {
+  edit shirt = @arms[flash] else panic("there's no shirt to scorch")
+  @stray_heat += total - shirt.heat
+  shirt.heat = total
 }
 
 pub fn Rig.free_all(edit self) {

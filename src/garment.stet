@@ -148,3 +148,23 @@ pub spec fn is_after_work(
     and (left.damage is not none) == (given.damage is not none or is_half_printed or is_overheated)
     and left.is_done == (given.is_done or outcome is :done or is_dry)
 }
+
+// What's on an arm once it has had that much heat with no order. The heat counts toward the job's
+// limit, if it has one, and toward a flash that's owed there.
+pub spec fn is_after_heat(
+  before: Garment?,
+  after: Garment?,
+  station: Station,
+  heat: Duration,
+) -> Bool {
+  given = before else return after is none
+  left = after else return false
+
+  limit = Duration.from_ms(given.job.heat_limit_ms)
+  is_dry = given.is_owed_work(station) and left.heat >= Duration.from_ms(given.job.flash_ms)
+  left.id == given.id
+    and identical(left.job, given.job)
+    and left.heat == given.heat + heat
+    and (left.damage is not none) == (given.damage is not none or 0s < limit < left.heat)
+    and left.is_done == (given.is_done or is_dry)
+}

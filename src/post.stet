@@ -1,5 +1,5 @@
 // A post is a place on the carousel: a station, and the garment on the arm that's in front of it.
-import ./garment { Garment, has_arrived, is_after_work }
+import ./garment { Garment, has_arrived, is_after_heat, is_after_work }
 import ./layout { Patience, Station }
 import ./machine { Event, Fault, Machine }
 import ./notice { Notice, Refusal }
@@ -103,15 +103,22 @@ pub fn Post.report(edit self, report: Report, patience: Patience) -> Notice? {
   record_work(edit @garment, @station, report.outcome, report.heat)
 }
 
-// Only a report that says how the station's present work ended does anything to the garment.
+// A report only does something to the garment if it says how the station's present work ended, or
+// is a flash station's answer to its present check. So all reported heat counts, and counts once.
 pub spec fn has_taken_report(before: Post, after: Post, report: Report) -> Bool {
   if before.is_working()
       and before.machine.awaits(report.number)
       and report.outcome is not :unknown {
     is_after_work(before.garment, after.garment, before.station.kind, report.outcome, report.heat)
+  } else if before.is_checking_heat() and before.machine.awaits(report.number) {
+    is_after_heat(before.garment, after.garment, before.station, report.heat)
   } else {
     identical(after.garment, before.garment)
   }
+}
+
+spec fn Post.is_checking_heat(self) -> Bool {
+  @station.kind is :flash and @machine.task is some(:check)
 }
 
 // The operator's finding stands in for the report that was in doubt.

@@ -9,9 +9,6 @@
   print again might double it, and to reject might waste a good garment, so the operator looks.
 - **Should a station that spoils garment after garment jam the press?** It doesn't, so a printer
   that stops halfway every time ruins the whole queue. It could jam after a few in a row.
-- **Should heat count when no flash was ordered?** A heater that jams after its `done` has no order
-  to report that on, and any heat in its answer to a check is ignored. So the garment leaves as good
-  unless the operator spoils it. Counting it would change PROTOCOL.md.
 - **Should a machine refuse a second controller?** It serves its newest connection, so two runs at
   once both load, print and turn, and a garment can get a color twice.
 - **Should an order expire?** One that's held up in the network can start a turn during a jam, with
@@ -31,12 +28,16 @@
    operator is called.
 7. After a shutdown begins nothing more is loaded, and what's aboard is finished.
 8. The garments move on exactly once for each turn, whoever finishes it.
+9. Reported heat counts once, and a garment over its limit never leaves as good.
 
 ## Other rules
 - At a jam, the other stations finish the orders that they have. A turn is halted, and so is the
   jammed station's own flash. A lost connection doesn't halt a turn.
 - Heat is what the flash station says it measured, so a late report alone never spoils a garment.
   Heat that's exactly at the limit is fine.
+  A flash that the operator finds `done` adds none, and heat that a station forgets is never counted.
+- `it heated GARMENT` is printed even if that station is jammed already, and gives the heat of that
+  one answer. A check whose heat completes a flash prints `done GARMENT at STATION`.
 - A flash is halted when it's overdue by the timeout, or halfway from the job's flash time to its
   limit if that's sooner. A flash that stopped short resumes for the time that's left, and cooling
   starts over.

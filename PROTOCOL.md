@@ -8,7 +8,7 @@ A machine has one order at a time. TICKET is a word that names the order, and a 
 
 | Order | What to do |
 |-|-|
-| `check TICKET` | Nothing. Just report `done`. It may be repeated |
+| `check TICKET` | Nothing. Just report `done`. It may be repeated, and then gets the same answer |
 | `load TICKET GARMENT` | Put the garment on the arm |
 | `print TICKET GARMENT` | Print your color |
 | `flash TICKET GARMENT MS` | Heat it for that many milliseconds |
@@ -36,7 +36,10 @@ Send a report only when you're **clear**: stopped, out of the arms' way, and wit
 | `jam` | You aren't clear, and need a person. Send it at any time |
 
 A flash station adds to `done` and `partial` the milliseconds that its heat was really on for that
-order, including any time that it was stuck: `partial TICKET 9250`, or `done TICKET 0` for a check.
+order, including any time that it was stuck: `partial TICKET 9250`. Its answer to a check gives
+all the heat that no earlier report gave, as when it jammed with its heat on after a `done`. That's
+usually `done TICKET 0`. A repeated check gets the same answer, which counts once, so any heat since
+then waits for the next check.
 
 ## What a machine has to keep to
 - **Remember your latest order and its report.** If you're asked about another ticket, that order

@@ -35,6 +35,11 @@ operator types these on standard input:
 | `clear` | Resumes after a jam, once you've freed the machines. The drive finishes a halted turn, unless you've said that you did |
 | `stop` | Stops loading, finishes what's aboard, lists the rest as `unstarted` and exits. So do SIGINT, SIGTERM and SIGHUP |
 
+Heat that a flash station reports with no order counts for the garment that `status` shows there,
+whether or not its job uses that station. So heat between two stops may be charged to the wrong
+garment, or to none. If the job has no `heat_limit_ms`, or it's 0, the press jams with
+`it heated GARMENT for MS ms`. Look at the garment, and then `spoil` it or just `clear`.
+
 When standard input ends, it finishes the whole queue and exits. Nobody can clear a jam then, so a
 jam ends the run, and the garments aboard are listed as `stranded`.
 
@@ -54,11 +59,13 @@ controller decides, from what it has been told.
   they're unloaded. No station has work between a turn's `partial` and its end.
 - **Colors.** A station is ordered to print a garment again only if the last order is known to have
   left it untouched. No two stations have the same color.
-- **Spoiling.** A garment aboard is spoiled exactly by a report of half a print, by reports on its
-  flash that add up to more than its job's limit, or by the operator's `spoil` during a jam. Heat
-  when no flash was ordered isn't counted, so that's for the operator to judge. Timeouts, jams, lost
-  connections and `clear` do nothing to it. It's ordered to the rejects only if it's spoiled, and to
-  the good ones only if it isn't.
+- **Spoiling.** A garment aboard is spoiled exactly by a report of half a print, by reported heat at
+  one station that adds up to more than its job's limit, or by the operator's `spoil` during a jam.
+  Timeouts, jams, lost connections and `clear` do nothing to it. It's ordered to the rejects only if
+  it's spoiled, and to the good ones only if it isn't.
+- **Stray heat.** The heat in a flash station's answer to a check is added once to the garment
+  that's there, and counts toward a flash that it's owed. If that garment is good and its job has no
+  limit, the press jams.
 - **No missed work.** A station is ordered to do just what its garment's job still needs, with a
   flash for the time that's left and cooling from the start. Unless the press is jammed or turning,
   every station with work left has an order: that work, or first a check. A garment is ordered to

@@ -14,7 +14,7 @@ pub type Garment {
   // The stations that have reported its work as done, or have heated it for the whole flash time.
   pub readonly worked_at: ProofOnly<List<Name>> = proof_only([]),
 } where heat >= 0s
-  claim if @heat > Duration.from_ms(@job.heat_limit_ms) { @damage is not none }
+  claim if 0s < Duration.from_ms(@job.heat_limit_ms) < @heat { @damage is not none }
 
   // Damage is never undone.
   claim every method {
@@ -26,6 +26,8 @@ pub fn Garment.new(id: Name, take job: Frozen<Job>) -> Garment { Garment { id, j
 pub fn Garment.flash_time(self) -> Duration { Duration.from_ms(@job.flash_ms) }
 
 pub fn Garment.heat_limit(self) -> Duration { Duration.from_ms(@job.heat_limit_ms) }
+
+pub fn Garment.has_heat_limit(self) -> Bool { @job.heat_limit_ms > 0 }
 
 // Every garment is loaded and unloaded. In between, a good one gets its job's work and no other.
 pub spec fn Garment.is_owed_work(self, station: Station) -> Bool {
@@ -107,6 +109,20 @@ pub fn Garment.record(edit self, station: Station, outcome: Outcome, heat: Durat
   }
 }
 
+// Takes in heat that the flash station gave it with no order.
+pub fn Garment.absorb(edit self, station: Station, heat: Duration) {
+  require heat >= 0s
+
+  total = @heat + heat
+  if @needs(station) and total >= @flash_time() {
+    @is_done = true
+    @worked_at = proof_only(@worked_at + [station.name])
+  }
+
+  if @has_heat_limit() and total > @heat_limit() { @spoil(:overheated(station.name)) }
+  @heat = total
+}
+
 // The first damage is the one that's reported.
 pub fn Garment.spoil(edit self, take damage: Damage) {
   if @damage is none { @damage = damage }
@@ -140,7 +156,7 @@ pub spec fn is_after_work(
 
   total_heat = if kind is :flash { given.heat + heat } else { given.heat }
   is_half_printed = kind is :print and outcome is :partial
-  is_overheated = total_heat > Duration.from_ms(given.job.heat_limit_ms)
+  is_overheated = kind is :flash and total_heat > Duration.from_ms(given.job.heat_limit_ms)
   is_dry = kind is :flash and total_heat >= Duration.from_ms(given.job.flash_ms)
   left.id == given.id
     and identical(left.job, given.job)

@@ -40,6 +40,14 @@ test "heat adds up over the tries, and only spoils beyond the limit" {
   expect garment.damage == damage
 }
 
+test "heat counts toward the limit of a job that doesn't use the station" {
+  var garment = shirt(Job { ..plain, heat_limit_ms: 1000 })
+  garment.absorb(flash, 1000ms)
+  expect not garment.is_spoiled() and not garment.is_done
+  garment.absorb(flash, 1ms)
+  expect garment.damage == :overheated("flash")
+}
+
 test "the next flash station starts afresh" {
   var garment = shirt(logo)
   garment.record(flash, :done, 7s)

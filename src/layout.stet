@@ -22,7 +22,7 @@ pub data Job {
   name: Name,
   stations: List<Name>,     // the stations that work on its garments, in the carousel's order
   flash_ms: Size = 0,       // how long each flash station heats a garment
-  heat_limit_ms: Size = 0,  // more heat than this at one station spoils a garment
+  heat_limit_ms: Size = 0,  // more heat than this at one station spoils a garment, unless it's 0
   cool_ms: Size = 0,        // how long each cool station takes
 }
 

@@ -1,13 +1,14 @@
 // What the controller knows about one machine: its order, whether it's clear, and what's wrong.
-import ./layout { Patience }
+import ./layout { Name, Patience }
 import ./orders { Order, Reminder, Report, Task, needs_inspection }
 
 pub type Fault =
-  | jammed    // It said so.
-  | silent    // It hasn't answered its reminders.
-  | failing   // It has used up its retries.
-  | dropping  // Its connection never lasts until the press can go on.
-  | in_doubt  // Someone has to look at what it did.
+  | jammed                           // It said so.
+  | silent                           // It hasn't answered its reminders.
+  | failing                          // It has used up its retries.
+  | dropping                         // Its connection never lasts until the press can go on.
+  | in_doubt                         // Someone has to look at what it did.
+  | heated(garment: Name, Duration)  // That garment's job has no limit to judge the heat by.
 
 // Only a `done` report makes a machine clear, and only if nothing has made it suspect since that
 // order was given.
@@ -303,7 +304,7 @@ pub fn Machine.take_reminder(edit self) -> Reminder? { @reminder.take() }
 
 fn Machine.may_halt(self) -> Bool { @task is some(task) and task.may_halt() }
 
-// The first fault is the one that's reported.
+// The first fault is the one that's reported, unless a later one is about a garment.
 pub fn Machine.raise(edit self, fault: Fault) {
-  if @fault is none { @fault = fault }
+  if @fault is none or fault is :heated(_, _) { @fault = fault }
 }

@@ -28,7 +28,8 @@ claim every finding: Finding {
   finding.outcome == if finding is :done { Outcome.done } else { :untouched }
 }
 
-// `heat` is how long a flash station's heat was really on for that order.
+// `heat` is how long a flash station's heat was really on for that order. For a check, it's all
+// the heat that no earlier report gave.
 pub data Report { number: Int, outcome: Outcome, heat: Duration = 0s } where heat >= 0s
 
 // Each machine's orders are numbered from 1, and a retry gets a new number.

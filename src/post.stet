@@ -29,7 +29,7 @@ pub type Post {
   claim if @station.kind is :unload and @garment is not none { @has_work() }
 
   // Nothing else touches a garment.
-  claim every method except [report, end_doubt, spoil, withdraw, exchange] {
+  claim every method except [report, record_heat, end_doubt, spoil, withdraw, exchange] {
     identical(@garment, old @garment)
   }
 
@@ -98,7 +98,10 @@ pub fn Post.report(edit self, report: Report, patience: Patience) -> Notice? {
   claim has_taken_report(old self, self, report)
 
   task = try @machine.report(report, patience)
-  if task is :check { return none }
+  if task is :check {
+    return if @station.kind is :flash { @record_heat(report.heat) } else { none }
+  }
+
   if task is :print(_) and report.outcome is :untouched { @coats = proof_only(@coats - 1) }
   record_work(edit @garment, @station, report.outcome, report.heat)
 }
@@ -112,6 +115,7 @@ pub spec fn has_taken_report(before: Post, after: Post, report: Report) -> Bool 
     is_after_work(before.garment, after.garment, before.station.kind, report.outcome, report.heat)
   } else if before.is_checking_heat() and before.machine.awaits(report.number) {
     is_after_heat(before.garment, after.garment, before.station, report.heat)
+      and after.has_asked_about(report.heat)
   } else {
     identical(after.garment, before.garment)
   }
@@ -119,6 +123,30 @@ pub spec fn has_taken_report(before: Post, after: Post, report: Report) -> Bool 
 
 spec fn Post.is_checking_heat(self) -> Bool {
   @station.kind is :flash and @machine.task is some(:check)
+}
+
+// Heat on a good garment whose job has no limit is put to the operator, whatever else is wrong.
+spec fn Post.has_asked_about(self, heat: Duration) -> Bool {
+  garment = @garment else return true
+  if heat > 0s and garment.damage is none and garment.job.heat_limit_ms == 0 {
+    @machine.fault == :heated(garment.id, heat)
+  }
+}
+
+// Takes in the heat that a flash station has given in its answer to a check.
+fn Post.record_heat(edit self, heat: Duration) -> Notice? {
+  require heat >= 0s
+  proved require @station.kind is :flash and @machine.task is none
+
+  edit garment = @garment else return none
+  (was_spoiled, was_done) = (garment.is_spoiled(), garment.is_done)
+  garment.absorb(@station, heat)
+  if garment.damage is some(damage) {
+    return if was_spoiled { none } else { :spoiled(garment.id, damage) }
+  }
+
+  if heat > 0s and not garment.has_heat_limit() { @machine.raise(:heated(garment.id, heat)) }
+  if garment.is_done and not was_done { :worked(garment.id, @station.name) } else { none }
 }
 
 // The operator's finding stands in for the report that was in doubt.

@@ -334,6 +334,33 @@ test "a check's heat can be the whole flash" {
   expect press.take_notices() == [:worked("a", "flash")] and press.orders() == [(:drive, :turn)]
 }
 
+test "heat on a garment with no limit is announced, even if the station is already jammed" {
+  var press = press_checking_flash("plain")
+  if each(false, true) { press.jam(:flash) }
+  press.answer(:flash, :done, 600ms)
+  expect press.take_notices().last() == :jam("flash", :heated("a", 600ms))
+
+  spoils = each(false, true)
+  if spoils { press.spoil("a") }
+  press.clear_jam(at(1m))
+  _ = press.run()
+  expect press.departures()
+    == [if spoils { :rejected("a", :seen_by_operator) } else { :finished("a") }]
+}
+
+test "heat on a spoiled garment or an empty arm calls nobody" {
+  var press = press_checking_flash("plain")
+  press.jam(:red)
+  press.spoil("a")
+  press.clear_jam(at(1m))
+  press.answer(:flash, :done, 600ms)
+  _ = press.run(:turn)
+  press.answer(:drive)
+  expect press.orders().has((:flash, :check))
+  press.answer(:flash, :done, 600ms)
+  expect not press.is_jammed()
+}
+
 test "a rejected garment's id can be used again" {
   var press = busy_press()
   press.answer(:white, :partial)

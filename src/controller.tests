@@ -201,6 +201,23 @@ test "heat on a shirt whose job has no limit is left to the operator" with scena
   })
 }
 
+test "a station that spoils three shirts in a row jams the press" with scenarios {
+  botched: List<Text> = ["logo1", "logo2", "logo4", "logo5", "logo7"]
+  jobs = List.filled_by(8, at => if at == 5 { "plain" } else { "logo" })
+  with_files(() => {
+    write_file("queue", List.filled_by(8, at => "{jobs[at]}{at + 1} {jobs[at]}").join("\n"))
+    on_rig((edit rig) => rig.botch(white, botched))
+    carousel = start_command("press.json queue")
+    jam = "jam at white: it keeps spoiling garments"
+    wait_to_read(carousel, jam)
+    expect carousel.stdout().contains("spoiled logo7: half printed at white\n{jam}\n")
+
+    carousel.type_text("clear\n")
+    expect_ending(carousel, ["logo3", "plain6", "logo8"], rejects: botched)
+    expect carousel.stdout().count("jam at") == 1
+  })
+}
+
 test "a station that restarts in mid-print has the operator look" with scenarios {
   with_press(carousel => {
     wait_for_work(red, "logo2")

@@ -43,6 +43,7 @@ data Unit {
   delay: Duration = 0s,  // how much too long its next work takes
   balks: Int = 0,        // how many more orders it will leave untouched
   confirmed_step: Int = -1,
+  botches: List<Text> = [],  // the shirts that it gives up on halfway
   said: List<Text> = [],
 }
 
@@ -141,6 +142,11 @@ pub fn Rig.pass(edit self, time: Duration) {
     edit unit = @units[place]
     edit work = unit.work else continue
     if not unit.is_jammed or work.verb == "flash" { work.elapsed += time }
+    if unit.botches.has(work.shirt) and work.elapsed > approach {
+      @end_work(place, is_whole: false)
+      continue
+    }
+
     if not unit.is_jammed and work.elapsed >= work.length { @end_work(place, is_whole: true) }
   }
 }
@@ -222,6 +228,8 @@ pub fn Rig.free_all(edit self) {
 pub fn Rig.slow_down(edit self, place: Int, delay: Duration) { @units[place].delay = delay }
 
 pub fn Rig.balk(edit self, place: Int, orders: Int) { @units[place].balks = orders }
+
+pub fn Rig.botch(edit self, place: Int, ids: [Text]) { @units[place].botches = ids }
 
 pub fn Rig.say(edit self, place: Int, line: Str) { @units[place].said.push(line) }
 

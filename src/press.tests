@@ -1,3 +1,4 @@
+import ./console
 import ./orders { Outcome, Task }
 import ./samples { at, small_layout }
 
@@ -516,5 +517,61 @@ test "whatever its machines keep doing, the press finishes or calls the operator
     }
 
     second += 1
+  }
+}
+
+type Fate =
+  | skipped  // It's plain, so neither white nor the flash works on it.
+  | good
+  | half_printed
+  | overheated
+  // Its flash is reported as fine, and the check after a lost connection tells the rest.
+  | scorched
+
+// Takes a garment round, clears each jam, and returns the lines that told of those.
+fn Press.take_round(edit self, fate: Fate) -> List<Text> {
+  @add("a", if fate is :skipped { "plain" } else { "logo" })
+  loop {
+    if @is_jammed() { @clear_jam(at(0s)) }
+    orders = @orders()
+    if orders.is_empty() { break }
+    for (place, task) in orders {
+      match (place, task, fate) {
+        (:white, :print(_), :half_printed) => @answer(place, :partial)
+        (:flash, :flash(_, _), :overheated) => @answer(place, :done, 9s)
+        (:flash, :flash(_, _), :scorched) => {
+          @answer(place, :done, 4s)
+          @reconnect(place, at(0s))
+        }
+        (:flash, :check, :scorched) =>
+          @answer(place, :done, if @posts[2].garment?.is_done == true { 5s } else { 0s })
+        else => @answer(place)
+      }
+    }
+  }
+
+  @take_notices().map(console.notice_line).filter(line => line.starts_with("jam"))
+}
+
+test "the press jams just when one station has spoiled too many garments in a row" (
+  fates: List<Fate>,
+) {
+  var press = press_with([]), at_white = 0, at_flash = 0
+  for fate in fates {
+    (at_white, at_flash) = match fate {
+      :skipped => (at_white, at_flash)
+      :good => (0, 0)
+      :half_printed => (at_white + 1, at_flash)
+      :overheated | :scorched => (0, at_flash + 1)
+    }
+
+    jams = press.take_round(fate)
+    if max(at_white, at_flash) < 3 {
+      expect jams == []
+    } else {
+      expect jams
+        == ["jam at {if at_white == 3 { "white" } else { "flash" }}: it keeps spoiling garments"]
+      (at_white, at_flash) = (0, 0)
+    }
   }
 }

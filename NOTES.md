@@ -7,8 +7,6 @@
   nothing is saved, and each run takes the arms to be empty.
 - **What if nobody knows whether a color went on,** because its station restarted mid-order? To
   print again might double it, and to reject might waste a good garment, so the operator looks.
-- **Should a station that spoils garment after garment jam the press?** It doesn't, so a printer
-  that stops halfway every time ruins the whole queue. It could jam after a few in a row.
 - **Should a machine refuse a second controller?** It serves its newest connection, so two runs at
   once both load, print and turn, and a garment can get a color twice.
 - **Should an order expire?** One that's held up in the network can start a turn during a jam, with
@@ -29,6 +27,7 @@
 7. After a shutdown begins nothing more is loaded, and what's aboard is finished.
 8. The garments move on exactly once for each turn, whoever finishes it.
 9. Reported heat counts once, and a garment over its limit never leaves as good.
+10. No station spoils more than `spoil_limit` garments in a row without a jam.
 
 ## Other rules
 - At a jam, the other stations finish the orders that they have. A turn is halted, and so is the
@@ -42,8 +41,12 @@
   limit if that's sooner. A flash that stopped short resumes for the time that's left, and cooling
   starts over.
 - Half a print spoils its garment. Like any work that stops short, it counts as a failed try, so it
-  only jams the press by itself if `retries` is 0. A spoiled garment gets no more work, and rides on
-  to the unloader.
+  only jams the press by itself if `retries` is 0 or `spoil_limit` is 1. A spoiled garment gets no
+  more work, and rides on to the unloader.
+- A garment that's reported `done`, and then overheated by a check's heat, adds to that station's
+  spoiled garments in a row, and doesn't start the count afresh. Skipped garments, empty arms and
+  `spoil` leave it alone. If one report uses up both `retries` and `spoil_limit`, the jam says
+  "it keeps failing".
 - Work is in doubt when a machine has forgotten a print, a flash, a turn, a load or an unload, or
   when a load or an unload stopped partway. `clear` is refused until the operator has said what
   they found.

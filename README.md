@@ -20,7 +20,9 @@ them: one that loads, any that print, flash or cool, and one that unloads. A pri
 for its color. Each station, and the `drive`, has a TCP address, and speaks [PROTOCOL.md](PROTOCOL.md).
 A job lists the stations that work on its garments, with `flash_ms`, `heat_limit_ms` and `cool_ms`
 if it needs them. `timeout_ms` (10,000) is how late a report may be, and `retries` (2) is how often
-a machine is asked or tried again before the press jams.
+a machine is asked or tried again before the press jams. It also jams when one station's reports
+have spoiled `spoil_limit` (3) garments in a row. That count starts afresh when the station does a
+garment well, and at each `clear`.
 
 QUEUE has a garment's id and its job on each line. What happens is printed a line at a time, and the
 operator types these on standard input:
@@ -66,6 +68,9 @@ controller decides, from what it has been told.
 - **Stray heat.** The heat in a flash station's answer to a check is added once to the garment
   that's there, and counts toward a flash that it's owed. If that garment is good and its job has no
   limit, the press jams.
+- **Spoiling in a row.** A station counts each garment that its reports spoil, until one leaves it
+  done and good, or a jam is cleared. The count never passes `spoil_limit`, and at that limit the
+  press is jammed. That it jams no sooner is only tested.
 - **No missed work.** A station is ordered to do just what its garment's job still needs, with a
   flash for the time that's left and cooling from the start. Unless the press is jammed or turning,
   every station with work left has an order: that work, or first a check. A garment is ordered to

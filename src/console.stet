@@ -105,6 +105,7 @@ fn describe_fault(machine: Name, fault: Fault) -> Text {
     :silent => "it doesn't answer"
     :failing => "it keeps failing"
     :dropping => "it keeps losing its connection"
+    :spoiling => "it keeps spoiling garments"
     :heated(id, heat) => "it heated {id} for {heat.ms()} ms"
     :in_doubt => "look at its work, and type: found {machine} done|untouched"
   }

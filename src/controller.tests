@@ -218,6 +218,14 @@ test "a station that spoils three shirts in a row jams the press" with scenarios
   })
 }
 
+test "the press file sets how many shirts in a row a station may spoil" with scenarios {
+  with_files(() => {
+    write_file("press.json", press_file.replace(`"jobs"`, `"spoil_limit": 1, "jobs"`))
+    on_rig((edit rig) => rig.botch(white, ["logo1"]))
+    wait_to_read(start_command("press.json queue"), "jam at white: it keeps spoiling garments")
+  })
+}
+
 test "a station that restarts in mid-print has the operator look" with scenarios {
   with_press(carousel => {
     wait_for_work(red, "logo2")

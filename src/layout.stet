@@ -28,9 +28,12 @@ pub data Job {
 
 pub Job is Json
 
+pub type SpoilLimit = Int where it >= 1
+
 pub data Patience {
-  timeout: Duration,  // how late a report may be
-  retries: Size,      // how often to ask or try again before the operator is called
+  timeout: Duration,        // how late a report may be
+  retries: Size,            // how often to ask or try again before the operator is called
+  spoil_limit: SpoilLimit,  // how many garments in a row a station may spoil before that
 }
 
 // The stations are in the order that a garment passes them, and there's an arm for each.

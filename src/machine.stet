@@ -8,6 +8,7 @@ pub type Fault =
   | failing                          // It has used up its retries.
   | dropping                         // Its connection never lasts until the press can go on.
   | in_doubt                         // Someone has to look at what it did.
+  | spoiling                         // It has spoiled too many garments in a row.
   | heated(garment: Name, Duration)  // That garment's job has no limit to judge the heat by.
 
 // Only a `done` report makes a machine clear, and only if nothing has made it suspect since that

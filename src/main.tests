@@ -1,4 +1,5 @@
 // These tests run the real main on a simulated computer.
+import sim
 import server/scenarios { CommandResult, run_command, write_file }
 
 const demo_press: Str = embed "../demo/press.json"
@@ -51,5 +52,31 @@ test "a mistake in the press file is refused" with scenarios {
     result = run_command("press.json")
     expect result.exit_code == 2 and result.stdout == ""
     expect result.stderr.contains(bad.message)
+  })
+}
+
+fn run_with_spoil_limit(value: Str) -> CommandResult {
+  write_file(
+    "press.json",
+    demo_press.replace(`"retries"`, `"spoil_limit": ` + value + `, "retries"`),
+  )
+  run_command("press.json")
+}
+
+test "the spoil limit is a whole number from 1" with scenarios {
+  sim.set_max_delay(0ms)  // The input ends before any machine has refused its connection.
+  value = each("0", "2.5", "-1", `"3"`, "null", "true", "99999999999999999999")
+  with_files(() => {
+    result = run_with_spoil_limit(value)
+    expect result.exit_code == 2 and result.stdout == "" and result.stderr.contains("spoil_limit")
+    expect run_with_spoil_limit("1") == CommandResult { exit_code: 0 }
+  })
+}
+
+test "with no jam, a turn can't be found done" with scenarios {
+  sim.set_max_delay(0ms)
+  with_files(() => {
+    expect run_command("press.json", input: "found drive done\nstop\n")
+      == CommandResult { exit_code: 0, stdout: "refused: no work is in doubt at drive\nstopping\n" }
   })
 }

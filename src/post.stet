@@ -9,6 +9,7 @@ pub type Post {
   pub readonly station: Station,
   pub readonly machine: Machine,
   pub readonly garment: Garment? = none,
+  pub readonly spoiled_in_a_row: Int = 0,
   // The print orders for this garment, less those that are known to have left it untouched.
   coats: ProofOnly<Int> = proof_only(0),
 }
@@ -31,6 +32,10 @@ pub type Post {
   // Nothing else touches a garment.
   claim every method except [report, record_heat, end_doubt, spoil, withdraw, exchange] {
     identical(@garment, old @garment)
+  }
+
+  claim every method except [report, notify, exchange] {
+    @spoiled_in_a_row == old @spoiled_in_a_row
   }
 
   // A spoiled garment is never on its way to the good ones. An unload that's in doubt has stopped.
@@ -97,13 +102,26 @@ pub fn Post.report(edit self, report: Report, patience: Patience) -> Notice? {
 
   claim has_taken_report(old self, self, report)
 
+  // Each garment that its report spoils is counted.
+  claim @spoiled_in_a_row
+    == old @spoiled_in_a_row
+      + if old @garment?.damage is none and @garment?.damage is not none { 1 } else { 0 }
+
   task = try @machine.report(report, patience)
-  if task is :check {
-    return if @station.kind is :flash { @record_heat(report.heat) } else { none }
+  if task is :check and @station.kind is not :flash { return none }
+  if task is :print(_) and report.outcome is :untouched { @coats = proof_only(@coats - 1) }
+  notice = if task is :check {
+    @record_heat(report.heat)
+  } else {
+    record_work(edit @garment, @station, report.outcome, report.heat)
   }
 
-  if task is :print(_) and report.outcome is :untouched { @coats = proof_only(@coats - 1) }
-  record_work(edit @garment, @station, report.outcome, report.heat)
+  if notice is some(:spoiled(_, _)) {
+    @spoiled_in_a_row += 1
+    if @spoiled_in_a_row >= patience.spoil_limit { @machine.raise(:spoiling) }
+  }
+
+  notice
 }
 
 // A report only does something to the garment if it says how the station's present work ended, or
@@ -219,6 +237,9 @@ fn record_work(edit arm: Garment?, station: Station, outcome: Outcome, heat: Dur
 }
 
 pub fn Post.notify(edit self, event: Event, now: MonotonicTime, patience: Patience) {
+  claim @spoiled_in_a_row == if event is :jam_cleared { 0 } else { old @spoiled_in_a_row }
+
+  if event is :jam_cleared { @spoiled_in_a_row = 0 }
   @machine.notify(event, now, patience)
 }
 
@@ -238,6 +259,17 @@ pub fn Post.exchange(edit self, take arriving: Garment?) -> Garment? {
   proved require not @is_working()
   claim @machine.needs_new_order()
   claim has_arrived(old arriving, @garment) and identical(result, old @garment)
+  claim @spoiled_in_a_row
+    == if result is some(left) and left.is_done and left.damage is none {
+      0
+    } else {
+      old @spoiled_in_a_row
+    }
+
+  // Good work only ends a run of spoiled garments now, since a check could still have told of heat.
+  if @garment is some(garment) and garment.is_done and not garment.is_spoiled() {
+    @spoiled_in_a_row = 0
+  }
 
   leaving = replace(edit @garment, arriving.map(garment => garment.moved_on()))
   @coats = proof_only(0)

@@ -42,6 +42,14 @@ pub type Press {
     every post in @posts { not post.is_working() and not post.has_work() }
   }
 
+  // A station that has spoiled its limit of garments in a row is jammed, and has no order.
+  claim every post in @posts {
+    post.spoiled_in_a_row < @patience.spoil_limit
+      or (post.spoiled_in_a_row == @patience.spoil_limit
+        and post.machine.fault is not none
+        and post.machine.task is none)
+  }
+
   // An empty carousel doesn't turn.
   claim if @drive.task is some(:turn) or @has_partial_turn {
     any post in @posts { post.garment is not none }

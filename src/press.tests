@@ -520,6 +520,17 @@ test "whatever its machines keep doing, the press finishes or calls the operator
   }
 }
 
+test "a station that's jammed already isn't announced again for spoiling" {
+  var press = press_with([])
+  for _ in 0..2 { expect press.take_round(:half_printed) == [] }
+  press.add("a", "logo")
+  _ = press.run(:print("a"))
+  press.jam(:white)
+  press.answer(:white, :partial)
+  expect press.take_notices().last_items(2)
+    == [:jam("white", :jammed), :spoiled("a", :half_printed("white"))]
+}
+
 type Fate =
   | skipped  // It's plain, so neither white nor the flash works on it.
   | good

@@ -2,7 +2,7 @@
 import json { Json }
 import settings
 import system
-import ./layout { Job, Kind, Layout, Mistake, Name, Patience, Station }
+import ./layout { Job, Kind, Layout, Mistake, Name, Patience, SpoilLimit, Station }
 
 type Timeout = Int where it > 0
 
@@ -14,6 +14,7 @@ pub data PressFile is Json {
   jobs: List<Job>,
   timeout_ms: Timeout = 10_000,
   retries: Size = 2,
+  spoil_limit: SpoilLimit = 3,
 }
 
 // `addresses` has one for each station, and then the drive's.
@@ -23,7 +24,11 @@ pub data Setup { layout: Layout, addresses: List<settings.Peer> }
 pub fn read(path: Path) -> Setup {
   file = settings.read_json<PressFile>(path)
   stations = file.stations.map(entry => Station { name: entry.name, kind: entry.kind })
-  patience = Patience { timeout: Duration.from_ms(file.timeout_ms), retries: file.retries }
+  patience = Patience {
+    timeout: Duration.from_ms(file.timeout_ms),
+    retries: file.retries,
+    spoil_limit: file.spoil_limit,
+  }
 
   var addresses = List<settings.Peer>(), seen = Set<Text>()
   for address in file.stations.map(entry => entry.address) + [file.drive] {

@@ -21,7 +21,7 @@ pub const logo = Job {
 
 pub fn shirt(job: Job) -> Garment { Garment.new("a", Frozen.of(job)) }
 
-pub const patience = Patience { timeout: 10s, retries: 2 }
+pub const patience = Patience { timeout: 10s, retries: 2, spoil_limit: 3 }
 
 // Returns the time that long after a test began.
 pub fn at(elapsed: Duration) -> MonotonicTime { MonotonicTime.distant_past() + elapsed }

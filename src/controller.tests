@@ -361,6 +361,19 @@ test "a second run doesn't use the first run's tickets" with scenarios {
   })
 }
 
+test "a second run on the press file is refused, and the first goes on" with scenarios {
+  with_press(carousel => {
+    wait_for_work(white, "logo1")
+    second = start_command("press.json queue")
+    expect second.wait_for_exit(1s) == 2
+    expect second.stdout() == "" and second.stderr().contains("already running")
+
+    // A machine would have dropped the first run's connection for a newer one.
+    expect_ending(carousel, whole_queue)
+    expect carousel.stdout().count("connected to") == 7
+  })
+}
+
 test "a station that talks nonsense is redialed" with scenarios {
   line = each("ready", "done 3", "x".repeat(2000))
   with_press(carousel => {

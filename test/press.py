@@ -5,7 +5,7 @@ import json
 import os
 import signal
 import sys
-from asyncio.subprocess import PIPE
+from asyncio.subprocess import DEVNULL, PIPE
 from contextlib import asynccontextmanager, suppress
 from pathlib import Path
 
@@ -110,5 +110,41 @@ async def lost_output_with_unread_errors():
         assert lines[0].startswith("carousel: output was lost") and lines[-1] == "finished a"
 
 
-for test in [jam_and_shutdown, long_queue_with_unread_output, lost_output_with_unread_errors]:
+async def run_idle(press_path):
+    """Runs it with nothing to do, and returns its exit code and its errors."""
+    carousel = await asyncio.create_subprocess_exec(
+        os.environ["PROGRAM"], press_path, stdin=DEVNULL, stdout=DEVNULL, stderr=PIPE
+    )
+    _, errors = await carousel.communicate()
+    return carousel.returncode, errors.decode()
+
+
+async def second_controller():
+    async with running("ab") as (carousel, machines):
+        await read_until(carousel, "turned")
+        connections = [machine.connection for machine in machines.values()]
+        text = Path("press.json").read_text()
+        Path("saved").write_text(text)
+        os.replace("saved", "press.json")
+        os.mkdir("links")
+        os.symlink("../press.json", "links/press.json")
+        for path in ["press.json", os.path.abspath("press.json"), "links/press.json"]:
+            code, errors = await run_idle(path)
+            assert code == 2 and "already running" in errors, (path, code, errors)
+
+        Path("other.json").write_text(text.replace("127.0.0.1", "127.0.0.2"))
+        assert await run_idle("other.json") == (0, "")
+        await read_until(carousel, "finished a", "finished b")
+        assert [machine.connection for machine in machines.values()] == connections
+        carousel.kill()
+        await carousel.wait()
+        assert await run_idle("press.json") == (0, "")
+
+
+for test in [
+    jam_and_shutdown,
+    long_queue_with_unread_output,
+    lost_output_with_unread_errors,
+    second_controller,
+]:
     asyncio.run(asyncio.wait_for(test(), 120))

@@ -1,6 +1,7 @@
 // These tests run the real main on a simulated computer.
+import io
 import sim
-import server/scenarios { CommandResult, run_command, write_file }
+import server/scenarios { CommandResult, HostProcess, run_command, start_command, write_file }
 
 const demo_press: Str = embed "../demo/press.json"
 
@@ -78,5 +79,35 @@ test "with no jam, a turn can't be found done" with scenarios {
   with_files(() => {
     expect run_command("press.json", input: "found drive done\nstop\n")
       == CommandResult { exit_code: 0, stdout: "refused: no work is in doubt at drive\nstopping\n" }
+  })
+}
+
+type Act = start | save_anew | end_input | kill
+
+test "whatever went before, a run starts just if no other is under way on its file" (
+  acts: [(Act, Bool); 8],
+) with scenarios {
+  with_files(() => {
+    write_file("other.json", demo_press.replace("730", "740"))
+    var runs = Map<Text, HostProcess>()
+    for (act, is_other) in acts {
+      name = if is_other { "other.json" } else { "press.json" }
+      match act {
+        :start => {
+          run = start_command(name)
+          if runs.has(name) {
+            expect run.wait_for_exit(100ms) == 2 and run.stderr().contains("already running")
+          } else {
+            expect run.wait_for_exit(100ms) is none and run.stderr() == ""
+            runs[name] = run
+          }
+        }
+        :save_anew => io.save("./{name}", io.read("./{name}"))
+        :end_input | :kill => if runs.swap_remove(name) is some(run) {
+          if act is :kill { run.signal(:kill) } else { run.close_input() }
+          expect run.wait_for_exit(1s) is not none
+        }
+      }
+    }
   })
 }

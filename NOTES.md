@@ -7,8 +7,6 @@
   nothing is saved, and each run takes the arms to be empty.
 - **What if nobody knows whether a color went on,** because its station restarted mid-order? To
   print again might double it, and to reject might waste a good garment, so the operator looks.
-- **Should a machine refuse a second controller?** It serves its newest connection, so two runs at
-  once both load, print and turn, and a garment can get a color twice.
 - **Should an order expire?** One that's held up in the network can start a turn during a jam, with
   its halt right behind it. Preventing that takes a deadline in each order, or the press's guards.
 - **Should an unanswered halt be redialed sooner?** It's redialed after a whole timeout, so a heater
@@ -66,3 +64,6 @@
 - A stop during a jam waits for the operator if anything is aboard, however many signals come. To
   give up, end the input.
 - If standard output is lost, the press stops as at a shutdown, and prints to standard error.
+- A second run is refused before its files are read, by any path or symbolic link to the press file.
+  A hard link counts as a copy. Only the user who made the lock file can lock it, so another user's
+  run warns and goes ahead, unless they've been given write access to it.

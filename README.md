@@ -12,8 +12,12 @@ That plays a press whose white station jams halfway through tee-2. When you read
 type `clear`. The other three shirts are finished, and tee-2 is rejected. Ctrl-D then ends the run.
 
 ## Running a press
-The arguments are `PRESS [QUEUE]`. Start with the arms empty and the carousel at a stop, and run only
-one controller at a time.
+The arguments are `PRESS [QUEUE]`. Start with the arms empty and the carousel at a stop.
+
+While a run lasts, another on the same press file exits with 2 and says "already running". For that
+it locks PRESS.lock, an empty file that it leaves beside the press file, and that mustn't be removed
+during a run. If it can't lock that, it warns and runs. A copy of the press file isn't noticed, so
+keep one file for each press.
 
 PRESS is a JSON file like demo/press.json. Its `stations` are in the order that a garment passes
 them: one that loads, any that print, flash or cool, and one that unloads. A print station is named
@@ -46,7 +50,8 @@ When standard input ends, it finishes the whole queue and exits. Nobody can clea
 jam ends the run, and the garments aboard are listed as `stranded`.
 
 It exits with 0 when the carousel is empty, 1 after such a jam, 2 for a mistake in its arguments or
-files, and 3 if its output was lost. It's a scheduler, and doesn't replace the press's own guards.
+files or if it's already running, and 3 if its output was lost. It's a scheduler, and doesn't
+replace the press's own guards.
 
 ## What's proved
 These hold for any layout, and for reports, events and commands in any order. They're about what the
@@ -101,6 +106,7 @@ The proofs stop at the press's decisions and the calls next to them. These parts
 - That a lost connection is noticed and made again, and that a machine which keeps failing or losing
   its connection jams the press. So it's proved that there's always a next order or a deadline, and
   tested that the orders get somewhere.
+- That the lock keeps out a second run, and is free again after a kill.
 - That the press goes on while nobody reads its output or its errors.
 - That the queue is kept whole, and that every garment comes out in the end, or is listed.
 

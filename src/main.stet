@@ -10,6 +10,7 @@ import ./layout
 import ./link { Link }
 import ./press { Press }
 import ./press_file { Setup }
+import ./press_lock
 import ./wire { Run }
 
 // Runs a carousel garment press. The operator types commands on standard input.
@@ -31,7 +32,14 @@ fn links_for(setup: Setup) -> List<Link> {
 }
 
 fn main() -> u8 {
+  // No machine is contacted by a run that has been refused the lock.
+  claim before controller.run(_, _) { press_lock.acquire returned _ }
+
   options = cli.read<Options>("carousel") catch e { return cli.report(e) }
+  lock = press_lock.acquire(options.press.path()) catch _ {
+    return io.report(2, "carousel: a controller is already running on {options.press}")
+  }
+
   setup = settings.load(() => press_file.read(cli.given<Options>().press.path())) catch e {
     return match e {
       cli.Error(wrong) => cli.report(wrong)
@@ -46,6 +54,10 @@ fn main() -> u8 {
     console.add_queue(edit press, text) catch e {
       return io.report(2, "carousel: {file}:{e.line_number}: {system.unquoted_line(e.reason)}")
     }
+  }
+
+  if lock is :unavailable(e) {
+    Log.line("carousel: warning: can't lock, so a second run would go unnoticed: {e}")
   }
 
   result = controller.run(press, links_for(setup))

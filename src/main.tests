@@ -111,3 +111,15 @@ test "whatever went before, a run starts just if no other is under way on its fi
     }
   })
 }
+
+test "if it can't lock, it warns and runs" with scenarios {
+  with_files(() => {
+    is_denied = each(false, true)
+    scenarios.main_host().edit_disk((edit disk) => {
+      if is_denied { disk.denied = ["press.json.lock"] } else { disk.has_flock = false }
+    })
+
+    result = run_command("press.json")
+    expect result.exit_code == 0 and result.stderr.contains("warning: can't lock")
+  })
+}

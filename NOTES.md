@@ -1,16 +1,7 @@
 # Notes
 
 ## Open questions about the spec
-- **Is a job's heat limit for one flash, or for the whole trip?** It's taken to be for one stay at
-  one flash station, with all the tries there added up, since a garment cools between flashes.
-- **Should the controller outlive a kill or a power cut?** The spec only speaks of a shutdown, so
-  nothing is saved, and each run takes the arms to be empty.
-- **What if nobody knows whether a color went on,** because its station restarted mid-order? To
-  print again might double it, and to reject might waste a good garment, so the operator looks.
-- **Should an order expire?** One that's held up in the network can start a turn during a jam, with
-  its halt right behind it. Preventing that takes a deadline in each order, or the press's guards.
-- **Should an unanswered halt be redialed sooner?** It's redialed after a whole timeout, so a heater
-  that runs on behind a dead connection may spoil its garment first. That garment is then rejected.
+None.
 
 ## Rules that must always hold
 1. The carousel never turns until every station has confirmed that it's clear, in this step and
@@ -28,6 +19,12 @@
 10. No station spoils more than `spoil_limit` garments in a row without a jam.
 
 ## Other rules
+- A job's heat limit is for one stay at one flash station, with all the heat there added up.
+- Nothing is saved, so nothing outlives a kill or a power cut. Each run takes the arms to be empty.
+- Orders don't expire. One that's held up in the network can start a turn during a jam, with its
+  halt right behind it.
+- An unanswered halt is redialed after a whole timeout, so a heater that runs on behind a dead
+  connection may spoil its garment first. That garment is then rejected.
 - At a jam, the other stations finish the orders that they have. A turn is halted, and so is the
   jammed station's own flash. A lost connection doesn't halt a turn.
 - Heat is what the flash station says it measured, so a late report alone never spoils a garment.
@@ -46,8 +43,8 @@
   `spoil` leave it alone. If one report uses up both `retries` and `spoil_limit`, the jam says
   "it keeps failing".
 - Work is in doubt when a machine has forgotten a print, a flash, a turn, a load or an unload, or
-  when a load or an unload stopped partway. `clear` is refused until the operator has said what
-  they found.
+  when a load or an unload stopped partway. Nobody guesses: the operator looks, and `clear` is
+  refused until they've said what they found.
 - `spoil` is refused for a garment that isn't loaded yet, or that the unloader has an order for,
   unless that load or unload is in doubt. If it's spoiled and then found `untouched`, it's still
   loaded, or unloaded to the rejects.

@@ -1,25 +1,39 @@
 # Notes
 
 ## Open questions about the spec
-None.
+- **Does `found drive untouched` mean that the carousel never left its stop?** It's taken to, like
+  the drive's own `untouched`, unless the drive has reported `partial` on this turn. So a garment
+  that's spoiled at the unloader is then rejected there. Saying it of a carousel that's between stops
+  used to be harmless, and would now set the unloader to work there.
+- **Does good work on an earlier lap end a station's run of spoiled garments?** It does, like any
+  other good work. So a station that only spoils later laps doesn't jam the press, if its good laps
+  keep coming in between.
 
 ## Rules that must always hold
 1. The carousel never turns until every station has confirmed that it's clear, in this step and
    since the last jam.
 2. A late report from an earlier step doesn't count.
-3. No garment gets a color twice, whatever is retried.
+3. A garment gets a color once for each lap that lists it, and never more, whatever is retried.
 4. A garment is rejected only if it's really spoiled, and a spoiled one never leaves as good.
 5. While the press is jammed, nothing new starts. Afterward the other garments resume where they
-   were, and miss no work.
+   were, on the same lap, and miss no work.
 6. A silent station never leaves the press waiting without a word: it's asked again, and then the
    operator is called.
-7. After a shutdown begins nothing more is loaded, and what's aboard is finished.
+7. After a shutdown begins nothing more is loaded, and what's aboard gets all of its laps.
 8. The garments move on exactly once for each turn, whoever finishes it.
 9. Reported heat counts once, and a garment over its limit never leaves as good.
 10. No station spoils more than `spoil_limit` garments in a row without a jam.
+11. Nothing is ever loaded onto an arm that holds a garment.
+12. A garment leaves as good only with all the work of every lap, in order.
+13. A run contacts only the machines that its press file names, and changes only its own locks.
 
 ## Other rules
-- A job's heat limit is for one stay at one flash station, with all the heat there added up.
+- A job's heat limit is for one stay at one flash station, with all the heat there added up. Each
+  lap is a new stay.
+- A lap's times are only checked against the job's limit if it lists a station that uses them.
+- The carousel may have left its stop from when a turn is ordered, until that's reported or found
+  `untouched`. After a `partial`, that lasts until the turn is finished.
+- A spoiled garment that rides past the loader has no `lap` line, though `status` counts that trip.
 - Nothing is saved, so nothing outlives a kill or a power cut. Each run takes the arms to be empty.
 - Orders don't expire. One that's held up in the network can start a turn during a jam, with its
   halt right behind it.
@@ -32,8 +46,8 @@ None.
   A flash that the operator finds `done` adds none, and heat that a station forgets is never counted.
 - `it heated GARMENT` is printed even if that station is jammed already, and gives the heat of that
   one answer. A check whose heat completes a flash prints `done GARMENT at STATION`.
-- A flash is halted when it's overdue by the timeout, or halfway from the job's flash time to its
-  limit if that's sooner. A flash that stopped short resumes for the time that's left, and cooling
+- A flash is halted when it's overdue by the timeout, or halfway from the lap's flash time to the
+  job's limit if that's sooner. A flash that stopped short resumes for the time that's left, and cooling
   starts over.
 - Half a print spoils its garment. Like any work that stops short, it counts as a failed try, so it
   only jams the press by itself if `retries` is 0 or `spoil_limit` is 1. A spoiled garment gets no
@@ -62,5 +76,5 @@ None.
   give up, end the input.
 - If standard output is lost, the press stops as at a shutdown, and prints to standard error.
 - A second run is refused before its files are read, by any path or symbolic link to the press file.
-  A hard link counts as a copy. Only the user who made the lock file can lock it, so another user's
-  run warns and goes ahead, unless they've been given write access to it.
+  A hard link counts as a copy. The locks are under HOME, so a run with another HOME counts as another
+  user's, and one with none warns and goes ahead.

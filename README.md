@@ -14,10 +14,13 @@ type `clear`. The other three shirts are finished, and tee-2 is rejected. Ctrl-D
 ## Running a press
 The arguments are `PRESS [QUEUE]`. Start with the arms empty and the carousel at a stop.
 
-While a run lasts, another on the same press file exits with 2 and says "already running". For that
-it locks PRESS.lock, an empty file that it leaves beside the press file, and that mustn't be removed
-during a run. If it can't lock that, it warns and runs. A copy of the press file isn't noticed, so
-keep one file for each press.
+While a run lasts, the same user's second run on that press file exits with 2 and says "already
+running". For that it locks an empty file that it leaves in ~/.local/state/carousel/locks, and that
+mustn't be removed during a run. If it can't lock that, it warns and runs. Another user's run isn't
+noticed, and nor is a copy of the press file, so keep one user and one file for each press.
+
+While it runs, it can only change files in that folder, read those and the ones on its command line,
+and contact the machines that the press file names. package.stet sets those limits.
 
 PRESS is a JSON file like demo/press.json. Its `stations` are in the order that a garment passes
 them: one that loads, any that print, flash or cool, and one that unloads. A print station is named

@@ -84,7 +84,15 @@ fn serve_rig() {
 
 fn with_files(scene: fn()) {
   files: [(Str, [u8])] = [("press.json", press_file), ("queue", queue_file)]
-  scenarios.run(main.main, autostart: false, files: files, beside: serve_rig, scene)
+  settings: [Str] = ["HOME=/home/op"]
+  scenarios.run(
+    main.main,
+    autostart: false,
+    settings: settings,
+    files: files,
+    beside: serve_rig,
+    scene,
+  )
 }
 
 fn with_press(scene: fn(HostProcess)) { with_files(() => scene(start_command("press.json queue"))) }

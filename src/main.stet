@@ -56,8 +56,9 @@ fn main() -> u8 {
     }
   }
 
-  if lock is :unavailable(e) {
-    Log.line("carousel: warning: can't lock, so a second run would go unnoticed: {e}")
+  if lock is :unavailable(reason) {
+    why = system.unquoted_line(reason)
+    Log.line("carousel: warning: can't lock, so a second run would go unnoticed: {why}")
   }
 
   result = controller.run(press, links_for(setup))

@@ -6,7 +6,8 @@ import server/scenarios { CommandResult, HostProcess, run_command, start_command
 const demo_press: Str = embed "../demo/press.json"
 
 fn with_files(scene: fn()) {
-  scenarios.run(main, autostart: false, files: [("press.json", demo_press)], scene)
+  files: [(Str, [u8])] = [("press.json", demo_press)]
+  scenarios.run(main, autostart: false, settings: ["HOME=/home/op"], files: files, scene)
 }
 
 test "with nothing to do and no operator, it ends at once" with scenarios {
@@ -116,9 +117,20 @@ test "if it can't lock, it warns and runs" with scenarios {
   with_files(() => {
     is_denied = each(false, true)
     scenarios.main_host().edit_disk((edit disk) => {
-      if is_denied { disk.denied = ["press.json.lock"] } else { disk.has_flock = false }
+      if is_denied {
+        disk.denied = ["/home/op/.local/state/carousel/locks"]
+      } else {
+        disk.has_flock = false
+      }
     })
 
+    result = run_command("press.json")
+    expect result.exit_code == 0 and result.stderr.contains("warning: can't lock")
+  })
+}
+
+test "with no home for its locks, it warns and runs" with scenarios {
+  scenarios.run(main, autostart: false, files: [("press.json", demo_press)], () => {
     result = run_command("press.json")
     expect result.exit_code == 0 and result.stderr.contains("warning: can't lock")
   })

@@ -14,6 +14,9 @@ sys.dont_write_bytecode = True
 sys.path.insert(0, str(DEMO))
 import machinery
 
+os.mkdir("home")
+os.environ["HOME"] = os.path.abspath("home")  # for the locks
+
 
 @asynccontextmanager
 async def running(garments, stdout=PIPE, stderr=None, **options):
@@ -128,7 +131,10 @@ async def second_controller():
         os.replace("saved", "press.json")
         os.mkdir("links")
         os.symlink("../press.json", "links/press.json")
-        for path in ["press.json", os.path.abspath("press.json"), "links/press.json"]:
+        os.symlink(".", "here")
+        for path in [
+            "press.json", os.path.abspath("press.json"), "links/press.json", "here/press.json"
+        ]:
             code, errors = await run_idle(path)
             assert code == 2 and "already running" in errors, (path, code, errors)
 
@@ -141,10 +147,27 @@ async def second_controller():
         assert await run_idle("press.json") == (0, "")
 
 
+async def only_its_own_locks():
+    press = Path("deep", "x" * 200, "y" * 200, "press.json")  # too long for one file's name
+    press.parent.mkdir(parents=True)
+    press.write_text(Path("press.json").read_text())
+    before = set(Path().rglob("*"))
+    assert await run_idle(str(press)) == (0, "")
+    [lock] = set(Path().rglob("*")) - before
+    assert lock.parent == Path("home/.local/state/carousel/locks")
+
+    # Not even a link that's planted there leads it to another file.
+    lock.unlink()
+    lock.symlink_to(os.path.abspath("outside"))
+    code, errors = await run_idle(str(press))
+    assert code == 0 and "can't lock" in errors and not Path("outside").exists()
+
+
 for test in [
     jam_and_shutdown,
     long_queue_with_unread_output,
     lost_output_with_unread_errors,
     second_controller,
+    only_its_own_locks,
 ]:
     asyncio.run(asyncio.wait_for(test(), 120))

@@ -1,5 +1,5 @@
 // What a garment needs at each station, and what spoils it.
-import ./layout { Job, Kind, Name, Station }
+import ./layout { Job, Kind, Lap, Name, Station }
 import ./orders { Outcome, Task }
 
 pub type Damage = half_printed(station: Name) | overheated(station: Name) | seen_by_operator
@@ -7,13 +7,14 @@ pub type Damage = half_printed(station: Name) | overheated(station: Name) | seen
 pub type Garment {
   pub readonly id: Name,
   pub readonly job: Frozen<Job>,
+  pub readonly lap_number: Int = 1,
   pub readonly damage: Damage? = none,
   // These two are about the station that it's at now.
   pub readonly is_done: Bool = false,
   pub readonly heat: Duration = 0s,
   // The stations that have reported its work as done, or have heated it for the whole flash time.
   pub readonly worked_at: ProofOnly<List<Name>> = proof_only([]),
-} where heat >= 0s
+} where heat >= 0s and 1 <= lap_number <= job.laps.size
   claim if 0s < Duration.from_ms(@job.heat_limit_ms) < @heat { @damage is not none }
 
   // Damage is never undone.
@@ -23,7 +24,13 @@ pub type Garment {
 
 pub fn Garment.new(id: Name, take job: Frozen<Job>) -> Garment { Garment { id, job } }
 
-pub fn Garment.flash_time(self) -> Duration { Duration.from_ms(@job.flash_ms) }
+pub fn Garment.lap(self) -> read Lap {
+  claim result == @job.laps[@lap_number - 1]
+
+  @job.laps[@lap_number - 1]
+}
+
+pub fn Garment.flash_time(self) -> Duration { Duration.from_ms(@lap().flash_ms) }
 
 pub fn Garment.heat_limit(self) -> Duration { Duration.from_ms(@job.heat_limit_ms) }
 
@@ -31,7 +38,7 @@ pub fn Garment.has_heat_limit(self) -> Bool { @job.heat_limit_ms > 0 }
 
 // Every garment is loaded and unloaded. In between, a good one gets its job's work and no other.
 pub spec fn Garment.is_owed_work(self, station: Station) -> Bool {
-  is_in_job = @damage is none and @job.stations.has(station.name)
+  is_in_job = @damage is none and @lap().stations.has(station.name)
   not @is_done and (station.kind is :load | :unload or is_in_job)
 }
 
@@ -42,8 +49,8 @@ pub spec fn Garment.is_right_task(self, task: Task, kind: Kind) -> Bool {
     :load(id) => id == @id and kind is :load
     :print(id) => id == @id and kind is :print
     :flash(id, time) =>
-      id == @id and kind is :flash and @heat + time == Duration.from_ms(@job.flash_ms)
-    :cool(id, time) => id == @id and kind is :cool and time == Duration.from_ms(@job.cool_ms)
+      id == @id and kind is :flash and @heat + time == Duration.from_ms(@lap().flash_ms)
+    :cool(id, time) => id == @id and kind is :cool and time == Duration.from_ms(@lap().cool_ms)
     :unload(id) => id == @id and kind is :unload and @damage is none
     :reject(id) => id == @id and kind is :unload and @damage is not none
     :check | :turn => false
@@ -51,7 +58,7 @@ pub spec fn Garment.is_right_task(self, task: Task, kind: Kind) -> Bool {
 }
 
 pub spec fn Garment.has_missed(self, station: Station) -> Bool {
-  @damage is none and @job.stations.has(station.name) and not @worked_at.has(station.name)
+  @damage is none and @lap().stations.has(station.name) and not @worked_at.has(station.name)
 }
 
 // Returns the work that's left for the station that the garment is at.
@@ -65,14 +72,14 @@ pub fn Garment.task_at(self, station: Station) -> Task? {
     :unload => if @is_spoiled() { :reject(@id) } else { :unload(@id) }
     :print => if @needs(station) { :print(@id) } else { none }
     :flash => if @needs(station) { :flash(@id, @flash_time() - @heat) } else { none }
-    :cool => if @needs(station) { :cool(@id, Duration.from_ms(@job.cool_ms)) } else { none }
+    :cool => if @needs(station) { :cool(@id, Duration.from_ms(@lap().cool_ms)) } else { none }
   }
 }
 
 pub fn Garment.is_spoiled(self) -> Bool { @damage is not none }
 
 fn Garment.needs(self, station: Station) -> Bool {
-  not @is_done and not @is_spoiled() and @job.stations.has(station.name)
+  not @is_done and not @is_spoiled() and @lap().stations.has(station.name)
 }
 
 // Takes in how the station's work on the garment ended.
@@ -92,7 +99,7 @@ pub fn Garment.record(edit self, station: Station, outcome: Outcome, heat: Durat
     @is_spoiled() or (station.kind is :flash and @heat >= @flash_time())
   }
 
-  spec is_dry = station.kind is :flash and @heat + heat >= Duration.from_ms(@job.flash_ms)
+  spec is_dry = station.kind is :flash and @heat + heat >= Duration.from_ms(@lap().flash_ms)
   @worked_at =
     proof_only(if outcome is :done or is_dry { @worked_at + [station.name] } else { @worked_at })
 
@@ -157,9 +164,10 @@ pub spec fn is_after_work(
   total_heat = if kind is :flash { given.heat + heat } else { given.heat }
   is_half_printed = kind is :print and outcome is :partial
   is_overheated = kind is :flash and total_heat > Duration.from_ms(given.job.heat_limit_ms)
-  is_dry = kind is :flash and total_heat >= Duration.from_ms(given.job.flash_ms)
+  is_dry = kind is :flash and total_heat >= Duration.from_ms(given.lap().flash_ms)
   left.id == given.id
     and identical(left.job, given.job)
+    and left.lap_number == given.lap_number
     and left.heat == total_heat
     and (left.damage is not none) == (given.damage is not none or is_half_printed or is_overheated)
     and left.is_done == (given.is_done or outcome is :done or is_dry)
@@ -177,9 +185,10 @@ pub spec fn is_after_heat(
   left = after else return false
 
   limit = Duration.from_ms(given.job.heat_limit_ms)
-  is_dry = given.is_owed_work(station) and left.heat >= Duration.from_ms(given.job.flash_ms)
+  is_dry = given.is_owed_work(station) and left.heat >= Duration.from_ms(given.lap().flash_ms)
   left.id == given.id
     and identical(left.job, given.job)
+    and left.lap_number == given.lap_number
     and left.heat == given.heat + heat
     and (left.damage is not none) == (given.damage is not none or 0s < limit < left.heat)
     and left.is_done == (given.is_done or is_dry)

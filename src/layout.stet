@@ -18,15 +18,18 @@ pub data Station { name: Name, kind: Kind }
 // The motor that turns the carousel goes by this name.
 pub const drive_name: Name = "drive"
 
-pub data Job {
-  name: Name,
-  stations: List<Name>,     // the stations that work on its garments, in the carousel's order
-  flash_ms: Size = 0,       // how long each flash station heats a garment
-  heat_limit_ms: Size = 0,  // more heat than this at one station spoils a garment, unless it's 0
-  cool_ms: Size = 0,        // how long each cool station takes
+// One trip round the carousel.
+pub data Lap {
+  stations: List<Name>,  // the stations that work on the garment, in the carousel's order
+  flash_ms: Size = 0,    // how long each flash station heats it
+  cool_ms: Size = 0,     // how long each cool station takes
 }
 
-pub Job is Json
+pub data Job {
+  name: Name,
+  laps: List<Lap>,
+  heat_limit_ms: Size = 0,  // more heat than this in one stay spoils a garment, unless it's 0
+} where laps.size >= 1
 
 pub type SpoilLimit = Int where it >= 1
 
@@ -73,27 +76,30 @@ pub fn Layout.new(
 
   for at, job in jobs {
     check(jobs[..at].all(other => other.name != job.name), "two jobs are named {job.name}")
-    check_job(job, stations) catch mistake {
-      fail Mistake { message: "job {job.name}: {mistake.message}" }
+    for index, lap in job.laps {
+      check_lap(lap, job.heat_limit_ms, stations) catch mistake {
+        which = if job.laps.size > 1 { ", lap {index + 1}" } else { "" }
+        fail Mistake { message: "job {job.name}{which}: {mistake.message}" }
+      }
     }
   }
 
   Layout { stations, jobs, patience }
 }
 
-fn check_job(job: Job, stations: [Station]) {
+fn check_lap(lap: Lap, heat_limit_ms: Size, stations: [Station]) {
   var previous = 0
-  for name in job.stations {
+  for name in lap.stations {
     at = stations.find_where(station => station.name == name)
       else fail Mistake { message: "there's no station named {name}" }
     match stations[at].kind {
       :load | :unload => fail Mistake { message: "{name} handles every garment, so leave it out" }
       :print => {}
       :flash => check(
-        0 < job.flash_ms < job.heat_limit_ms,
+        0 < lap.flash_ms < heat_limit_ms,
         "{name} needs a flash_ms above 0, and a heat_limit_ms above that",
       )
-      :cool => check(job.cool_ms > 0, "{name} needs a cool_ms above 0")
+      :cool => check(lap.cool_ms > 0, "{name} needs a cool_ms above 0")
     }
 
     check(at > previous, "{name} is repeated, or out of the carousel's order")

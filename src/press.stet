@@ -203,7 +203,7 @@ pub fn Press.next_order(edit self, now: MonotonicTime) -> (Size, Order)? {
   claim if result is some((place, order))
       and order.task is :flash(_, _)
       and @posts[place].garment is some(garment)
-      and garment.job.flash_ms < garment.job.heat_limit_ms {
+      and garment.lap().flash_ms < garment.job.heat_limit_ms {
     @machine(place).wait is some(wait)
       and wait.deadline <= now + (Duration.from_ms(garment.job.heat_limit_ms) - garment.heat)
   }
@@ -645,7 +645,8 @@ spec fn has_turned(before: [Post], after: [Post]) -> Bool {
 spec fn time_to_report(task: Task, arm: Garment?, timeout: Duration) -> Duration {
   match (task, arm) {
     (:flash(_, time), some(garment)) => {
-      margin = Duration.from_ms(garment.job.heat_limit_ms) - Duration.from_ms(garment.job.flash_ms)
+      margin =
+        Duration.from_ms(garment.job.heat_limit_ms) - Duration.from_ms(garment.lap().flash_ms)
       time + min(timeout, margin / 2)
     }
     (:cool(_, time), _) => time + timeout
@@ -692,6 +693,7 @@ spec fn is_condemned(before: Garment?, after: Garment?, id: Name) -> Bool {
     and now.id == id
     and now.is_spoiled()
     and identical(now.job, was.job)
+    and now.lap_number == was.lap_number
     and now.is_done == was.is_done
     and now.heat == was.heat
 }

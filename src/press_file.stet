@@ -2,16 +2,24 @@
 import json { Json }
 import settings
 import system
-import ./layout { Job, Kind, Layout, Mistake, Name, Patience, SpoilLimit, Station }
+import ./layout { Job, Kind, Lap, Layout, Mistake, Name, Patience, SpoilLimit, Station }
 
 type Timeout = Int where it > 0
 
 data StationEntry is Json { name: Name, kind: Kind, address: system.Setting }
 
+data JobEntry is Json {
+  name: Name,
+  stations: List<Name>,
+  flash_ms: Size = 0,
+  heat_limit_ms: Size = 0,
+  cool_ms: Size = 0,
+}
+
 pub data PressFile is Json {
   drive: system.Setting,
   stations: List<StationEntry>,
-  jobs: List<Job>,
+  jobs: List<JobEntry>,
   timeout_ms: Timeout = 10_000,
   retries: Size = 2,
   spoil_limit: SpoilLimit = 3,
@@ -42,5 +50,10 @@ pub fn read(path: Path) -> Setup {
     addresses.push(peer)
   }
 
-  Setup { layout: Layout.new(stations, file.jobs, patience), addresses }
+  Setup { layout: Layout.new(stations, file.jobs.map(read_job), patience), addresses }
+}
+
+fn read_job(entry: JobEntry) -> Job {
+  lap = Lap { stations: entry.stations, flash_ms: entry.flash_ms, cool_ms: entry.cool_ms }
+  Job { name: entry.name, laps: [lap], heat_limit_ms: entry.heat_limit_ms }
 }

@@ -1,6 +1,6 @@
 // A small press that several files of tests use.
 import ./garment { Garment }
-import ./layout { Job, Layout, Patience, Station }
+import ./layout { Job, Lap, Layout, Patience, Station }
 
 pub const loader = Station { name: "loader", kind: :load }
 pub const white = Station { name: "white", kind: :print }
@@ -9,14 +9,12 @@ pub const fan = Station { name: "fan", kind: :cool }
 pub const red = Station { name: "red", kind: :print }
 pub const unloader = Station { name: "unloader", kind: :unload }
 
-pub const plain = Job { name: "plain", stations: ["red"] }
+pub const plain = Job { name: "plain", laps: [Lap { stations: ["red"] }] }
 
 pub const logo = Job {
   name: "logo",
-  stations: ["white", "flash", "fan", "red"],
-  flash_ms: 4000,
+  laps: [Lap { stations: ["white", "flash", "fan", "red"], flash_ms: 4000, cool_ms: 3000 }],
   heat_limit_ms: 8000,
-  cool_ms: 3000,
 }
 
 pub fn shirt(job: Job) -> Garment { Garment.new("a", Frozen.of(job)) }

@@ -79,6 +79,7 @@ pub fn notice_line(notice: Notice) -> Text {
   match notice {
     :queued(id) => "queued {id}"
     :turned => "turned"
+    :lap(id, number, total) => "lap {id} {number} of {total}"
     :worked(id, station) => "done {id} at {station}"
     :spoiled(id, damage) => "spoiled {id}: {describe_damage(damage)}"
     :finished(id) => "finished {id}"

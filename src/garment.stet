@@ -12,7 +12,7 @@ pub type Garment {
   // These two are about the station that it's at now.
   pub readonly is_done: Bool = false,
   pub readonly heat: Duration = 0s,
-  // The stations that have reported its work as done, or have heated it for the whole flash time.
+  // The stations that have reported this lap's work as done, or have given the whole flash time.
   pub readonly worked_at: ProofOnly<List<Name>> = proof_only([]),
 } where heat >= 0s and 1 <= lap_number <= job.laps.size
   claim if 0s < Duration.from_ms(@job.heat_limit_ms) < @heat { @damage is not none }
@@ -36,10 +36,16 @@ pub fn Garment.heat_limit(self) -> Duration { Duration.from_ms(@job.heat_limit_m
 
 pub fn Garment.has_heat_limit(self) -> Bool { @job.heat_limit_ms > 0 }
 
-// Every garment is loaded and unloaded. In between, a good one gets its job's work and no other.
+pub fn Garment.has_laps_left(self) -> Bool { @lap_number < @job.laps.size }
+
+// A garment is loaded on its first lap, and unloaded on its last or once it's spoiled. In between,
+// a good one gets its lap's work and no other.
 pub spec fn Garment.is_owed_work(self, station: Station) -> Bool {
-  is_in_job = @damage is none and @lap().stations.has(station.name)
-  not @is_done and (station.kind is :load | :unload or is_in_job)
+  not @is_done and match station.kind {
+    :load => @lap_number == 1
+    :unload => @lap_number == @job.laps.size or @damage is not none
+    :print | :flash | :cool => @damage is none and @lap().stations.has(station.name)
+  }
 }
 
 // A flash is for the time that's left, cooling starts over, and a garment goes to the rejects
@@ -68,8 +74,9 @@ pub fn Garment.task_at(self, station: Station) -> Task? {
 
   if @is_done { return none }
   match station.kind {
-    :load => :load(@id)
-    :unload => if @is_spoiled() { :reject(@id) } else { :unload(@id) }
+    :load => if @lap_number == 1 { :load(@id) } else { none }
+    :unload if @is_spoiled() => :reject(@id)
+    :unload => if @has_laps_left() { none } else { :unload(@id) }
     :print => if @needs(station) { :print(@id) } else { none }
     :flash => if @needs(station) { :flash(@id, @flash_time() - @heat) } else { none }
     :cool => if @needs(station) { :cool(@id, Duration.from_ms(@lap().cool_ms)) } else { none }
@@ -137,6 +144,25 @@ pub fn Garment.spoil(edit self, take damage: Damage) {
 
 // Returns the garment as it arrives at the next station.
 pub fn Garment.moved_on(take self) -> Garment { Garment { ..self, is_done: false, heat: 0s } }
+
+// Returns the garment as it leaves the unloader to go round again.
+pub fn Garment.on_next_lap(take self) -> Garment {
+  proved require @has_laps_left()
+
+  Garment { ..self, lap_number: @lap_number + 1, worked_at: proof_only([]) }
+}
+
+// Whether it's the same garment, at the start of its next lap, with all of that lap's work to do.
+pub spec fn has_come_round(left: Garment, after: Garment?) -> Bool {
+  after is some(arrived)
+    and arrived.id == left.id
+    and identical(arrived.job, left.job)
+    and arrived.damage == left.damage
+    and arrived.lap_number == left.lap_number + 1
+    and not arrived.is_done
+    and arrived.heat == 0s
+    and arrived.worked_at.is_empty()
+}
 
 // Whether an arm has brought its garment to the next station as it was, with that station's work
 // still to do, or has stayed empty.

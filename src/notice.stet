@@ -6,6 +6,7 @@ import ./machine { Fault }
 pub type Notice =
   | queued(garment: Name)
   | turned
+  | lap(garment: Name, number: Int, total: Int)
   | worked(garment: Name, station: Name)
   | spoiled(garment: Name, Damage)
   | finished(garment: Name)

@@ -13,7 +13,7 @@ pub type Post {
   // The print orders for this garment, less those that are known to have left it untouched.
   coats: ProofOnly<Int> = proof_only(0),
 }
-  // No garment gets this color twice.
+  // No garment gets this color twice in one stay.
   claim 0 <= @coats <= 1
   claim if @machine.task is some(:print(_)) { @coats == 1 }
   claim if @coats == 1 {
@@ -26,8 +26,11 @@ pub type Post {
 
   claim if @garment is some(garment) and garment.is_done { not garment.has_missed(@station) }
 
-  // A garment stays at the unloader only while there's work to do on it.
-  claim if @station.kind is :unload and @garment is not none { @has_work() }
+  // A garment stays at the unloader only while there's work to do on it, or it has laps left.
+  claim if @station.kind is :unload and @garment is some(garment) { not garment.is_done }
+
+  // The loader and the unloader do no work on a garment that's passing.
+  claim if @is_working() and @station.kind is :load | :unload { @has_work() }
 
   // Nothing else touches a garment.
   claim every method except [report, record_heat, end_doubt, spoil, withdraw, exchange] {
@@ -42,6 +45,7 @@ pub type Post {
   claim if @machine.task is some(:unload(_)) {
     @station.kind is :unload
       and @garment is some(garment)
+      and not garment.has_laps_left()
       and (not garment.is_spoiled() or @machine.is_in_doubt())
   }
 
@@ -185,7 +189,7 @@ pub fn Post.end_doubt(edit self, finding: Finding) -> Notice? {
 // arm, unless the unloader is taking it away.
 pub spec fn Post.may_be_spoiled(self) -> Bool {
   @machine.is_in_doubt() or match @station.kind {
-    :load => @garment is some(garment) and garment.is_done
+    :load => @garment is some(garment) and (garment.is_done or garment.lap_number > 1)
     :unload => not @is_working()
     :print | :flash | :cool => true
   }
@@ -195,10 +199,11 @@ pub spec fn Post.may_be_spoiled(self) -> Bool {
 pub fn Post.spoil(edit self) {
   claim succeeds == old @may_be_spoiled()
 
+  is_waiting = @station.kind is :load and @has_work()
   is_leaving = @station.kind is :unload and @is_working()
   edit garment = @garment else panic("the caller found the garment here")
   if not @machine.is_in_doubt() {
-    if @station.kind is :load and not garment.is_done { fail Refusal.not_aboard(garment.id) }
+    if is_waiting { fail Refusal.not_aboard(garment.id) }
     if is_leaving { fail Refusal.being_unloaded(garment.id) }
   }
 

@@ -2,7 +2,7 @@
 // has happened, and then asks it for orders and notices.
 //
 // A machine is known by its place: each station's is its post's index, and the drive's comes next.
-import ./garment { Garment, has_arrived, is_after_work }
+import ./garment { Garment, has_arrived, has_come_round, is_after_work }
 import ./layout { Job, Layout, Name, Patience, drive_name }
 import ./machine {
   Event, Fault, Machine, has_been_chased, has_been_given, has_heard, has_no_new_order,
@@ -30,7 +30,9 @@ pub type Press {
   claim every at in 0..@posts.size - 1 { @posts[at].station.kind is not :unload }
   claim @drive.task is none | some(:check | :turn)
 
-  // No good garment has gone past a station of its job without that station's work.
+  claim every garment in @queue { garment.lap_number == 1 }
+
+  // No good garment has gone past a station of its lap without that station's work.
   claim every at, post in @posts {
     if post.garment is some(garment) {
       every passed in 0..at { not garment.has_missed(@posts[passed].station) }
@@ -208,9 +210,18 @@ pub fn Press.next_order(edit self, now: MonotonicTime) -> (Size, Order)? {
       and wait.deadline <= now + (Duration.from_ms(garment.job.heat_limit_ms) - garment.heat)
   }
 
-  // A garment only goes to the good ones with all of its job's work done.
+  // Nothing is loaded onto an arm whose garment has been loaded already, or has come round.
+  claim if result is some((place, order)) and order.task is :load(_) {
+    place == 0
+      and @posts[0].garment is some(garment)
+      and not garment.is_done
+      and garment.lap_number == 1
+  }
+
+  // A garment only goes to the good ones on its last lap, and with all of that lap's work done.
   claim if result is some((place, order)) and order.task is :unload(_) {
     @posts[place].garment is some(garment)
+      and garment.lap_number == garment.job.laps.size
       and every post in @posts[..@posts.size - 1] { not garment.has_missed(post.station) }
   }
 
@@ -632,11 +643,15 @@ fn Press.announce(edit self, take notice: Notice) {
   @notices.push(notice)
 }
 
-// No earlier confirmation counts, and no garment has skipped a station or come back to one.
+// No earlier confirmation counts, and no garment has skipped a station or come back to one. A good
+// one only begins its next lap with all the work of the last.
 spec fn has_turned(before: [Post], after: [Post]) -> Bool {
   after.size == before.size
     and (every post in after { post.machine.needs_new_order() })
-    and (before.last() is some(unloader) and unloader.garment is none)
+    and (if before.last()?.garment is some(passing) {
+      has_come_round(passing, after[0].garment)
+        and every post in before[..before.size - 1] { not passing.has_missed(post.station) }
+    })
     and every at in 1..after.size { has_arrived(before[at - 1].garment, after[at].garment) }
 }
 
@@ -654,9 +669,12 @@ spec fn time_to_report(task: Task, arm: Garment?, timeout: Duration) -> Duration
   }
 }
 
-// The first garment in the queue has come to the loader, unless the press is stopping.
+// The first garment in the queue has come to the loader, if the arm is empty and the press isn't
+// stopping.
 spec fn has_taken_next(before: Press, after: Press) -> Bool {
-  if before.is_stopping or before.queue.is_empty() {
+  if before.posts[before.posts.size - 1].garment is not none {
+    identical(after.queue, before.queue)
+  } else if before.is_stopping or before.queue.is_empty() {
     after.posts[0].garment is none and identical(after.queue, before.queue)
   } else {
     has_arrived(before.queue[0], after.posts[0].garment)
@@ -681,6 +699,7 @@ spec fn are_untouched_except(place: Int, before: [Post], after: [Post]) -> Bool 
 spec fn is_withdrawn(before: Post, after: Post) -> Bool {
   before.garment is some(garment)
     and not garment.is_done
+    and garment.lap_number == 1
     and not before.is_working()
     and after.garment is none
 }
@@ -703,13 +722,13 @@ spec fn Press.may_move(self) -> Bool {
     and every post in @posts { not post.is_working() and not post.has_work() }
 }
 
-// Moves every garment on by one post, and brings the next in the queue to the loader.
+// Moves every garment on by one post.
 fn Press.begin_step(edit self) {
   proved require @may_move()
   claim has_turned(old @posts, @posts) and has_taken_next(old self, self)
   claim not @has_partial_turn
 
-  var moving = if @is_stopping { none } else { @queue.pop_front() }
+  var moving = @next_for_loader()
   spec entering = moving
   for at, edit post in @posts {
     invariant if at == 0 {
@@ -721,7 +740,22 @@ fn Press.begin_step(edit self) {
     moving = post.exchange(moving)
   }
 
-  prove moving is none  // No garment falls off the end.
   @drive.begin_step()
   @has_partial_turn = false
+}
+
+// The unloader's arm comes to the loader. Only if it's empty can it take a garment from the queue.
+fn Press.next_for_loader(edit self) -> Garment? {
+  proved require @may_move()
+
+  passing = @posts[@posts.size - 1].garment else {
+    return if @is_stopping { none } else { @queue.pop_front() }
+  }
+
+  garment = passing.on_next_lap()
+  if not garment.is_spoiled() {
+    @notices.push(:lap(garment.id, garment.lap_number, garment.job.laps.size))
+  }
+
+  garment
 }

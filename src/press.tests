@@ -586,3 +586,131 @@ test "the press jams just when one station has spoiled too many garments in a ro
     }
   }
 }
+
+// Does every order until there have been that many turns, and gives none in the step that follows.
+fn Press.run_turns(edit self, count: Size) {
+  for _ in 0..count {
+    _ = @run(:turn)
+    @answer(:drive)
+  }
+}
+
+fn turns(count: Size) -> List<Task> { List.filled(count, Task.turn) }
+
+const all_checks: List<(Place, Task)> = Place.all[..6].map(place => (place, Task.check))
+
+test "a garment gets each lap's work, and is loaded and unloaded once" {
+  var press = press_with([("a", "dark")])
+  first: List<Task> = [:load("a"), :turn, :print("a"), :turn, :flash("a", 4s)]
+  second: List<Task> = [
+    :print("a"),
+    :turn,
+    :flash("a", 2500ms),
+    :turn,
+    :cool("a", 3s),
+    :turn,
+    :print("a"),
+    :turn,
+    :unload("a"),
+  ]
+
+  expect press.run() == first + turns(5) + second
+  expect press.departures() == [:finished("a")] and press.is_empty()
+}
+
+test "the unloader and the loader only confirm that they're clear of a passing garment" {
+  (count, place) = each<(Size, Place)>((5, :unloader), (6, :loader))
+  var press = press_with([("a", "dark")])
+  press.run_turns(count)
+  expect press.take_notices().last_items(2)
+    == if count == 6 { [:turned, :lap("a", 2, 2)] } else { [:turned, :turned] }
+
+  expect press.orders() == all_checks
+  press.answer_all_but([place])
+  expect press.orders() == []
+  press.answer(place)
+  expect press.orders() == [(:drive, :turn)]
+}
+
+// Returns a press whose dark "tee-1" has just come round to the loader, with "tee-7" still queued.
+fn full_press() -> Press {
+  var press = press_with([("tee-1", "dark")])
+  for n in 2..=7 { press.add("tee-{n}", "plain") }
+  press.run_turns(6)
+  press
+}
+
+fn finished(numbers: [Int]) -> List<Notice> { numbers.map(n => Notice.finished("tee-{n}")) }
+
+test "the queue waits for an empty arm" {
+  var press = full_press()
+  expect press.run(:turn) == [:print("tee-3"), :unload("tee-2"), :turn]
+  press.answer(:drive)
+  rest = press.run()
+  expect rest[0] == :load("tee-7") and rest.count(task => task is :turn) == 12 - 7
+  expect press.departures() == finished([2, 3, 4, 5, 6, 1, 7])
+}
+
+test "after a stop, a garment that's passing the loader gets all of its laps" {
+  var press = full_press()
+  press.stop()
+  expect press.run().count(task => task is :turn) == 11 - 6
+  expect press.departures() == finished([2, 3, 4, 5, 6, 1])
+  expect press.leftovers() == [:unstarted("tee-7", "plain")]
+}
+
+test "each stay at the flash has the job's whole limit" {
+  var press = press_with([("a", "dark")])
+  for time in [4s, 2500ms] {
+    _ = press.run(:flash("a", time))
+    press.answer(:flash, :done, 8s)
+    press.answer_all_but([:flash])
+  }
+
+  _ = press.run()
+  expect press.departures() == [:finished("a")]
+}
+
+test "a later lap's flash is halted by that lap's time, and resumes for what's left of it" {
+  var press = press_with([("a", "dark")])
+  _ = press.run(:flash("a", 2500ms))
+  expect press.next_deadline() == at(5250ms)
+  press.answer(:flash, :partial, 1s)
+  press.answer_all_but([:flash])
+  expect press.run(:turn) == [:flash("a", 1500ms), :turn]
+}
+
+test "a garment that's spoiled on its first lap doesn't go round again" {
+  var press = press_with([("a", "dark")])
+  _ = press.run(:print("a"))
+  press.answer(:white, :partial)
+  press.answer_all_but([:white])
+  expect press.run() == turns(4) + [:reject("a")]
+  expect not press.take_notices().any(notice => notice is :lap(_, _, _))
+}
+
+test "a passing garment can be spoiled, and is rejected when it's next at the unloader" {
+  (count, turns_left) = each<(Size, Size)>((5, 0), (6, 5))
+  var press = press_with([("a", "dark")])
+  press.run_turns(count)
+  if each(false, true) { expect press.orders() == all_checks }
+  press.jam(:red)
+  press.spoil("a")
+  press.clear_jam(at(1m))
+  press.answer_all_but([])
+  expect press.run() == turns(turns_left) + [:reject("a")]
+  expect press.departures() == [:rejected("a", :seen_by_operator)]
+}
+
+test "a turn that's finished by hand carries a garment round" {
+  var press = press_with([("a", "dark")])
+  press.run_turns(5)
+  press.add("b", "plain")
+  _ = press.run(:turn)
+  press.jam(:red)
+  press.answer(:drive, each(Outcome.partial, :unknown))
+  press.end_doubt("drive", :done)
+  expect press.take_notices().last_items(2) == [:turned, :lap("a", 2, 2)]
+  press.clear_jam(at(1m))
+  expect press.run(:print("a")) == [:turn, :load("b"), :print("a")]
+}

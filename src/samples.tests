@@ -17,6 +17,15 @@ pub const logo = Job {
   heat_limit_ms: 8000,
 }
 
+pub const dark = Job {
+  name: "dark",
+  laps: [
+    Lap { stations: ["white", "flash"], flash_ms: 4000 },
+    Lap { stations: ["white", "flash", "fan", "red"], flash_ms: 2500, cool_ms: 3000 },
+  ],
+  heat_limit_ms: 8000,
+}
+
 pub fn shirt(job: Job) -> Garment { Garment.new("a", Frozen.of(job)) }
 
 pub const patience = Patience { timeout: 10s, retries: 2, spoil_limit: 3 }
@@ -25,5 +34,5 @@ pub const patience = Patience { timeout: 10s, retries: 2, spoil_limit: 3 }
 pub fn at(elapsed: Duration) -> MonotonicTime { MonotonicTime.distant_past() + elapsed }
 
 pub fn small_layout() -> Layout {
-  Layout.new([loader, white, flash, fan, red, unloader], [plain, logo], patience)
+  Layout.new([loader, white, flash, fan, red, unloader], [plain, logo, dark], patience)
 }

@@ -69,20 +69,43 @@ pub fn Post.is_working(self) -> Bool {
   @machine.task is some(task) and task is not :check
 }
 
-// Whether the carousel may turn, as far as this post is concerned.
-pub fn Post.is_ready(self) -> Bool { @machine.standing is :clear and not @has_work() }
+// Its garment was good, and so passing the unloader, until the operator spoiled it.
+pub spec fn Post.has_late_reject(self) -> Bool {
+  @station.kind is :unload
+    and @garment is some(garment)
+    and garment.is_spoiled()
+    and garment.has_laps_left()
+}
 
-pub fn Post.needs_order(self) -> Bool { @machine.task is none and not @is_ready() }
+pub spec fn Post.may_be_left(self) -> Bool {
+  not @is_working() and (not @has_work() or @has_late_reject())
+}
+
+// Whether the carousel may turn, as far as this post is concerned. Between two stops, no work can
+// be done, so none is waited for.
+pub fn Post.is_ready(self, is_between_stops: Bool = false) -> Bool {
+  @machine.standing is :clear and (is_between_stops or not @has_work())
+}
+
+pub fn Post.needs_order(self, is_between_stops: Bool) -> Bool {
+  @machine.task is none and not @is_ready(is_between_stops)
+}
 
 // A suspect station has to pass a check first. Work that was sent to one that has restarted or is
 // out of reach could end in doubt.
-pub fn Post.next_order(edit self, now: MonotonicTime, timeout: Duration) -> Order {
+pub fn Post.next_order(
+  edit self,
+  now: MonotonicTime,
+  timeout: Duration,
+  is_between_stops: Bool,
+) -> Order {
   proved require @machine.task is none
   claim @coats == old @coats + if result.task is :print(_) { 1 } else { 0 }
   claim result.task is :check or old @work() == result.task
   claim result.task is not :turn
 
-  task = if @machine.standing is :suspect { Task.check } else { @work() else :check }
+  may_work = @machine.standing is not :suspect and not is_between_stops
+  task = if may_work { @work() else :check } else { Task.check }
   deadline = now + @time_allowed(task, timeout)
   if task is :print(_) { @coats = proof_only(@coats + 1) }
   @machine.give(task, deadline)

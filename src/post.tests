@@ -11,7 +11,7 @@ fn post_with(station: Station, take garment: Garment?) -> Post {
 
 fn Post.order(edit self) -> Task {
   if @machine.task is not none { panic("it already has an order") }
-  @next_order(at(0s), patience.timeout).task
+  @next_order(at(0s), patience.timeout, is_between_stops: false).task
 }
 
 fn Post.answer(edit self, outcome: Outcome, heat: Duration = 0s) -> Notice? {

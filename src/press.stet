@@ -39,9 +39,10 @@ pub type Press {
     }
   }
 
-  // No station is working, or has work left, while the carousel may be moving or between stops.
+  // No station is working while the carousel may be moving or between stops. Nor has any work left,
+  // unless the operator has since spoiled the garment that's passing the unloader.
   claim if @drive.task is some(:turn) or @has_partial_turn {
-    every post in @posts { not post.is_working() and not post.has_work() }
+    every post in @posts { post.may_be_left() }
   }
 
   // A station that has spoiled its limit of garments in a row is jammed, and has no order.
@@ -155,7 +156,7 @@ pub fn Press.add(edit self, id: Name, job_name: Name) {
 pub fn Press.next_order(edit self, now: MonotonicTime) -> (Size, Order)? {
   // The carousel never turns until every station has confirmed that it's clear.
   claim if result is some((_, order)) and order.task is :turn {
-    every post in @posts { post.machine.standing is :clear and not post.has_work() }
+    every post in @posts { post.machine.standing is :clear and @has_nothing_to_do(post) }
   }
 
   claim if old @is_jammed() { result is none }
@@ -179,7 +180,7 @@ pub fn Press.next_order(edit self, now: MonotonicTime) -> (Size, Order)? {
 
   // A check only takes the place of work or a turn if the machine is suspect, or has been at rest.
   claim if result is some((place, order)) and order.task is :check {
-    (place < @posts.size and not @posts[place].has_work())
+    (place < @posts.size and @has_nothing_to_do(@posts[place]))
       or (old self).machine(place).standing is :suspect
       or old @is_empty()
   }
@@ -231,7 +232,8 @@ pub fn Press.next_order(edit self, now: MonotonicTime) -> (Size, Order)? {
       and not @is_jammed()
       and @drive.task is not some(:turn) {
     every post in @posts {
-      post.machine.wait is not none or (post.machine.standing is :clear and not post.has_work())
+      post.machine.wait is not none
+        or (post.machine.standing is :clear and @has_nothing_to_do(post))
     }
   }
 
@@ -254,8 +256,8 @@ pub fn Press.next_order(edit self, now: MonotonicTime) -> (Size, Order)? {
 
   if @is_empty() or @is_jammed() or @drive.task is some(:turn) { return none }
 
-  if @posts.find_where(post => post.needs_order()) is some(place) {
-    order = @posts[place].next_order(now, @patience.timeout)
+  if @posts.find_where(post => post.needs_order(@has_partial_turn)) is some(place) {
+    order = @posts[place].next_order(now, @patience.timeout, @has_partial_turn)
     if order.task is not :check { @held_since = none }
     return (place, order)
   }
@@ -263,7 +265,7 @@ pub fn Press.next_order(edit self, now: MonotonicTime) -> (Size, Order)? {
   if @drive.task is not none { return none }
   deadline = now + @patience.timeout
   if @drive.standing is :suspect { return (@posts.size, @drive.give(:check, deadline)) }
-  if not @posts.all(post => post.is_ready()) { return none }
+  if not @posts.all(post => post.is_ready(@has_partial_turn)) { return none }
   @held_since = none
   (@posts.size, @drive.give(:turn, deadline))
 }
@@ -718,8 +720,12 @@ spec fn is_condemned(before: Garment?, after: Garment?, id: Name) -> Bool {
 }
 
 spec fn Press.may_move(self) -> Bool {
-  @drive.task is not some(:turn)
-    and every post in @posts { not post.is_working() and not post.has_work() }
+  @drive.task is not some(:turn) and every post in @posts { post.may_be_left() }
+}
+
+// The only work that's ever put off is a reject, once the carousel has left the stop.
+spec fn Press.has_nothing_to_do(self, post: Post) -> Bool {
+  not post.has_work() or (@has_partial_turn and post.has_late_reject())
 }
 
 // Moves every garment on by one post.

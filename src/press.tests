@@ -714,3 +714,64 @@ test "a turn that's finished by hand carries a garment round" {
   press.clear_jam(at(1m))
   expect press.run(:print("a")) == [:turn, :load("b"), :print("a")]
 }
+
+// Returns a press whose dark garment is at the unloader, and whose sixth turn a jam has halted.
+fn press_halted_at_unloader() -> Press {
+  var press = press_with([("a", "dark")])
+  press.run_turns(5)
+  _ = press.run(:turn)
+  press.jam(:red)
+  _ = press.take_notices()
+  press
+}
+
+test "a garment that's spoiled at the unloader rides round, just if the carousel has left" {
+  outcome = each(Outcome.done, :partial, :untouched)
+  var press = press_halted_at_unloader()
+
+  // The drive's report comes before the two commands, between them or after them.
+  when = each(0..3)
+  if when == 0 { press.answer(:drive, outcome) }
+  press.spoil("a")
+  if when == 1 { press.answer(:drive, outcome) }
+  press.clear_jam(at(1m))
+  if when == 2 {
+    expect press.orders() == []
+    press.answer(:drive, outcome)
+  }
+
+  turns_left = match outcome {
+    :untouched => 0
+    :done => 5
+    else => 6
+  }
+
+  expect press.run() == turns(turns_left) + [:reject("a")]
+  notices = press.take_notices()
+  expect notices.last() == :rejected("a", :seen_by_operator)
+  expect notices.has(:lap("a", 2, 2)) == (outcome is :done and when == 0)
+}
+
+test "a retry that never began doesn't put the carousel back at the unloader" {
+  var press = press_halted_at_unloader()
+  press.answer(:drive, :partial)
+  press.spoil("a")
+  press.clear_jam(at(1m))
+  expect press.run(:turn) == [:turn]
+  press.answer(:drive, :untouched)
+  expect press.run() == turns(6) + [:reject("a")]
+}
+
+test "the operator's finding on a turn says where a spoiled garment is" {
+  (outcome, finding, turns_left) = each<(Outcome, Finding, Size)>(
+    (:unknown, :untouched, 0),
+    (:unknown, :done, 5),
+    (:partial, :done, 5),
+  )
+  var press = press_halted_at_unloader()
+  press.answer(:drive, outcome)
+  press.spoil("a")
+  press.end_doubt("drive", finding)
+  press.clear_jam(at(1m))
+  expect press.run() == turns(turns_left) + [:reject("a")]
+}

@@ -66,7 +66,10 @@ fn status(press: Press) -> List<Text> {
     )
 
     if press.posts.get(place)?.garment is some(garment) {
-      line.add(", {garment.id}{if garment.is_spoiled() { " (spoiled)" } else { "" }}")
+      line.add(", {garment.id}")
+      total = garment.job.laps.size
+      if total > 1 { line.add(" (lap {garment.lap_number} of {total})") }
+      if garment.is_spoiled() { line.add(" (spoiled)") }
     }
 
     lines.push(line)

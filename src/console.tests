@@ -49,6 +49,20 @@ test "the operator is led through a jam" {
   expect press.type_line("clear") == "resumed"
 }
 
+test "status shows the lap of a garment that has several" {
+  var press = Press.new(small_layout())
+  _ = press.type_line("add a dark")
+  while press.next_order(at(0s)) is some((place, order)) {
+    press.report(place, Report { number: order.number, outcome: :done })
+    if press.take_notices().has(:lap("a", 2, 2)) { break }
+    expect press.type_line("status").contains(", a (lap 1 of 2)\n")
+  }
+
+  press.notify(4, :jammed, at(0s))
+  _ = press.type_line("spoil a")
+  expect press.type_line("status").lines()[1] == "  loader: idle, a (lap 2 of 2) (spoiled)"
+}
+
 test "a queue file has a garment and its job on each line" {
   var press = Press.new(small_layout())
   add_queue(edit press, "a logo\r\n\nb plain")

@@ -603,7 +603,10 @@ pub fn Press.leftovers(edit self) -> List<Notice> {
     or is_withdrawn(old @posts[0], @posts[0])
 
   @withdraw_unloaded()
-  aboard = @posts.reversed().filter_map(post => {
+
+  // The further a garment has come, the earlier it was loaded.
+  furthest_first = @posts.sorted_by(post => post.garment?.lap_number else 0).reversed()
+  aboard = furthest_first.filter_map(post => {
     some(Notice.stranded(try post.garment?.id, post.station.name))
   })
 

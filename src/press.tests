@@ -775,3 +775,17 @@ test "the operator's finding on a turn says where a spoiled garment is" {
   press.clear_jam(at(1m))
   expect press.run() == turns(turns_left) + [:reject("a")]
 }
+
+test "stranded garments are listed in the order that they were loaded" {
+  var press = full_press()
+  press.jam(:red)
+  expect press.leftovers() == [
+    :stranded("tee-1", "loader"),
+    :stranded("tee-2", "unloader"),
+    :stranded("tee-3", "red"),
+    :stranded("tee-4", "fan"),
+    :stranded("tee-5", "flash"),
+    :stranded("tee-6", "white"),
+    :unstarted("tee-7", "plain"),
+  ]
+}

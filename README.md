@@ -26,10 +26,17 @@ PRESS is a JSON file like demo/press.json. Its `stations` are in the order that 
 them: one that loads, any that print, flash or cool, and one that unloads. A print station is named
 for its color. Each station, and the `drive`, has a TCP address, and speaks [PROTOCOL.md](PROTOCOL.md).
 A job lists the stations that work on its garments, with `flash_ms`, `heat_limit_ms` and `cool_ms`
-if it needs them. `timeout_ms` (10,000) is how late a report may be, and `retries` (2) is how often
+if it needs them. In place of `stations` it may have `laps`, a list of trips round the carousel, as
+the demo's `dark` does. Each lap has its `stations`, which may be none, and any `flash_ms` or
+`cool_ms` that replaces the job's. `timeout_ms` (10,000) is how late a report may be, and `retries` (2) is how often
 a machine is asked or tried again before the press jams. It also jams when one station's reports
 have spoiled `spoil_limit` (3) garments in a row. That count starts afresh when the station does a
 garment well, and at each `clear`.
+
+A good garment with laps left stays on its arm past the unloader and the loader, and `lap GARMENT N
+of TOTAL` follows that turn. The queue waits for an empty arm, so garments may finish out of order. A
+spoiled garment is rejected when it's next at the unloader. If you spoil it there once the carousel
+may have left that stop, the turn is finished first, and it rides round.
 
 QUEUE has a garment's id and its job on each line. What happens is printed a line at a time, and the
 operator types these on standard input:
@@ -37,12 +44,12 @@ operator types these on standard input:
 | Command | What it does |
 |-|-|
 | `add GARMENT JOB` | Adds a garment to the queue |
-| `status` | Shows each machine, and the garment in front of it |
+| `status` | Shows each machine, and the garment in front of it, with its lap if it has several |
 | `spoil GARMENT` | During a jam, marks a garment that you can see is ruined |
-| `found MACHINE done`, `found MACHINE untouched` | Says what became of work that's in doubt. If it's half done, finish it by hand or `spoil` the garment, and say `done`. For the drive, `done` means that it reached the next stop |
+| `found MACHINE done`, `found MACHINE untouched` | Says what became of work that's in doubt. If it's half done, finish it by hand or `spoil` the garment, and say `done`. For the drive, `done` means that it reached the next stop, and `untouched` that it hasn't moved at all |
 | `found drive done` | During a jam, also says that you've pushed the carousel to the next stop. It's refused until the drive has reported `partial` on this turn, and while a turn order awaits its report |
 | `clear` | Resumes after a jam, once you've freed the machines. The drive finishes a halted turn, unless you've said that you did |
-| `stop` | Stops loading, finishes what's aboard, lists the rest as `unstarted` and exits. So do SIGINT, SIGTERM and SIGHUP |
+| `stop` | Stops loading, finishes every lap of what's aboard, lists the rest as `unstarted` and exits. So do SIGINT, SIGTERM and SIGHUP |
 
 Heat that a flash station reports with no order counts for the garment that `status` shows there,
 whether or not its job uses that station. So heat between two stops may be charged to the wrong
@@ -50,7 +57,7 @@ garment, or to none. If the job has no `heat_limit_ms`, or it's 0, the press jam
 `it heated GARMENT for MS ms`. Look at the garment, and then `spoil` it or just `clear`.
 
 When standard input ends, it finishes the whole queue and exits. Nobody can clear a jam then, so a
-jam ends the run, and the garments aboard are listed as `stranded`.
+jam ends the run, and the garments aboard are listed as `stranded`, in the order of their loading.
 
 It exits with 0 when the carousel is empty, 1 after such a jam, 2 for a mistake in its arguments or
 files or if it's already running, and 3 if its output was lost. It's a scheduler, and doesn't

@@ -11,7 +11,10 @@
   "jobs": [
     { "name": "plain", "stations": ["red"] },
     { "name": "logo", "stations": ["white", "flash", "fan", "red"],
-      "flash_ms": 400, "heat_limit_ms": 1000, "cool_ms": 300 }
+      "flash_ms": 400, "heat_limit_ms": 1000, "cool_ms": 300 },
+    { "name": "dark", "flash_ms": 400, "heat_limit_ms": 1000, "cool_ms": 300,
+      "laps": [ { "stations": ["white", "flash"] },
+                { "stations": ["white", "flash", "fan", "red"], "flash_ms": 250 } ] }
   ],
   "timeout_ms": 2000,
   "retries": 2

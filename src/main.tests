@@ -57,6 +57,64 @@ test "a mistake in the press file is refused" with scenarios {
   })
 }
 
+// Runs with one more job, named "odd", which has those fields.
+fn run_with_job(fields: Str) -> CommandResult {
+  job = `{ "name": "odd", "flash_ms": 400, "heat_limit_ms": 1000` + fields + `}, `
+  write_file("press.json", demo_press.replace(`"jobs": [`, `"jobs": [` + job))
+  run_command("press.json")
+}
+
+fn run_with_second_lap(lap: Str) -> CommandResult {
+  run_with_job(`, "laps": [{ "stations": ["white", "flash"] }, ` + lap + `]`)
+}
+
+test "a job has either stations or some laps" with scenarios {
+  (fields, message) = each<(Str, Str)>(
+    ("", "it needs stations or laps, and not both"),
+    (
+      `, "stations": ["red"], "laps": [{ "stations": [] }]`,
+      "it needs stations or laps, and not both",
+    ),
+    (`, "stations": [], "laps": []`, "it needs stations or laps, and not both"),
+    (`, "laps": []`, "it needs at least one lap"),
+  )
+
+  with_files(() => {
+    expect run_with_job(fields)
+      == CommandResult { exit_code: 2, stderr: "carousel: job odd: {message}\n" }
+  })
+}
+
+table BadLap    | lap: Str                                   | message: Str {
+  color_twice   | `{ "stations": ["white", "flash", "white"] }` | "lap 2: white is repeated"
+  at_limit      | `{ "stations": ["flash"], "flash_ms": 1000 }` | "lap 2: flash needs"
+  no_flash_time | `{ "stations": ["flash"], "flash_ms": 0 }` | "lap 2: flash needs"
+  no_cool_time  | `{ "stations": ["fan"] }`                  | "lap 2: fan needs"
+  lists_loader  | `{ "stations": ["loader"] }`               | "lap 2: loader handles"
+  no_stations   | `{}`                                       | "stations"
+  negative_time | `{ "stations": [], "cool_ms": -1 }`        | "cool_ms"
+  null_time     | `{ "stations": [], "flash_ms": null }`     | "flash_ms"
+  own_limit     | `{ "stations": [], "heat_limit_ms": 9 }`   | "isn't allowed here"
+}
+
+test "a mistake in a lap is refused, and names the job" with scenarios {
+  bad = each(BadLap.all)
+  with_files(() => {
+    result = run_with_second_lap(bad.lap)
+    expect result.exit_code == 2 and result.stdout == ""
+    expect result.stderr.starts_with("carousel: job odd") and result.stderr.contains(bad.message)
+  })
+}
+
+test "a lap may be empty, and may have times of its own" with scenarios {
+  sim.set_max_delay(0ms)
+  laps = `{ "stations": ["flash", "red"], "flash_ms": 999 }, { "stations": [] },`
+    + `{ "stations": ["white", "fan"], "cool_ms": 1 }`
+  with_files(() => {
+    expect run_with_second_lap(laps) == CommandResult { exit_code: 0 }
+  })
+}
+
 fn run_with_spoil_limit(value: Str) -> CommandResult {
   write_file(
     "press.json",

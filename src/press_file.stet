@@ -8,13 +8,19 @@ type Timeout = Int where it > 0
 
 data StationEntry is Json { name: Name, kind: Kind, address: system.Setting }
 
-data JobEntry is Json {
+data LapEntry { stations: List<Name>, flash_ms: Size?, cool_ms: Size? }
+LapEntry is Json { null_is_none = false }
+
+data JobEntry {
   name: Name,
-  stations: List<Name>,
+  stations: List<Name>?,
+  laps: json.RawJson?,  // These are read later, so that any mistake in them can name the job.
   flash_ms: Size = 0,
   heat_limit_ms: Size = 0,
   cool_ms: Size = 0,
 }
+
+JobEntry is Json { null_is_none = false }
 
 pub data PressFile is Json {
   drive: system.Setting,
@@ -54,6 +60,25 @@ pub fn read(path: Path) -> Setup {
 }
 
 fn read_job(entry: JobEntry) -> Job {
-  lap = Lap { stations: entry.stations, flash_ms: entry.flash_ms, cool_ms: entry.cool_ms }
-  Job { name: entry.name, laps: [lap], heat_limit_ms: entry.heat_limit_ms }
+  laps = lap_entries(entry).map(lap => Lap {
+    stations: lap.stations,
+    flash_ms: lap.flash_ms else entry.flash_ms,
+    cool_ms: lap.cool_ms else entry.cool_ms,
+  })
+
+  if laps.is_empty() {
+    fail Mistake { message: "job {entry.name}: it needs at least one lap" }
+  }
+
+  Job { name: entry.name, laps, heat_limit_ms: entry.heat_limit_ms }
+}
+
+fn lap_entries(job: JobEntry) -> List<LapEntry> {
+  match (job.stations, job.laps) {
+    (some(stations), none) => [LapEntry { stations, flash_ms: none, cool_ms: none }]
+    (none, some(laps)) => json.parse(laps.text()).root().decode_strict<List<LapEntry>>() catch e {
+      fail Mistake { message: "job {job.name}: in its laps, {e}" }
+    }
+    else => fail Mistake { message: "job {job.name}: it needs stations or laps, and not both" }
+  }
 }

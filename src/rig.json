@@ -11,6 +11,9 @@
   "jobs": [
     { "name": "plain", "stations": ["red"] },
     { "name": "logo", "stations": ["white", "flash", "fan", "red"],
-      "flash_ms": 4000, "heat_limit_ms": 8000, "cool_ms": 3000 }
+      "flash_ms": 4000, "heat_limit_ms": 8000, "cool_ms": 3000 },
+    { "name": "dark", "flash_ms": 4000, "heat_limit_ms": 8000, "cool_ms": 3000,
+      "laps": [ { "stations": ["white", "flash"] },
+                { "stations": ["white", "flash", "fan", "red"], "flash_ms": 2500 } ] }
   ]
 }

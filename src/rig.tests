@@ -2,33 +2,55 @@
 // program's code. It knows what has really happened to each shirt, and fails the test at any order
 // that would do harm.
 //
-// A shirt whose id begins with "logo" has that job, and any other is plain red.
+// A shirt whose id begins with "logo", "dark" or "rested" has that job, and any other is plain red.
 
 pub const names: [Str] = ["loader", "white", "flash", "fan", "red", "unloader", "drive"]
 pub const white = 1
 pub const flash = 2
 pub const red = 4
+pub const unloader = 5
 pub const drive = 6
 
 // For this long after an order, a machine hasn't touched anything yet.
 const approach = 300ms
 
+// What a shirt has to get on one lap.
+data Needs { colors: List<Text> = [], heat: Duration = 0s, is_cooled: Bool = false }
+
+fn laps_of(id: Str) -> List<Needs> {
+  both = Needs { colors: ["white", "red"], heat: 4s, is_cooled: true }
+  base = Needs { colors: ["white"], heat: 4s }
+  red_only = Needs { colors: ["red"] }
+  if id.starts_with("logo") { return [both] }
+  if id.starts_with("dark") { return [base, Needs { ..both, heat: 2500ms }] }
+  if id.starts_with("rested") { return [base, Needs {}, red_only] }
+  [red_only]
+}
+
 pub data Shirt {
   id: Text,
-  colors: List<Text> = [],
+  laps_done: Size = 0,
   is_half_printed: Bool = false,
+  is_torn: Bool = false,
+  // The rest are about this lap.
+  colors: List<Text> = [],
   heat: Duration = 0s,
   is_cool: Bool = false,
 }
 
-pub fn Shirt.is_ruined(self) -> Bool { @is_half_printed or @heat > 8s }
+pub fn Shirt.is_ruined(self) -> Bool { @is_half_printed or @is_torn or @heat > 8s }
 
-fn Shirt.is_complete(self) -> Bool {
-  if @id.starts_with("logo") {
-    @colors == ["white", "red"] and @heat >= 4s and @is_cool
-  } else {
-    @colors == ["red"]
-  }
+fn Shirt.needs(self) -> Needs { laps_of(@id)[@laps_done] }
+
+fn Shirt.has_laps_left(self) -> Bool { @laps_done + 1 < laps_of(@id).size }
+
+fn Shirt.on_next_lap(self) -> Shirt {
+  Shirt { id: @id, laps_done: @laps_done + 1, is_torn: @is_torn }
+}
+
+fn Shirt.has_had_its_lap(self) -> Bool {
+  needs = @needs()
+  @colors == needs.colors and @heat >= needs.heat and @is_cool == needs.is_cooled
 }
 
 data Work { verb: Text, shirt: Text, step: Int, length: Duration, elapsed: Duration = 0s }
@@ -51,7 +73,8 @@ pub type Rig {
   units: List<Unit> = List.filled(7, Unit {}),
   arms: List<Shirt?> = List.filled(6, none),
   pub readonly is_between_stops: Bool = false,
-  stray_heat: Duration = 0s,  // what the flash station has still to report, outside any order
+  stray_heat: Duration = 0s,     // what the flash station has still to report, outside any order
+  may_carry_ruin: Bool = false,  // The unloader's shirt was torn too late to stop this turn.
   pub readonly step: Int = 0,
   pub readonly heard: List<Text> = [],  // every line that has reached a machine
   pub readonly good: List<Text> = [],
@@ -106,8 +129,13 @@ pub fn Rig.receive(edit self, place: Int, line: Str) {
 fn Rig.check_order(self, place: Int, verb: Str, id: Str) {
   if place == drive {
     // Every station is out of the way, and has said so in this step.
-    expect verb == "turn" and @arms[5] is none
+    expect verb == "turn"
     expect @units[..drive].all(unit => unit.work is none and unit.confirmed_step == @step)
+    if @arms[unloader] is some(shirt) {
+      expect shirt.has_laps_left() and shirt.has_had_its_lap()
+      expect not shirt.is_ruined() or @may_carry_ruin
+    }
+
     return
   }
 
@@ -120,8 +148,9 @@ fn Rig.check_order(self, place: Int, verb: Str, id: Str) {
   shirt = @arms[place] else panic("{verb} at an empty arm")
   expect shirt.id == id and shirt.is_ruined() == (verb == "reject")
   if verb == "print" { expect not shirt.colors.has(names[place]) }
-  if verb == "flash" { expect id.starts_with("logo") }
-  if verb == "unload" { expect shirt.is_complete() }
+  if verb == "print" { expect shirt.needs().colors.has(names[place]) }
+  if verb == "flash" { expect shirt.needs().heat > 0s }
+  if verb == "unload" { expect shirt.has_had_its_lap() and not shirt.has_laps_left() }
 }
 
 fn Rig.answer(edit self, place: Int, ticket: Str, halts: Bool) {
@@ -201,9 +230,20 @@ fn Rig.apply(edit self, place: Int, work: Work, is_whole: Bool) {
 // The drive does this, or the operator by hand.
 pub fn Rig.reach_next_stop(edit self) {
   @is_between_stops = false
-  @arms.insert(0, none)
-  @arms.truncate(6)
+  @may_carry_ruin = false
+  passing = @arms.remove(unloader)
+  @arms.insert(0, passing.map(shirt => shirt.on_next_lap()))
   @step += 1
+}
+
+// Tears a good shirt that's passing the unloader or the loader, and returns its id.
+pub fn Rig.tear_passing(edit self, place: Int, is_turn_ordered: Bool) -> Text? {
+  edit shirt = @arms[place] else return none
+  is_passing = if place == unloader { shirt.has_laps_left() } else { shirt.laps_done > 0 }
+  if not is_passing or shirt.is_ruined() { return none }
+  shirt.is_torn = true
+  if place == unloader { @may_carry_ruin = is_turn_ordered or @is_between_stops }
+  shirt.id
 }
 
 pub fn Rig.jam(edit self, place: Int) {
@@ -256,13 +296,16 @@ pub fn Rig.restart(edit self, place: Int) {
 pub fn Rig.inspect(edit self, place: Int, step: Int) -> List<Text> {
   var lines = List<Text>()
   is_done = if place == drive {
+    // With a shirt at the unloader, it matters that `untouched` is strictly true.
+    if @is_between_stops and @arms[unloader] is not none { @reach_next_stop() }
     @step > step
   } else if edit @arms[place] is some(shirt) {
     if shirt.is_ruined() { lines.push("spoil {shirt.id}") }
-    if place == flash and 0s < shirt.heat < 4s { shirt.heat = 4s }  // They dry it by hand.
+    dry = shirt.needs().heat
+    if place == flash and 0s < shirt.heat < dry { shirt.heat = dry }  // They dry it by hand.
     place == 0 or shirt.colors.has(names[place]) or (place == flash and shirt.heat > 0s)
   } else {
-    place == 5
+    place == unloader
   }
 
   lines.push("found {names[place]} {if is_done { "done" } else { "untouched" }}")

@@ -26,6 +26,16 @@ pub const dark = Job {
   heat_limit_ms: 8000,
 }
 
+pub const rested = Job {
+  name: "rested",
+  laps: [
+    Lap { stations: ["white", "flash"], flash_ms: 4000 },
+    Lap { stations: [] },
+    Lap { stations: ["red"] },
+  ],
+  heat_limit_ms: 8000,
+}
+
 pub fn shirt(job: Job) -> Garment { Garment.new("a", Frozen.of(job)) }
 
 pub const patience = Patience { timeout: 10s, retries: 2, spoil_limit: 3 }
@@ -34,5 +44,5 @@ pub const patience = Patience { timeout: 10s, retries: 2, spoil_limit: 3 }
 pub fn at(elapsed: Duration) -> MonotonicTime { MonotonicTime.distant_past() + elapsed }
 
 pub fn small_layout() -> Layout {
-  Layout.new([loader, white, flash, fan, red, unloader], [plain, logo, dark], patience)
+  Layout.new([loader, white, flash, fan, red, unloader], [plain, logo, dark, rested], patience)
 }

@@ -8,6 +8,7 @@ import ./wire { Run }
 
 const run = Run { tag: "ab" }
 const tick = 100ms
+const all_jobs: [Str] = ["plain", "logo", "dark", "rested"]
 
 data Cable {
   to_machine: List<Text> = [],
@@ -108,6 +109,14 @@ fn Shift.attend_to_jam(edit self, pushes: Bool) {
   @type_line("clear")
 }
 
+// The operator tears a shirt that's passing that station, if there is one, and owns up.
+fn Shift.tear_shirt(edit self, place: Size) {
+  id = @rig.tear_passing(place, is_turn_ordered: @press.drive.task is some(:turn)) else return
+  @type_line("spoil {id}")
+  when = if @rig.is_between_stops { "in mid-turn" } else { "at a stop" }
+  @journal.push("torn at {rig.names[place]} {when}")
+}
+
 // The operator finishes a turn that has stopped short. At any other time, saying so is refused.
 fn Shift.push_carousel(edit self) {
   if @halted_step == @rig.step and @press.drive.task is not some(:turn) {
@@ -131,9 +140,13 @@ fn Shift.garments(self, word: Str) -> List<Text> {
 }
 
 // The rig checks each order as it arrives, and this checks how the shift ends.
-fn work_shift(seed: Int, stops: Bool) -> Shift {
+fn work_shift(seed: Int, stops: Bool, has_laps: Bool = false) -> Shift {
   var rng = random.new(seed), shift = Shift { press: Press.new(small_layout()), rig: Rig.new() }
-  jobs = List.filled_by(8, n => if n % 3 == 2 { "plain" } else { "logo" })
+  var jobs = List.filled_by(8, n => if n % 3 == 2 { "plain" } else { "logo" })
+  if has_laps {
+    jobs = List.filled_by(8, _ => all_jobs[rng.below(all_jobs.size)])
+  }
+
   ids = List.filled_by(8, n => "{jobs[n]}{n}")
   for n, id in ids { shift.type_line("add {id} {jobs[n]}") }
 
@@ -148,6 +161,13 @@ fn work_shift(seed: Int, stops: Bool) -> Shift {
 
     if stops and shift.elapsed == stop_at { shift.type_line("stop") }
     if shift.press.is_jammed() and rng.below(50) == 0 {
+      if has_laps and rng.below(6) == 0 { shift.tear_shirt(0) }
+
+      // A halted turn is rare, and has the most rules.
+      if has_laps and (shift.rig.is_between_stops or rng.below(6) == 0) {
+        shift.tear_shirt(rig.unloader)
+      }
+
       shift.attend_to_jam(pushes: rng.below(2) == 0)
     }
 
@@ -168,6 +188,23 @@ test "whatever goes wrong, no order does harm, and every garment is accounted fo
   stops: Bool,
 ) {
   _ = work_shift(seed, stops)
+}
+
+test "the same holds with jobs of several laps among the others" (seed: u32, stops: Bool) {
+  _ = work_shift(seed, stops, has_laps: true)
+}
+
+test "the random trouble reaches garments that are going round" {
+  lines = List.filled_by(200, seed => work_shift(seed, stops: false, has_laps: true).journal)
+  journal = lines.map(shift => shift.join("\n")).join("\n")
+  for text in [
+    "3 of 3",
+    "torn at loader",
+    "torn at unloader at a stop",
+    "torn at unloader in mid-turn",
+  ] {
+    expect journal.contains(text)
+  }
 }
 
 test "the random trouble reaches every kind of jam and damage" {

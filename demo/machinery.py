@@ -18,6 +18,7 @@ class Machine:
         self.is_jammed = False
         self.halted = asyncio.Event()
         self.orders = []  # (verb, garment), for all but the checks
+        self.times = []  # the milliseconds of each of those
 
     async def serve(self, reader, writer):
         if self.connection:
@@ -46,6 +47,7 @@ class Machine:
                 self.finish("done", 0)
             else:
                 self.orders.append((verb, garment))
+                self.times.append(int(ms))
                 self.work = asyncio.create_task(self.do(garment, int(ms)))
         elif ticket != self.ticket:
             self.say(f"{'untouched' if self.ticket else 'unknown'} {ticket}")

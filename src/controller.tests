@@ -7,7 +7,7 @@ import tasks
 import unix
 import server/scenarios { HostProcess, becomes_true, start_command, wait, write_file }
 import ./main
-import ./rig { Rig, flash, red, white }
+import ./rig { Rig, flash, red, unloader, white }
 
 const press_file: Str = embed "rig.json"
 const queue_file = "logo1 logo\nlogo2 logo\nplain3 plain\nlogo4 logo\n"
@@ -341,6 +341,79 @@ test "a halted turn that's finished by hand isn't ordered again" with scenarios 
     orders = orders_since(count)
     expect orders[..3].sorted() == ["flash logo1 4000", "load logo3", "print logo2"]
     expect orders[3] == "turn"
+  })
+}
+
+fn with_dark_shirt(scene: fn(HostProcess)) {
+  with_files(() => {
+    write_file("queue", "dark1 dark\n")
+    scene(start_command("press.json queue"))
+  })
+}
+
+fn wait_for_turns(count: Int) {
+  var steps = 0
+  while Floor.read().step < count {
+    steps += 1
+    expect steps < 1000
+    wait(100ms)
+  }
+}
+
+test "a second coat that never began is ordered again, and makes two in all" with scenarios {
+  with_dark_shirt(carousel => {
+    wait_to_read(carousel, "done dark1 at flash")
+    on_rig((edit rig) => rig.balk(white, 1))
+    expect_ending(carousel, ["dark1"])
+    expect heard_since(0, "print").size == 4 and carousel.stdout().count("done dark1 at white") == 2
+    expect carousel.stdout().contains("turned\nlap dark1 2 of 2\n") and Floor.read().step == 11
+  })
+}
+
+test "a shirt that's spoiled at the unloader is rejected there, with no further turn"
+    with scenarios {
+  with_dark_shirt(carousel => {
+    wait_for_turns(4)
+    wait_for_work(rig.drive, "")
+    on_rig((edit rig) => {
+      rig.pass(1s)  // The fifth turn ends, and the jam comes before the next step's checks.
+      rig.jam(red)
+    })
+
+    wait_to_read(carousel, "jam at red: it's stuck")
+    carousel.type_text("status\n")
+    wait_to_read(carousel, "  unloader: clear, dark1 (lap 1 of 2)")
+
+    on_rig((edit rig) => {
+      _ = rig.tear_passing(unloader, is_turn_ordered: false)
+      rig.free_all()
+    })
+
+    count = Floor.read().heard.size
+    carousel.type_text("spoil dark1\nclear\n")
+    expect_ending(carousel, [], rejects: ["dark1"])
+    expect orders_since(count) == ["reject dark1"]
+    expect Floor.read().step == 5
+  })
+}
+
+test "a shirt that's spoiled at the unloader in mid-turn rides round" with scenarios {
+  with_dark_shirt(carousel => {
+    wait_for_turns(5)
+    wait_for_work(rig.drive, "")
+    on_rig((edit rig) => rig.jam(red))
+    expect becomes_true(1s, () => Floor.read().is_between_stops)
+    wait(1s)
+    on_rig((edit rig) => {
+      _ = rig.tear_passing(unloader, is_turn_ordered: false)
+      rig.free_all()
+    })
+
+    count = Floor.read().heard.size
+    carousel.type_text("spoil dark1\nclear\n")
+    expect_ending(carousel, [], rejects: ["dark1"])
+    expect orders_since(count) == List.filled(6, Text("turn")) + ["reject dark1"]
+    expect Floor.read().step == 11 and not carousel.stdout().contains("lap dark1")
   })
 }
 

@@ -19,7 +19,7 @@ os.environ["HOME"] = os.path.abspath("home")  # for the locks
 
 
 @asynccontextmanager
-async def running(garments, stdout=PIPE, stderr=None, **options):
+async def running(garments, stdout=PIPE, stderr=None, jobs={}, **options):
     press = json.loads((DEMO / "press.json").read_text())
     press["timeout_ms"] = 30_000  # A busy computer mustn't look like a silent station.
     press["drive"] = "127.0.0.1:0"
@@ -27,7 +27,7 @@ async def running(garments, stdout=PIPE, stderr=None, **options):
         station["address"] = "127.0.0.1:0"
     machines = await machinery.start(press, **options)
     Path("press.json").write_text(json.dumps(press))
-    Path("queue").write_text("".join(f"{garment} logo\n" for garment in garments))
+    Path("queue").write_text("".join(f"{each} {jobs.get(each, 'logo')}\n" for each in garments))
     carousel = await asyncio.create_subprocess_exec(
         os.environ["PROGRAM"], "press.json", "queue", stdin=PIPE, stdout=stdout, stderr=stderr
     )
@@ -79,6 +79,28 @@ async def long_queue_with_unread_output():
         assert [line.split()[1] for line in lines if line.startswith("finished")] == garments
         for color in ["white", "red"]:
             assert machines[color].orders == [("print", garment) for garment in garments]
+
+
+async def lines_to_the_end(carousel):
+    output = await carousel.stdout.read()
+    assert await carousel.wait() == 0
+    return output.decode().splitlines()
+
+
+async def dark_shirt_among_plain_ones():
+    jobs = {"tee-1": "dark"} | {f"tee-{n}": "plain" for n in range(2, 8)}
+    async with running(jobs, jobs=jobs, pace=0) as (carousel, machines):
+        carousel.stdin.close()
+        lines = await lines_to_the_end(carousel)
+        turns = [at for at, line in enumerate(lines) if line == "turned"]
+        assert len(turns) == 12 and lines[turns[5] + 1] == "lap tee-1 2 of 2"
+        assert turns[6] < lines.index("done tee-7 at loader") < turns[7]
+        stations = [line.split()[-1] for line in lines if line.startswith("done tee-1")]
+        assert stations == ["loader", "white", "flash", "white", "flash", "fan", "red"]
+        assert machines["flash"].times == [400, 250] and machines["fan"].times == [300]
+        assert machines["unloader"].orders == [
+            ("unload", f"tee-{n}") for n in [2, 3, 4, 5, 6, 1, 7]
+        ]
 
 
 def full_pipe():
@@ -166,6 +188,7 @@ async def only_its_own_locks():
 for test in [
     jam_and_shutdown,
     long_queue_with_unread_output,
+    dark_shirt_among_plain_ones,
     lost_output_with_unread_errors,
     second_controller,
     only_its_own_locks,

@@ -63,8 +63,12 @@ pub spec fn Garment.is_right_task(self, task: Task, kind: Kind) -> Bool {
   }
 }
 
+// This is about the lap that it's on. A layout refuses a lap that lists the loader.
 pub spec fn Garment.has_missed(self, station: Station) -> Bool {
-  @damage is none and @lap().stations.has(station.name) and not @worked_at.has(station.name)
+  station.kind is not :load
+    and @damage is none
+    and @lap().stations.has(station.name)
+    and not @worked_at.has(station.name)
 }
 
 // Returns the work that's left for the station that the garment is at.

@@ -25,6 +25,7 @@ pub type Press {
   held_since: MonotonicTime? = none,
   has_partial_turn: Bool = false,  // The drive has reported `partial` on this step's turn.
 } where posts.size >= 2
+  claim @posts[0].station.kind is :load
   claim @posts[@posts.size - 1].station.kind is :unload
   claim every at in 1..@posts.size { @posts[at].station.kind is not :load }
   claim every at in 0..@posts.size - 1 { @posts[at].station.kind is not :unload }
@@ -743,7 +744,11 @@ fn Press.begin_step(edit self) {
     invariant if at == 0 {
       identical(moving, entering)
     } else {
-      has_arrived(entering, @posts[0].garment)
+      has_arrived(entering, @posts[0].garment) and identical(moving, (old @posts)[at - 1].garment)
+    }
+
+    invariant every moved in 1..at {
+      has_arrived((old @posts)[moved - 1].garment, @posts[moved].garment)
     }
 
     moving = post.exchange(moving)

@@ -30,7 +30,8 @@
 ## Other rules
 - A job's heat limit is for one stay at one flash station, with all the heat there added up. Each
   lap is a new stay.
-- A lap's times are only checked against the job's limit if it lists a station that uses them.
+- A lap's flash or cooling time is only checked if the lap lists a station that uses it. A lap has no
+  heat limit of its own.
 - The carousel may have left its stop from when a turn is ordered, until that's reported or found
   `untouched`. After a `partial`, that lasts until the turn is finished.
 - A spoiled garment that rides past the loader has no `lap` line, though `status` counts that trip.

@@ -66,18 +66,22 @@ replace the press's own guards.
 ## What's proved
 These hold for any layout, and for reports, events and commands in any order. They're about what the
 controller decides, from what it has been told.
-- **Turns.** A turn is ordered only when every station is clear and has no work left. Only its own
-  `done` makes a station clear, and after a turn, a cleared jam or a lost connection that has to be
-  for a new order.
+- **Turns.** A turn is ordered only when every station is clear and has no work left, apart from
+  a reject that has to wait because the turn has already stopped short. Only its own `done` makes a
+  station clear, and after a turn, a cleared jam or a lost connection that has to be for a new order.
 - **Late reports.** A report on any order but the one that's awaited changes nothing, and no
   machine's order number is used twice in a run.
 - **Moving.** The garments aboard move on, by exactly one station, when the drive reports its turn
   `done` or the operator finds it so, and only once for each turn. Otherwise they stay put until
-  they're unloaded. No station has work between a turn's `partial` and its end.
-- **Colors.** A station is ordered to print a garment again only if the last order is known to have
-  left it untouched. No two stations have the same color.
-- **Spoiling.** A garment aboard is spoiled exactly by a report of half a print, by reported heat at
-  one station that adds up to more than its job's limit, or by the operator's `spoil` during a jam.
+  they're unloaded. No station is ordered to work while a turn order is out or in doubt, or between
+  a turn's `partial` and its end.
+- **Laps.** A garment starts on its first lap, and goes on to the next just when a turn takes it from
+  the unloader to the loader. A good one has then had all of its lap's work. The queue waits at that
+  turn, and no load is ordered for an arm whose garment has come round or is loaded already.
+- **Colors.** A station is only ordered to print a garment on a lap that lists it, and again on that
+  lap only if the last order is known to have left it untouched. No two stations have the same color.
+- **Spoiling.** A garment aboard is spoiled exactly by a report of half a print, by reported heat in
+  one stay that adds up to more than its job's limit, or by the operator's `spoil` during a jam.
   Timeouts, jams, lost connections and `clear` do nothing to it. It's ordered to the rejects only if
   it's spoiled, and to the good ones only if it isn't.
 - **Stray heat.** The heat in a flash station's answer to a check is added once to the garment
@@ -86,11 +90,11 @@ controller decides, from what it has been told.
 - **Spoiling in a row.** A station counts each garment that its reports spoil, until one leaves it
   done and good, or a jam is cleared. The count never passes `spoil_limit`, and at that limit the
   press is jammed. That it jams no sooner is only tested.
-- **No missed work.** A station is ordered to do just what its garment's job still needs, with a
-  flash for the time that's left and cooling from the start. Unless the press is jammed or turning,
+- **No missed work.** A station is ordered to do just what its garment's lap still needs, with a
+  flash for the time that's left and cooling from the start. Unless the press is jammed or in mid-turn,
   every station with work left has an order: that work, or first a check. A garment is ordered to
-  the good ones only once each station of its job has been reported or found done with it, or has
-  heated it for the whole flash time.
+  the good ones only on its last lap, and once each station of each lap has been reported or found
+  done with it on that lap, or has heated it for the whole flash time.
 - **Checks.** After a lost connection, a cleared jam or a spell with the press empty, a machine is
   sent a check before it gets any work.
 - **Jams.** A machine that says it's jammed jams the press until the operator clears it, and no
@@ -110,7 +114,8 @@ controller decides, from what it has been told.
 ## What's only tested
 The proofs stop at the press's decisions and the calls next to them. These parts are only tested:
 - Reading the files, commands, signals and reports, and wording the orders and the output. That
-  includes keeping one run's tickets apart from another's.
+  includes giving each lap its times, the `lap` lines, the order of the `stranded` ones, and keeping
+  one run's tickets apart from another's.
 - That the controller wakes at each deadline, and that each order and reminder then goes out once
   and in order. So it's proved that a heater's halt is due in time, and tested that it's sent.
 - That a lost connection is noticed and made again, and that a machine which keeps failing or losing

@@ -3,8 +3,8 @@
 ## Open questions about the spec
 - **Does `found drive untouched` mean that the carousel never left its stop?** It's taken to, like
   the drive's own `untouched`, unless the drive has reported `partial` on this turn. So a garment
-  that's spoiled at the unloader is then rejected there. Saying it of a carousel that's between stops
-  used to be harmless, and would now set the unloader to work there.
+  that's spoiled at the unloader is then rejected there. Saying it of a carousel that's between
+  stops used to be harmless, and would now set the unloader to work there.
 - **Does good work on an earlier lap end a station's run of spoiled garments?** It does, like any
   other good work. So a station that only spoils later laps doesn't jam the press, if its good laps
   keep coming in between.
@@ -30,8 +30,8 @@
 ## Other rules
 - A job's heat limit is for one stay at one flash station, with all the heat there added up. Each
   lap is a new stay.
-- A lap's flash or cooling time is only checked if the lap lists a station that uses it. A lap has no
-  heat limit of its own.
+- A lap's flash or cooling time is only checked if the lap lists a station that uses it. A lap has
+  no heat limit of its own.
 - The carousel may have left its stop from when a turn is ordered, until that's reported or found
   `untouched`. After a `partial`, that lasts until the turn is finished.
 - A spoiled garment that rides past the loader has no `lap` line, though `status` counts that trip.
@@ -43,13 +43,13 @@
 - At a jam, the other stations finish the orders that they have. A turn is halted, and so is the
   jammed station's own flash. A lost connection doesn't halt a turn.
 - Heat is what the flash station says it measured, so a late report alone never spoils a garment.
-  Heat that's exactly at the limit is fine.
-  A flash that the operator finds `done` adds none, and heat that a station forgets is never counted.
+  Heat that's exactly at the limit is fine. A flash that the operator finds `done` adds none, and
+  heat that a station forgets is never counted.
 - `it heated GARMENT` is printed even if that station is jammed already, and gives the heat of that
   one answer. A check whose heat completes a flash prints `done GARMENT at STATION`.
 - A flash is halted when it's overdue by the timeout, or halfway from the lap's flash time to the
-  job's limit if that's sooner. A flash that stopped short resumes for the time that's left, and cooling
-  starts over.
+  job's limit if that's sooner. A flash that stopped short resumes for the time that's left, and
+  cooling starts over.
 - Half a print spoils its garment. Like any work that stops short, it counts as a failed try, so it
   only jams the press by itself if `retries` is 0 or `spoil_limit` is 1. A spoiled garment gets no
   more work, and rides on to the unloader.
@@ -77,5 +77,5 @@
   give up, end the input.
 - If standard output is lost, the press stops as at a shutdown, and prints to standard error.
 - A second run is refused before its files are read, by any path or symbolic link to the press file.
-  A hard link counts as a copy. The locks are under HOME, so a run with another HOME counts as another
-  user's, and one with none warns and goes ahead.
+  A hard link counts as a copy. The locks are under HOME, so a run with another HOME counts as
+  another user's, and one with none warns and goes ahead.

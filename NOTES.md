@@ -1,13 +1,12 @@
 # Notes
 
 ## Open questions about the spec
-- **Does `found drive untouched` mean that the carousel never left its stop?** It's taken to, like
-  the drive's own `untouched`, unless the drive has reported `partial` on this turn. So a garment
-  that's spoiled at the unloader is then rejected there. Saying it of a carousel that's between
-  stops used to be harmless, and would now set the unloader to work there.
-- **Does good work on an earlier lap end a station's run of spoiled garments?** It does, like any
-  other good work. So a station that only spoils later laps doesn't jam the press, if its good laps
-  keep coming in between.
+- **What should `cancel` do once the loader has been ordered to load the garment?** The ticket allows
+  it until the `done` line, but a load can't be called back. The shirt would ride on an arm that's
+  taken to be empty, and another would be loaded onto it, against rule 11. So it's refused while the
+  order awaits its report, with "the loader hasn't reported on GARMENT yet", and while the load is in
+  doubt, with the advice to look. It's allowed again once the load is reported or found `untouched`.
+  To allow it throughout, the unloader or the operator would have to take such a shirt off.
 
 ## Rules that must always hold
 1. The carousel never turns until every station has confirmed that it's clear, in this step and
@@ -26,6 +25,9 @@
 11. Nothing is ever loaded onto an arm that holds a garment.
 12. A garment leaves as good only with all the work of every lap, in order.
 13. A run contacts only the machines that its press file names, and changes only its own locks.
+14. Canceling a garment changes no other garment's work, nor the order in which the others are loaded.
+15. Each garment that's queued ends in just one way: finished, rejected, canceled, stranded or
+    unstarted.
 
 ## Other rules
 - A job's heat limit is for one stay at one flash station, with all the heat there added up. Each
@@ -33,7 +35,9 @@
 - A lap's flash or cooling time is only checked if the lap lists a station that uses it. A lap has
   no heat limit of its own.
 - The carousel may have left its stop from when a turn is ordered, until that's reported or found
-  `untouched`. After a `partial`, that lasts until the turn is finished.
+  `untouched`. After a `partial`, that lasts until the turn is finished. Otherwise
+  `found drive untouched` means that it never left, so a garment that's spoiled at the unloader is
+  rejected there.
 - A spoiled garment that rides past the loader has no `lap` line, though `status` counts that trip.
 - Nothing is saved, so nothing outlives a kill or a power cut. Each run takes the arms to be empty.
 - Orders don't expire. One that's held up in the network can start a turn during a jam, with its
@@ -57,6 +61,7 @@
   spoiled garments in a row, and doesn't start the count afresh. Skipped garments, empty arms and
   `spoil` leave it alone. If one report uses up both `retries` and `spoil_limit`, the jam says
   "it keeps failing".
+- Good work on any lap ends a station's run of spoiled garments.
 - Work is in doubt when a machine has forgotten a print, a flash, a turn, a load or an unload, or
   when a load or an unload stopped partway. Nobody guesses: the operator looks, and `clear` is
   refused until they've said what they found.
@@ -64,14 +69,18 @@
   unless that load or unload is in doubt. If it's spoiled and then found `untouched`, it's still
   loaded, or unloaded to the rejects.
 - Lost connections may hold up a press with no work under way for as long as silence may, which is
-  `retries` + 1 timeouts from the first. The next one then jams it.
-- A machine's retries start afresh at each turn and each `clear`.
+  `retries` + 1 timeouts from the first. The next one then jams it. That time starts afresh if a
+  `cancel` leaves the press empty.
+- A machine's retries start afresh at each turn and each `clear`, and when a garment comes to an
+  empty press.
 - A garment that's added in mid-step waits for the next step. An empty press doesn't turn, gives no
   orders, and doesn't jam because a machine is switched off. If a check from its last step is
   overdue, it gives that up and redials. After a rest, each machine is checked before it gets work.
 - An order for work that's still unsent when its connection is lost is never sent. The machine is
   asked about it, and an `untouched` then counts as a failed try.
-- A garment's id can be used again once that garment has left.
+- A garment's id can be used again once that garment has left or been canceled.
+- A garment that was spoiled while its load was in doubt, and then found `untouched`, can still be
+  canceled.
 - A load that was ordered before a stop still counts as aboard, unless it never began.
 - A stop during a jam waits for the operator if anything is aboard, however many signals come. To
   give up, end the input.

@@ -44,6 +44,7 @@ operator types these on standard input:
 | Command | What it does |
 |-|-|
 | `add GARMENT JOB` | Adds a garment to the queue |
+| `cancel GARMENT` | Drops a garment that hasn't been loaded, and frees its id. If it was waiting at the loader, that arm goes on empty, unless nothing else is aboard. It's refused while the garment's load order awaits its report or is in doubt, since it may be on the arm. It doesn't clear a jam |
 | `status` | Shows each machine, and the garment in front of it, with its lap if it has several |
 | `spoil GARMENT` | During a jam, marks a garment that you can see is ruined |
 | `found MACHINE done`, `found MACHINE untouched` | Says what became of work that's in doubt. If it's half done, finish it by hand or `spoil` the garment, and say `done`. For the drive, `done` means that it reached the next stop, and `untouched` that it hasn't moved at all |

@@ -6,7 +6,7 @@ import ./notice { Notice, Refusal }
 import ./orders { Finding }
 import ./press { Press }
 
-const usage = "add GARMENT JOB, status, spoil GARMENT, found MACHINE done|untouched, clear, stop"
+const usage = "add GARMENT JOB, cancel GARMENT, status, spoil GARMENT, found MACHINE done|untouched, clear, stop"
 
 // Carries out one line, and returns the lines of its answer, apart from the press's notices.
 pub fn obey(edit press: Press, line: Str, now: MonotonicTime) -> List<Text> {
@@ -18,6 +18,7 @@ fn run_command(edit press: Press, words: [Str], now: MonotonicTime) -> List<Text
     [] => {}
     ["status"] => return status(press)
     ["add", id, job] => press.add(name(id), name(job))
+    ["cancel", id] => press.cancel(name(id))
     ["spoil", id] => press.spoil(name(id))
     ["found", machine, word] if Finding.from_name(word) is some(finding) => {
       press.end_doubt(name(machine), finding)
@@ -81,6 +82,7 @@ fn status(press: Press) -> List<Text> {
 pub fn notice_line(notice: Notice) -> Text {
   match notice {
     :queued(id) => "queued {id}"
+    :canceled(id) => "canceled {id}"
     :turned => "turned"
     :lap(id, number, total) => "lap {id} {number} of {total}"
     :worked(id, station) => "done {id} at {station}"
@@ -127,5 +129,8 @@ fn explain(refusal: Refusal) -> Text {
     :not_in_doubt(machine) => "no work is in doubt at {machine}"
     :not_aboard(id) => "{id} isn't aboard"
     :being_unloaded(id) => "the unloader hasn't reported on {id} yet"
+    :not_queued(id) => "{id} isn't queued"
+    :being_loaded(id) => "the loader hasn't reported on {id} yet"
+    :already_aboard(id) => "{id} is already aboard"
   }
 }

@@ -63,6 +63,33 @@ test "status shows the lap of a garment that has several" {
   expect press.type_line("status").lines()[1] == "  loader: idle, a (lap 2 of 2) (spoiled)"
 }
 
+test "a canceled garment is no longer counted or listed, and its id is free" {
+  var press = Press.new(small_layout())
+  for id in ["a", "b", "c"] { _ = press.type_line("add {id} plain") }
+  expect press.type_line("cancel b") == "canceled b"
+  expect press.type_line("status").starts_with("status: idle, 2 queued\n")
+  expect press.type_line("cancel b") == "refused: b isn't queued"
+  expect press.type_line("add b logo") == "queued b"
+  expect press.leftovers()
+    == [:unstarted("a", "plain"), :unstarted("c", "plain"), :unstarted("b", "logo")]
+}
+
+test "the operator is told why a garment that may be on its arm can't be canceled" {
+  var press = Press.new(small_layout())
+  _ = press.type_line("add a logo")
+  while press.next_order(at(0s)) is not none {}
+  press.report(0, Report { number: 1, outcome: :done })
+  expect press.next_order(at(0s)) is some((0, order)) and order.task == :load("a")
+  expect press.type_line("cancel a") == "refused: the loader hasn't reported on a yet"
+
+  press.report(0, Report { number: 2, outcome: :partial })
+  _ = press.take_notices()
+  expect press.type_line("cancel a")
+    == "refused: look at its work, and type: found loader done|untouched"
+  expect press.type_line("found loader done") == "done a at loader"
+  expect press.type_line("cancel a") == "refused: a is already aboard"
+}
+
 test "a queue file has a garment and its job on each line" {
   var press = Press.new(small_layout())
   add_queue(edit press, "a logo\r\n\nb plain")

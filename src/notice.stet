@@ -5,6 +5,7 @@ import ./machine { Fault }
 
 pub type Notice =
   | queued(garment: Name)
+  | canceled(garment: Name)
   | turned
   | lap(garment: Name, number: Int, total: Int)
   | worked(garment: Name, station: Name)
@@ -29,3 +30,6 @@ pub type Refusal =
   | not_in_doubt(machine: Name)
   | not_aboard(garment: Name)
   | being_unloaded(garment: Name)
+  | not_queued(garment: Name)
+  | being_loaded(garment: Name)
+  | already_aboard(garment: Name)

@@ -282,6 +282,16 @@ pub fn Post.withdraw(edit self) -> Garment? {
   if @station.kind is :load and @has_work() and not @is_working() { @garment.take() } else { none }
 }
 
+// Gives up a garment that's waiting to be loaded. A load can't be called back, so once one is
+// ordered, the arm can't be taken for empty until it's known to be untouched.
+pub fn Post.cancel(edit self) {
+  id = @garment?.id else panic("the caller found the garment here")
+  if @station.kind is not :load or not @has_work() { fail Refusal.already_aboard(id) }
+  if @machine.is_in_doubt() { fail Refusal.needs_inspection(@station.name) }
+  if @is_working() { fail Refusal.being_loaded(id) }
+  @garment = none
+}
+
 // Begins a step with the garment that the carousel has brought, and returns the one that it took.
 pub fn Post.exchange(edit self, take arriving: Garment?) -> Garment? {
   proved require not @is_working()

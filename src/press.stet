@@ -152,6 +152,18 @@ pub fn Press.add(edit self, id: Name, job_name: Name) {
   @notices.push(:queued(id))
 }
 
+// Drops a garment that hasn't been loaded, from the queue or from in front of the loader.
+pub fn Press.cancel(edit self, id: Name) {
+  if not @ids.has(id) { fail Refusal.not_queued(id) }
+  if @posts.find_where(post => post.garment?.id == id) is some(place) {
+    @posts[place].cancel()
+  } else {
+    @queue.retain(garment => garment.id != id)
+  }
+
+  @announce(:canceled(id))
+}
+
 // Returns an order and the place of the machine that it's for. Call it until it returns none, and
 // every station that has something to do is working at once.
 pub fn Press.next_order(edit self, now: MonotonicTime) -> (Size, Order)? {
@@ -645,7 +657,7 @@ fn Press.complete_turn(edit self) {
 }
 
 fn Press.announce(edit self, take notice: Notice) {
-  if notice is :finished(id) | :rejected(id, _) { @ids.swap_remove(id) }
+  if notice is :finished(id) | :rejected(id, _) | :canceled(id) { @ids.swap_remove(id) }
   @notices.push(notice)
 }
 

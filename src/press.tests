@@ -789,3 +789,83 @@ test "stranded garments are listed in the order that they were loaded" {
     :unstarted("tee-7", "plain"),
   ]
 }
+
+fn three_tees() -> Press {
+  press_with(["tee-1", "tee-2", "tee-3"].map(id => (id, "plain")))
+}
+
+fn loads_and_turns(tasks: [Task]) -> List<Task> { tasks.filter(task => task is :load(_) | :turn) }
+
+test "the queue closes up behind a canceled garment" {
+  var press = three_tees()
+  _ = press.run(:load("tee-1"))
+  press.cancel("tee-2")
+  expect press.cancel("tee-2") fails :not_queued("tee-2")
+  press.answer_all_but([])
+  expect loads_and_turns(press.run()) == turns(1) + [:load("tee-3")] + turns(5)
+  expect press.departures() == finished([1, 3]) and press.leftovers() == []
+}
+
+test "when the only garment at the press is canceled, a jam stays, and the next needs no turn" {
+  var press = three_tees()
+  _ = press.orders()
+  press.jam(:loader)
+  press.cancel("tee-1")
+  expect press.orders() == [] and press.is_jammed()
+  press.clear_jam(at(1m))
+  press.answer_all_but([])
+  expect loads_and_turns(press.run()) == [Task.load("tee-2"), :turn, :load("tee-3")] + turns(5)
+  expect press.departures() == finished([2, 3])
+}
+
+test "the arm of a garment that's canceled at the loader goes on empty" {
+  var press = three_tees()
+  _ = press.run(:turn)
+  press.jam(:loader)
+  press.answer(:drive)
+  press.cancel("tee-2")
+  press.clear_jam(at(1m))
+  expect loads_and_turns(press.run()) == turns(1) + [:load("tee-3")] + turns(5)
+  expect press.departures() == finished([1, 3])
+}
+
+test "a garment that's canceled during a stop isn't listed" {
+  var press = three_tees()
+  press.run_turns(1)
+  press.stop()
+  if each(false, true) { _ = press.orders() }  // This takes tee-2 back from the loader.
+  press.cancel("tee-2")
+  press.answer_all_but([])
+  _ = press.run()
+  expect press.departures() == finished([1]) and press.leftovers() == [:unstarted("tee-3", "plain")]
+}
+
+test "a garment that's aboard can't be canceled, even as it passes the loader" {
+  var press = press_with([("tee-1", "dark")])
+  press.run_turns(each(1..=11))
+  var undisturbed = copy press
+  expect press.cancel("tee-1") fails :already_aboard("tee-1")
+  expect press.run() == undisturbed.run() and press.take_notices() == undisturbed.take_notices()
+  expect press.cancel("tee-1") fails :not_queued("tee-1")
+}
+
+test "once its load is ordered, a garment can only be canceled if that's known to be untouched" {
+  var press = three_tees()
+  _ = press.run(:load("tee-2"))
+  press.jam(:loader)
+  expect press.cancel("tee-2") fails :being_loaded("tee-2")
+
+  outcome = each(Outcome.untouched, :partial, :unknown)
+  press.answer(:loader, outcome)
+  if outcome is not :untouched {
+    expect press.cancel("tee-2") fails :needs_inspection("loader")
+    if each(false, true) { press.spoil("tee-2") }
+    press.end_doubt("loader", :untouched)
+  }
+
+  press.cancel("tee-2")
+  press.clear_jam(at(1m))
+  press.answer_all_but([])
+  expect loads_and_turns(press.run()) == turns(1) + [:load("tee-3")] + turns(5)
+  expect press.departures() == finished([1, 3])
+}

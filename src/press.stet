@@ -21,7 +21,7 @@ pub type Press {
   jobs: Map<Name, Frozen<Job>>,
   ids: Set<Name> = Set(),  // of the garments that are queued or aboard
   notices: List<Notice> = [],
-  // When a lost connection first held the press up, unless it has gone on since.
+  // When a lost connection first held the press up, unless it has gone on or been emptied since.
   held_since: MonotonicTime? = none,
   has_partial_turn: Bool = false,  // The drive has reported `partial` on this step's turn.
 } where posts.size >= 2
@@ -161,6 +161,7 @@ pub fn Press.cancel(edit self, id: Name) {
     @queue.retain(garment => garment.id != id)
   }
 
+  if @is_empty() { @held_since = none }
   @announce(:canceled(id))
 }
 

@@ -869,3 +869,18 @@ test "once its load is ordered, a garment can only be canceled if that's known t
   expect loads_and_turns(press.run()) == turns(1) + [:load("tee-3")] + turns(5)
   expect press.departures() == finished([1, 3])
 }
+
+test "a lost connection that held up a canceled garment isn't held against a later one" {
+  var press = press_with([("a", "plain")])
+  _ = press.orders()
+  press.reconnect(:fan, at(0s))
+  press.cancel("a")
+  press.answer_all_but([])
+
+  press.add("b", "plain")
+  _ = press.orders()
+  press.reconnect(:fan, at(1h))
+  expect not press.is_jammed()
+  press.reconnect(:fan, at(1h + 30s))
+  expect press.take_notices().last() == :jam("fan", :dropping)
+}

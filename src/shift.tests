@@ -73,7 +73,7 @@ fn Shift.advance(edit self) {
     @cables[place].to_machine.push(run.order_line(order))
   }
 
-  @journal.append(@press.take_notices().map(console.notice_line))
+  @read_notices()
 }
 
 fn Shift.deliver(edit self, place: Size) {
@@ -128,6 +128,42 @@ fn Shift.push_carousel(edit self) {
   expect @press.end_doubt("drive", :done) fails :not_in_doubt("drive")
 }
 
+// The operator tries to cancel a garment. The answer has to fit the lines that they've read about
+// it.
+fn Shift.cancel(edit self, id: Str) {
+  @read_notices()
+  has_left = ["finished", "rejected", "canceled"].any(word => @garments(word).has(id))
+  loader = @press.machine(0)
+  refusal: Text? = if has_left {
+    "{id} isn't queued"
+  } else if @loaded().has(id) {
+    "{id} is already aboard"
+  } else if loader.task is some(:load(ordered)) and ordered == id {
+    if loader.is_in_doubt() {
+      "look at its work, and type: found loader done|untouched"
+    } else {
+      "the loader hasn't reported on {id} yet"
+    }
+  } else {
+    none
+  }
+
+  was_at_loader = @press.posts[0].garment is some(garment) and garment.id == id
+  was_jammed = @press.is_jammed()
+  answer = console.obey(edit @press, "cancel {id}", at(@elapsed))
+    + @press.take_notices().map(console.notice_line)
+  expect answer == [if refusal is some(why) { "refused: {why}" } else { "canceled {id}" }]
+  expect @press.is_jammed() == was_jammed
+  @journal.append(answer)
+  if was_at_loader and refusal is none {
+    @journal.push(if @press.is_empty() { "left the press empty" } else { "left an arm empty" })
+  }
+}
+
+fn Shift.read_notices(edit self) {
+  @journal.append(@press.take_notices().map(console.notice_line))
+}
+
 fn Shift.type_line(edit self, line: Str) {
   expect console.obey(edit @press, line, at(@elapsed)) == []
 }
@@ -139,8 +175,14 @@ fn Shift.garments(self, word: Str) -> List<Text> {
     .map(line => { copy line.words().list()[1].trim_suffix(":") })
 }
 
+fn Shift.loaded(self) -> List<Text> {
+  @journal.filter_map(
+    line => some(Text(try line.strip_prefix("done ")?.strip_suffix(" at loader")))
+  )
+}
+
 // The rig checks each order as it arrives, and this checks how the shift ends.
-fn work_shift(seed: Int, stops: Bool, has_laps: Bool = false) -> Shift {
+fn work_shift(seed: Int, stops: Bool, has_laps: Bool = false, cancels: Bool = false) -> Shift {
   var rng = random.new(seed), shift = Shift { press: Press.new(small_layout()), rig: Rig.new() }
   var jobs = List.filled_by(8, n => if n % 3 == 2 { "plain" } else { "logo" })
   if has_laps {
@@ -171,6 +213,17 @@ fn work_shift(seed: Int, stops: Bool, has_laps: Bool = false) -> Shift {
       shift.attend_to_jam(pushes: rng.below(2) == 0)
     }
 
+    // The garment at the loader has the most rules, and a load is seldom in doubt.
+    if cancels and rng.below(if shift.press.machine(0).is_in_doubt() { 5 } else { 100 }) == 0 {
+      id: Text = if rng.below(2) == 0 and shift.press.posts[0].garment is some(garment) {
+        garment.id
+      } else {
+        ids[rng.below(ids.size)]
+      }
+
+      shift.cancel(id)
+    }
+
     shift.advance()
   }
 
@@ -178,8 +231,11 @@ fn work_shift(seed: Int, stops: Bool, has_laps: Bool = false) -> Shift {
   (good, rejects) = (shift.rig.good, shift.rig.rejects)
   expect shift.rig.is_empty() and shift.journal.count(line => line == "turned") == shift.rig.step
   expect shift.garments("finished") == good and shift.garments("rejected") == rejects
-  expect (good + rejects + shift.garments("unstarted")).sorted() == ids.sorted()
-  expect stops or shift.garments("unstarted").is_empty()
+  (canceled, unstarted) = (shift.garments("canceled"), shift.garments("unstarted"))
+  expect (good + rejects + canceled + unstarted).sorted() == ids.sorted()
+  expect shift.loaded() + unstarted == ids.filter(id => not canceled.has(id))
+  expect stops or unstarted.is_empty()
+  expect cancels or canceled.is_empty()
   shift
 }
 
@@ -192,6 +248,26 @@ test "whatever goes wrong, no order does harm, and every garment is accounted fo
 
 test "the same holds with jobs of several laps among the others" (seed: u32, stops: Bool) {
   _ = work_shift(seed, stops, has_laps: true)
+}
+
+test "the same holds when the operator cancels garments at any time" (seed: u32, stops: Bool) {
+  _ = work_shift(seed, stops, has_laps: true, cancels: true)
+}
+
+test "the random cancels get every answer" {
+  shifts =
+    List.filled_by(200, seed => work_shift(seed, stops: false, has_laps: true, cancels: true))
+  journal = shifts.map(shift => shift.journal.join("\n")).join("\n")
+  for text in [
+    "left the press empty",
+    "left an arm empty",
+    "isn't queued",
+    "is already aboard",
+    "refused: the loader hasn't reported",
+    "refused: look at its work",
+  ] {
+    expect journal.contains(text)
+  }
 }
 
 test "the random trouble reaches garments that are going round" {

@@ -141,6 +141,45 @@ test "with no jam, a turn can't be found done" with scenarios {
   })
 }
 
+const commands =
+  "refused: the commands are add GARMENT JOB, cancel GARMENT, status, spoil GARMENT, "
+    + "found MACHINE done|untouched, clear, stop\n"
+
+test "a cancel needs one good name, of a garment that's queued" with scenarios {
+  sim.set_max_delay(0ms)
+  (input, stdout) = each<(Text, Text)>(
+    ("cancel tee-1\n", "refused: tee-1 isn't queued\n"),
+    ("cancel\ncancel tee-1 tee-2\nhelp\n", commands.repeat(3)),
+    ("cancel tee/1\n", "refused: a name has only letters, digits and . _ -\n"),
+  )
+
+  with_files(() => {
+    expect run_command("press.json", input: input) == CommandResult { exit_code: 0, stdout }
+  })
+}
+
+test "neither a job nor a garment that was refused can be canceled" with scenarios {
+  sim.set_max_delay(0ms)
+  stdout = """
+    refused: there's no job named gold
+    refused: tee-1 isn't queued
+    refused: plain isn't queued
+    status: idle, 0 queued
+      loader: idle
+      white: idle
+      flash: idle
+      fan: idle
+      red: idle
+      unloader: idle
+      drive: idle
+
+    """
+  with_files(() => {
+    expect run_command("press.json", input: "add tee-1 gold\ncancel tee-1\ncancel plain\nstatus\n")
+      == CommandResult { exit_code: 0, stdout }
+  })
+}
+
 type Act = start | save_anew | end_input | kill
 
 test "whatever went before, a run starts just if no other is under way on its file" (

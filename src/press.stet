@@ -154,15 +154,23 @@ pub fn Press.add(edit self, id: Name, job_name: Name) {
 
 // Drops a garment that hasn't been loaded, from the queue or from in front of the loader.
 pub fn Press.cancel(edit self, id: Name) {
-  if not @ids.has(id) { fail Refusal.not_queued(id) }
   if @posts.find_where(post => post.garment?.id == id) is some(place) {
     @posts[place].cancel()
   } else {
-    @queue.retain(garment => garment.id != id)
+    at = @find_queued(id) else fail Refusal.not_queued(id)
+    @queue.remove(at)
   }
 
   if @is_empty() { @held_since = none }
   @announce(:canceled(id))
+}
+
+fn Press.find_queued(self, id: Name) -> Size? {
+  for at, garment in @queue {
+    if garment.id == id { return at }
+  }
+
+  none
 }
 
 // Returns an order and the place of the machine that it's for. Call it until it returns none, and

@@ -103,6 +103,23 @@ async def dark_shirt_among_plain_ones():
         ]
 
 
+async def long_order_cut_short():
+    jobs = {f"tee-{n}": "plain" for n in range(1, 10_001)}
+    cut = list(jobs)[:2:-1] + ["tee-2"]
+    async with running(jobs, jobs=jobs, jams=["loader:tee-1"], pace=0) as (carousel, machines):
+        advice = "look at its work, and type: found loader done|untouched"
+        await read_until(carousel, f"jam at loader: {advice}")
+        carousel.stdin.write("".join(f"cancel {each}\n" for each in ["tee-1"] + cut).encode())
+        carousel.stdin.write(b"add tee-2 logo\nfound loader done\nclear\n")
+        carousel.stdin.close()
+        lines = await lines_to_the_end(carousel)
+        assert [line for line in lines if line.startswith("refused")] == [f"refused: {advice}"]
+        assert [line.split()[1] for line in lines if line.startswith("canceled")] == cut
+        assert machines["unloader"].orders == [("unload", f"tee-{n}") for n in [1, 3, 2]]
+        stations = [line.split()[-1] for line in lines if line.startswith("done tee-2")]
+        assert stations == ["loader", "white", "flash", "fan", "red"] and lines.count("turned") == 7
+
+
 def full_pipe():
     read_end, write_end = os.pipe()
     os.set_blocking(write_end, False)
@@ -189,6 +206,7 @@ for test in [
     jam_and_shutdown,
     long_queue_with_unread_output,
     dark_shirt_among_plain_ones,
+    long_order_cut_short,
     lost_output_with_unread_errors,
     second_controller,
     only_its_own_locks,

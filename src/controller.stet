@@ -22,6 +22,7 @@ pub fn run(take press: Press, links: [Link]) -> RunResult {
   claim never uses Press.clear_jam except [Controller.handle]
   claim never uses Press.end_doubt except [Controller.handle]
   claim never uses Press.spoil except [Controller.handle]
+  claim never uses Press.cancel except [Controller.handle]
 
   // These block every task while their reader is paused, and a heater's halt can't wait for that.
   claim never uses Log except [journal.write_error]
@@ -107,9 +108,12 @@ fn Controller.handle(edit self, input: Input) {
     :typed(_) | :console_closed => true
   }
 
-  // Only the operator clears a jam, gives a finding or spoils a garment by hand.
+  // Only the operator clears a jam, gives a finding, or cancels a garment or spoils it by hand.
   claim if input is not :typed(_) {
-    Press.clear_jam never called and Press.end_doubt never called and Press.spoil never called
+    Press.clear_jam never called
+      and Press.end_doubt never called
+      and Press.spoil never called
+      and Press.cancel never called
   }
 
   now = Clock.monotonic()

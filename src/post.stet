@@ -33,7 +33,7 @@ pub type Post {
   claim if @is_working() and @station.kind is :load | :unload { @has_work() }
 
   // Nothing else touches a garment.
-  claim every method except [report, record_heat, end_doubt, spoil, withdraw, exchange] {
+  claim every method except [report, record_heat, end_doubt, spoil, withdraw, cancel, exchange] {
     identical(@garment, old @garment)
   }
 

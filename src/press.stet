@@ -90,7 +90,7 @@ pub type Press {
 
   // Timeouts, jams, lost connections and stops do nothing to a garment. Each of the exceptions says
   // just what it does.
-  claim every pub method except [next_order, report, end_doubt, spoil, leftovers] {
+  claim every pub method except [next_order, report, end_doubt, spoil, cancel, leftovers] {
     are_untouched(old @posts, @posts)
   }
 
@@ -154,6 +154,39 @@ pub fn Press.add(edit self, id: Name, job_name: Name) {
 
 // Drops a garment that hasn't been loaded, from the queue or from in front of the loader.
 pub fn Press.cancel(edit self, id: Name) {
+  spec shown_at = (old @posts).find_where(post => post.garment?.id == id)
+  claim succeeds == match shown_at {
+    some(place) => place == 0 and is_waiting_for_load(old @posts[0])
+    none => any garment in old @queue { garment.id == id }
+  }
+
+  claim if fails { identical(self, old self) }
+
+  // Only that garment goes. The others keep their work, and their places aboard or in the queue.
+  claim if succeeds {
+    if shown_at is none {
+      are_untouched(old @posts, @posts) and is_queue_without(id, old @queue, @queue)
+    } else {
+      @posts[0].garment is none
+        and are_untouched_except(0, old @posts, @posts)
+        and identical(@queue, old @queue)
+    }
+  }
+
+  claim if succeeds {
+    not @ids.has(id) and @notices == old @notices + [Notice.canceled(id)]
+  }
+
+  // No arm is taken for empty while it holds a garment, or may be about to.
+  claim every at, before in old @posts {
+    if at > 0 or before.is_working() or not before.has_work() {
+      identical(@posts[at].garment, before.garment)
+    }
+  }
+
+  // No jam is cleared, and no order is forgotten.
+  claim every place in 0..=@posts.size { identical(@machine(place), (old self).machine(place)) }
+
   if @posts.find_where(post => post.garment?.id == id) is some(place) {
     @posts[place].cancel()
   } else {
@@ -724,11 +757,23 @@ spec fn are_untouched_except(place: Int, before: [Post], after: [Post]) -> Bool 
 
 // The loader's garment wasn't loaded or being loaded, and has been taken away.
 spec fn is_withdrawn(before: Post, after: Post) -> Bool {
-  before.garment is some(garment)
+  is_waiting_for_load(before) and after.garment is none
+}
+
+spec fn is_waiting_for_load(loader: Post) -> Bool {
+  loader.garment is some(garment)
     and not garment.is_done
     and garment.lap_number == 1
-    and not before.is_working()
-    and after.garment is none
+    and not loader.is_working()
+}
+
+// One garment, which has that id, has left the queue, and those behind it have moved up.
+spec fn is_queue_without(id: Name, before: Deque<Garment>, after: Deque<Garment>) -> Bool {
+  after.size == before.size - 1 and any gap in 0..before.size {
+    before[gap].id == id and every at in 0..after.size {
+      identical(after[at], before[if at < gap { at } else { at + 1 }])
+    }
+  }
 }
 
 // It's the garment with that id, and all that has changed is that it's spoiled.

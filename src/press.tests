@@ -884,3 +884,66 @@ test "a lost connection that held up a canceled garment isn't held against a lat
   press.reconnect(:fan, at(1h + 30s))
   expect press.take_notices().last() == :jam("fan", :dropping)
 }
+
+table Tee | id: Name {
+  first   | "a"
+  second  | "b"
+  third   | "c"
+}
+
+type Rounds = Int where 1 <= it <= 15
+
+type Act =
+  | add(Tee, is_dark: Bool)
+  | cancel(Tee)
+  | work(Rounds)
+  | answer(Place, Outcome)
+  | clear(Finding)
+  | stop
+
+fn Press.act(edit self, act: Act) {
+  match act {
+    :add(tee, is_dark) => @add(tee.id, if is_dark { "dark" } else { "logo" })
+    :cancel(tee) => @cancel(tee.id)
+    :work(rounds) => for _ in 0..rounds {
+      @answer_all_but([])
+      _ = @orders()
+    }
+    :answer(place, outcome) => @answer(place, outcome)
+    :clear(finding) => {
+      for place in 0..=@posts.size {
+        if @machine(place).is_in_doubt() { @end_doubt(@name(place), finding) }
+      }
+
+      @clear_jam(at(0s))
+    }
+    :stop => @stop()
+  }
+}
+
+test "wherever a run ends, each garment that was queued has ended in just one way" (
+  acts: List<Act>,
+) {
+  var press = press_with(Tee.all.map(tee => (tee.id, "logo")))
+  for act in acts {
+    press.act(act) catch _ {}  // A command may be refused.
+  }
+
+  var open = List<Name>()
+  for notice in press.take_notices() + press.leftovers() {
+    match notice {
+      :queued(id) => {
+        expect not open.has(id)
+        open.push(id)
+      }
+      :worked(id, _) => expect open.has(id)
+      :finished(id) | :rejected(id, _) | :canceled(id) | :stranded(id, _) | :unstarted(id, _) => {
+        expect open.has(id)
+        open.retain(other => other != id)
+      }
+      else => {}
+    }
+  }
+
+  expect open == []
+}

@@ -106,6 +106,9 @@ controller decides, from what it has been told.
   turn, or redials, and it jams once the retries are used up. A flash's first deadline is at most
   halfway from its time to the job's limit. Time passing and lost connections never jam an empty
   press.
+- **Canceling.** `cancel` succeeds just for a garment in the queue, or one that's at the loader, not
+  yet loaded, with no load order out or in doubt. It removes that one garment and frees its id. The
+  others keep their work and their order, and no order or jam changes. A refusal changes nothing.
 - **Stopping.** No load is ordered after a stop, and a stop is never taken back. The controller only
   stops deciding with a garment aboard at a jam that has no operator.
 - **Sending.** Only what the press decided is posted to a machine, and only to the one that it
@@ -124,7 +127,9 @@ The proofs stop at the press's decisions and the calls next to them. These parts
   tested that the orders get somewhere.
 - That the lock keeps out a second run, and is free again after a kill.
 - That the press goes on while nobody reads its output or its errors.
-- That the queue is kept whole, and that every garment comes out in the end, or is listed.
+- That the queue is kept whole, with no id in use twice, and that each garment ends in just one way:
+  finished, rejected, canceled, stranded or unstarted.
+- Which reason is given when a `cancel` is refused.
 
 The tests play the machinery, with jams, restarts, delays and lost lines, and fail at any order that
 would harm a shirt. A simulation runs the whole program under most of the single faults that it

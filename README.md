@@ -69,18 +69,19 @@ These hold for any layout, and for reports, events and commands in any order. Th
 controller decides, from what it has been told.
 - **Turns.** A turn is ordered only when every station is clear and has no work left, apart from
   a reject that has to wait because the turn has already stopped short. Only its own `done` makes a
-  station clear, and after a turn, a cleared jam or a lost connection that has to be for a new order.
+  station clear. After a turn, a cleared jam or a lost connection, it has to answer a new order.
 - **Late reports.** A report on any order but the one that's awaited changes nothing, and no
   machine's order number is used twice in a run.
 - **Moving.** The garments aboard move on, by exactly one station, when the drive reports its turn
   `done` or the operator finds it so, and only once for each turn. Otherwise they stay put until
   they're unloaded. No station is ordered to work while a turn order is out or in doubt, or between
   a turn's `partial` and its end.
-- **Laps.** A garment starts on its first lap, and goes on to the next just when a turn takes it from
+- **Laps.** A garment starts on its first lap, and begins the next exactly when a turn takes it from
   the unloader to the loader. A good one has then had all of its lap's work. The queue waits at that
   turn, and no load is ordered for an arm whose garment has come round or is loaded already.
 - **Colors.** A station is only ordered to print a garment on a lap that lists it, and again on that
-  lap only if the last order is known to have left it untouched. No two stations have the same color.
+  lap only if the last order is known to have left it untouched. No two stations have the same name,
+  which for a print station is its color.
 - **Spoiling.** A garment aboard is spoiled exactly by a report of half a print, by reported heat in
   one stay that adds up to more than its job's limit, or by the operator's `spoil` during a jam.
   Timeouts, jams, lost connections and `clear` do nothing to it. It's ordered to the rejects only if
@@ -88,38 +89,41 @@ controller decides, from what it has been told.
 - **Stray heat.** The heat in a flash station's answer to a check is added once to the garment
   that's there, and counts toward a flash that it's owed. If that garment is good and its job has no
   limit, the press jams.
-- **Spoiling in a row.** A station counts each garment that its reports spoil, until one leaves it
-  done and good, or a jam is cleared. The count never passes `spoil_limit`, and at that limit the
-  press is jammed. That it jams no sooner is only tested.
+- **Spoiling in a row.** The press jams when one station's reports have spoiled `spoil_limit`
+  garments in a row. The count starts afresh when a garment leaves that station done and good, and
+  at each `clear`. That it jams no sooner is only tested.
 - **No missed work.** A station is ordered to do just what its garment's lap still needs, with a
   flash for the time that's left and cooling from the start. Unless the press is jammed or in mid-turn,
   every station with work left has an order: that work, or first a check. A garment is ordered to
-  the good ones only on its last lap, and once each station of each lap has been reported or found
-  done with it on that lap, or has heated it for the whole flash time.
+  the good ones only after all the work of every lap. Work counts once it's reported or found `done`,
+  and a flash also counts once the garment has been heated for the whole flash time.
 - **Checks.** After a lost connection, a cleared jam or a spell with the press empty, a machine is
-  sent a check before it gets any work.
+  given a check before it gets any work.
 - **Jams.** A machine that says it's jammed jams the press until the operator clears it, and no
   order is given meanwhile. A halt is then due for any turn, and for that station's own flash, but
-  never for a print. `clear` is refused just if there's no jam, or work is still in doubt.
+  never for a print. `clear` works exactly when there's a jam and no work is still in doubt.
 - **Silence and heat.** With a garment aboard, the press always has an order to give, a deadline for
   a report, or a jam. When it's told that a deadline has passed, it asks again, halts a flash or a
   turn, or redials, and it jams once the retries are used up. A flash's first deadline is at most
   halfway from its time to the job's limit. Time passing and lost connections never jam an empty
   press.
-- **Canceling.** `cancel` succeeds just for a garment in the queue, or one that's at the loader, not
-  yet loaded, with no load order out or in doubt. It removes that one garment and frees its id. The
-  others keep their work and their order, and no order or jam changes. A refusal changes nothing.
-- **Stopping.** No load is ordered after a stop, and a stop is never taken back. The controller only
-  stops deciding with a garment aboard at a jam that has no operator.
-- **Sending.** Only what the press decided is posted to a machine, and only to the one that it
-  named. Before anything is sent on a new connection, the messages that were waiting are thrown
-  away, and the connection is set to drop what it still holds when it's closed.
+- **Canceling.** `cancel` works for a garment that's in the queue, or waiting at the loader with no
+  load order out or in doubt, and for no other. It removes that one garment and frees its id. It
+  leaves the others' work and places as they were, and changes no machine's order and no jam. A
+  refusal changes nothing. A burst of cancels can still delay a heater's halt: see REVIEWS.md.
+- **Stopping.** No load is ordered after a stop, and a stop is never taken back. The controller
+  only gives up with a garment aboard if the press is jammed and there's no operator.
+- **Sending.** Only the orders and reminders that the press decided on are handed over for sending,
+  each marked for the machine that it chose. On a new connection, any that were still waiting are
+  thrown away first. Each connection is set to drop what it hasn't sent when it's closed.
 
 ## What's only tested
 The proofs stop at the press's decisions and the calls next to them. These parts are only tested:
 - Reading the files, commands, signals and reports, and wording the orders and the output. That
   includes giving each lap its times, the `lap` lines, the order of the `stranded` ones, and keeping
   one run's tickets apart from another's.
+- That each order reaches the address of the machine that it's for, and that each report is credited
+  to the machine that sent it.
 - That the controller wakes at each deadline, and that each order and reminder then goes out once
   and in order. So it's proved that a heater's halt is due in time, and tested that it's sent.
 - That a lost connection is noticed and made again, and that a machine which keeps failing or losing
@@ -127,8 +131,9 @@ The proofs stop at the press's decisions and the calls next to them. These parts
   tested that the orders get somewhere.
 - That the lock keeps out a second run, and is free again after a kill.
 - That the press goes on while nobody reads its output or its errors.
-- That the queue is kept whole, with no id in use twice, and that each garment ends in just one way:
-  finished, rejected, canceled, stranded or unstarted.
+- That the queue is kept whole and in order through a run, with no id in use twice, and that each
+  garment ends in just one way: finished, rejected, canceled, stranded or unstarted.
+- That the operator is taken to be gone only when standard input has ended or failed.
 - Which reason is given when a `cancel` is refused.
 
 The tests play the machinery, with jams, restarts, delays and lost lines, and fail at any order that

@@ -42,3 +42,53 @@ The first three could cost a shirt.
    is the next run's queue, the shirt is taken to be good.
 4. **One message is meant for a programmer.** A machine that dies in mid-line is handled properly,
    but the operator reads `… (if that's expected, pass allow_unfinished_line: true)`.
+
+## 2027-01-07, a second review, of what the first left out
+I ran the same program on real sockets, and found one more bug. I didn't retry the findings above.
+
+**Tried, and found right:**
+- 300 random shifts on other presses, against a model of the arms: 2 to 18 stations, several
+  flashes, up to four laps, `retries` from 0, `spoil_limit` from 1, and timeouts down to 60 ms.
+- A terminal that's paused with Ctrl-S, unread or hung up, an unread socket as output, and one log
+  file for both streams. Floods of a million `add` or `status` lines didn't delay a heater's halt.
+- Machines that are named by host, whose name doesn't resolve, or that never accept a connection.
+- Memory and descriptors over 20,000 garments and 700 reconnections, links on the way to the locks'
+  folder, and mistakes inside `laps`.
+
+### Bug: after a linked press file is edited, a second run starts, and a color is printed again
+- **Input.** press.json is a symbolic link to real.json, which holds the demo press. Start
+  `tmp/main press.json demo/queue.txt`. At `done tee-1 at white`, run
+  `sed -i 's/2000/3000/' press.json`, which saves a plain file in the link's place. Then give the
+  same command again, as the same user.
+- **Right answer.** The second run exits with 2 and says "already running", as it does after the same
+  edit when press.json isn't a link. NOTES.md refuses a second run "by any path or symbolic link to
+  the press file", and the ticket that asked for the lock (commit 2d09b23) says that this holds "even
+  if the file has been saved anew meanwhile".
+- **What it did.** In 5 runs of 5, the second run started with no warning, and both gave orders. The
+  loader was ordered to load tee-1 three times, and white to print tee-2 three times, against rule 3.
+  Both runs then jammed, and listed different shirts as `stranded`.
+- **Also let in.** A second run starts if the link has been pointed at a new version by `ln -sfn`. With
+  no link at all, it starts if the press file's folder has been renamed and it's given the new path.
+
+### For the owner to decide
+1. **A sound heater that's slow to start can never finish a shirt.** The flash station took 400 ms to
+   swing in before it heated, and so would have reported well within `timeout_ms`, 2,000. It was
+   halted at 700 ms, with 300 of a `logo`'s 400 ms given. Each order for the last 100 ms was halted
+   just as the heat came on, and the press said `jam at flash: it keeps failing`. After ten `clear`s
+   and 33 flash orders the shirt was no further on, in 5 runs of 5. `found flash done` is refused,
+   which leaves `spoil` for a good shirt. A delay of 250 ms works, and 310 doesn't. This follows
+   from the halfway rule in NOTES.md, but neither README.md nor PROTOCOL.md says how soon a heater
+   has to start. Should they, or should a flash that's resumed get longer?
+2. **A shirt that the operator sees is ruined can go to the good ones.** The unloader answered
+   `unload tee-1` with `jam`, and never took the order. `spoil tee-1` was refused before and after it
+   was freed, with `the unloader hasn't reported on tee-1 yet`, and right behind `clear` with
+   `the press isn't jammed`. The run printed `finished tee-1`. NOTES.md allows the refusal. `spoil`
+   does work if the operator frees the unloader and waits out a timeout before `clear`, and nothing
+   tells them so. It's the twin of the first review's point 1.
+3. **Ctrl-Z suspends the controller with a heater on.** With a heater that ran on, a suspension of 3 s
+   put off the halt until 3,107 ms, and the shirt was rejected. A run that's started with `&` and
+   keeps the terminal as its input works until someone types there, and is then suspended in the
+   same way. README.md warns of neither.
+4. **A second Ctrl-C can lose the record of a run.** With 5,000 queued and the output's reader paused,
+   one Ctrl-C finished the 8 shirts aboard, and the program waited to write. A second one killed it.
+   The reader then got no `finished` or `unstarted` line, and nothing is saved elsewhere.

@@ -417,6 +417,57 @@ test "a shirt that's spoiled at the unloader in mid-turn rides round" with scena
   })
 }
 
+// The unloader jams on tee-1 and tears it, and the operator says so.
+fn spoil_at_unloader(takes_order: Bool) -> HostProcess {
+  write_file("queue", "tee-1 plain\n")
+  carousel = start_command("press.json queue")
+  if takes_order {
+    wait_for_work(unloader, "tee-1")
+    on_rig((edit rig) => rig.jam(unloader))
+  } else {
+    on_rig((edit rig) => rig.stick_at(unloader, "unload"))
+  }
+
+  wait_to_read(carousel, "jam at unloader: it's stuck")
+  on_rig((edit rig) => { _ = rig.tear_leaving() })
+  carousel.type_text("spoil tee-1\n")
+  wait(1s)
+  expect carousel.stdout().ends_with("spoiled tee-1: the operator said so\n")
+  carousel
+}
+
+test "a shirt that's spoiled at a jammed unloader is rejected" with scenarios {
+  with_files(() => {
+    carousel = spoil_at_unloader(takes_order: false)
+    count = Floor.read().heard.size
+    on_rig((edit rig) => rig.release(unloader))
+    carousel.type_text("clear\n")
+    expect_ending(carousel, [], rejects: ["tee-1"])
+    expect orders_since(count) == ["ask", "reject tee-1"]
+    expect carousel.stdout().ends_with("resumed\nrejected tee-1: the operator said so\n")
+    expect carousel.stdout().count("jam at") == 1
+  })
+}
+
+test "if the unloader takes it to the good ones all the same, the operator is told" with scenarios {
+  clears_first = each(false, true)
+  with_files(() => {
+    carousel = spoil_at_unloader(takes_order: true)
+    on_rig((edit rig) => rig.release(unloader))
+    if clears_first { carousel.type_text("clear\n") }
+    wait(5s)
+    expect carousel.stdout().lines().last_items(3) == [
+      if clears_first { "resumed" } else { "spoiled tee-1: the operator said so" },
+      "rejected tee-1: the operator said so",
+      "jam at unloader: take tee-1 out of the good ones",
+    ]
+
+    carousel.type_text("clear\n")
+    expect_ending(carousel, ["tee-1"])
+    expect carousel.stdout().ends_with("good ones\nresumed\n") and heard_since(0, "reject") == []
+  })
+}
+
 fn start_three_tees() -> HostProcess {
   write_file("queue", "tee-1 plain\ntee-2 plain\ntee-3 plain\n")
   start_command("press.json queue")

@@ -60,6 +60,7 @@ data Unit {
   report: Text? = none,
   work: Work? = none,
   is_jammed: Bool = false,
+  sticks_at: Text? = none,  // It jams when it hears this verb, and doesn't take that order.
   is_unplugged: Bool = false,
   is_babbling: Bool = false,
   delay: Duration = 0s,  // how much too long its next work takes
@@ -100,6 +101,11 @@ pub fn Rig.receive(edit self, place: Int, line: Str) {
   @heard.push(line)
   words = line.words().list()
   (verb, ticket) = (words[0], words[1])
+  if @units[place].sticks_at == verb {
+    @units[place].sticks_at = none
+    @units[place].is_jammed = true
+  }
+
   if @units[place].is_jammed { return @units[place].said.push("jam") }
   if verb == "ask" or verb == "halt" { return @answer(place, ticket, halts: verb == "halt") }
 
@@ -246,6 +252,16 @@ pub fn Rig.tear_passing(edit self, place: Int, is_turn_ordered: Bool) -> Text? {
   shirt.id
 }
 
+// Tears a good shirt that's due to be unloaded, and returns its id.
+pub fn Rig.tear_leaving(edit self) -> Text? {
+  edit shirt = @arms[unloader] else return none
+  if shirt.has_laps_left() or shirt.is_ruined() { return none }
+  shirt.is_torn = true
+  shirt.id
+}
+
+pub fn Rig.stick_at(edit self, place: Int, verb: Str) { @units[place].sticks_at = verb }
+
 pub fn Rig.jam(edit self, place: Int) {
   @units[place].is_jammed = true
   @units[place].said.push("jam")
@@ -257,6 +273,9 @@ pub fn Rig.scorch(edit self, total: Duration) {
   @stray_heat += total - shirt.heat
   shirt.heat = total
 }
+
+// The machine goes on with any work that it had.
+pub fn Rig.release(edit self, place: Int) { @units[place].is_jammed = false }
 
 pub fn Rig.free_all(edit self) {
   for place in 0..=drive {

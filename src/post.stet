@@ -166,6 +166,14 @@ pub spec fn has_taken_report(before: Post, after: Post, report: Report) -> Bool 
   }
 }
 
+// Whether the report says that a spoiled garment has gone to the good ones.
+pub spec fn Post.has_misplaced(self, report: Report) -> Bool {
+  @machine.task is some(:unload(_))
+    and @machine.awaits(report.number)
+    and report.outcome is :done
+    and @garment?.damage is not none
+}
+
 spec fn Post.is_checking_heat(self) -> Bool {
   @station.kind is :flash and @machine.task is some(:check)
 }

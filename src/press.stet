@@ -362,6 +362,9 @@ pub fn Press.report(edit self, place: Size, report: Report) {
   claim (is_on_turn and report.outcome is :done)
     or has_heard(report, (old self).machine(place), @machine(place))
 
+  // If the unloader has put a spoiled garment with the good ones, the operator is called.
+  claim if place < @posts.size and (old @posts)[place].has_misplaced(report) { @is_jammed() }
+
   fault = @machine(place).fault
   if place < @posts.size {
     if @posts[place].report(report, @patience) is some(notice) { @announce(notice) }
@@ -613,6 +616,13 @@ pub fn Press.spoil(edit self, id: Name) {
     any post in @posts {
       post.garment is some(garment) and garment.id == id and garment.is_spoiled()
     }
+  }
+
+  // In a jam, no garment that has left the loader is beyond the operator's word.
+  claim if old @is_jammed()
+      and (old @posts).find_where(post => post.garment?.id == id) is some(at)
+      and at > 0 {
+    succeeds
   }
 
   claim every at, before in old @posts {

@@ -76,6 +76,8 @@ pub type Rig {
   pub readonly is_between_stops: Bool = false,
   stray_heat: Duration = 0s,     // what the flash station has still to report, outside any order
   may_carry_ruin: Bool = false,  // The unloader's shirt was torn too late to stop this turn.
+  late_ticket: Text? = none,  // This order to unload was given before its shirt was torn.
+  ruin_among_good: Text? = none,
   pub readonly step: Int = 0,
   pub readonly heard: List<Text> = [],  // every line that has reached a machine
   pub readonly good: List<Text> = [],
@@ -116,7 +118,8 @@ pub fn Rig.receive(edit self, place: Int, line: Str) {
   expect @units[place].work is none  // A machine has one order at a time.
   expect @units[place].ticket != ticket
   shirt = words.get(2) else ""
-  if verb != "check" { @check_order(place, verb, shirt) }
+  is_too_late = verb == "unload" and @late_ticket == ticket
+  if verb != "check" { @check_order(place, verb, shirt, is_too_late) }
 
   edit unit = @units[place]
   length = if words.get(3)?.to_int() is some(ms) { 1ms * ms } else { 1s }
@@ -132,7 +135,7 @@ pub fn Rig.receive(edit self, place: Int, line: Str) {
   }
 }
 
-fn Rig.check_order(self, place: Int, verb: Str, id: Str) {
+fn Rig.check_order(self, place: Int, verb: Str, id: Str, is_too_late: Bool) {
   if place == drive {
     // Every station is out of the way, and has said so in this step.
     expect verb == "turn"
@@ -152,7 +155,7 @@ fn Rig.check_order(self, place: Int, verb: Str, id: Str) {
   }
 
   shirt = @arms[place] else panic("{verb} at an empty arm")
-  expect shirt.id == id and shirt.is_ruined() == (verb == "reject")
+  expect shirt.id == id and shirt.is_ruined() == (verb == "reject" or is_too_late)
   if verb == "print" { expect not shirt.colors.has(names[place]) }
   if verb == "print" { expect shirt.needs().colors.has(names[place]) }
   if verb == "flash" { expect shirt.needs().heat > 0s }
@@ -218,7 +221,8 @@ fn Rig.apply(edit self, place: Int, work: Work, is_whole: Bool) {
     "turn" => if is_whole { @reach_next_stop() } else { @is_between_stops = true }
     "load" => { @arms[0] = Shirt { id: work.shirt } }
     "unload" | "reject" => if is_whole {
-      @arms[place] = none
+      shirt = @arms[place].take() else panic("the shirt has gone")
+      if work.verb == "unload" and shirt.is_ruined() { @ruin_among_good = shirt.id }
       if work.verb == "unload" { @good.push(work.shirt) } else { @rejects.push(work.shirt) }
     }
     else => {
@@ -252,12 +256,20 @@ pub fn Rig.tear_passing(edit self, place: Int, is_turn_ordered: Bool) -> Text? {
   shirt.id
 }
 
-// Tears a good shirt that's due to be unloaded, and returns its id.
-pub fn Rig.tear_leaving(edit self) -> Text? {
+// Tears a good shirt that's due to be unloaded, and returns its id. `ticket` is the latest that the
+// unloader has been sent, which may still be on its way.
+pub fn Rig.tear_leaving(edit self, ticket: Text? = none) -> Text? {
   edit shirt = @arms[unloader] else return none
   if shirt.has_laps_left() or shirt.is_ruined() { return none }
   shirt.is_torn = true
+  @late_ticket = ticket
   shirt.id
+}
+
+// The operator moves a ruined shirt from the good ones to the rejects.
+pub fn Rig.take_out(edit self, id: Str) {
+  expect @ruin_among_good.take() == id and @good.pop() == id
+  @rejects.push(id)
 }
 
 pub fn Rig.stick_at(edit self, place: Int, verb: Str) { @units[place].sticks_at = verb }
@@ -314,6 +326,7 @@ pub fn Rig.restart(edit self, place: Int) {
 // `step` is how many turns the controller has announced.
 pub fn Rig.inspect(edit self, place: Int, step: Int) -> List<Text> {
   var lines = List<Text>()
+  if place == unloader and @ruin_among_good is some(id) { @take_out(id) }
   is_done = if place == drive {
     // With a shirt at the unloader, it matters that `untouched` is strictly true.
     if @is_between_stops and @arms[unloader] is not none { @reach_next_stop() }

@@ -117,6 +117,17 @@ fn Shift.tear_shirt(edit self, place: Size) {
   @journal.push("torn at {rig.names[place]} {when}")
 }
 
+// The same for a shirt that's due to be unloaded, whatever the unloader has been told.
+fn Shift.tear_leaving_shirt(edit self) {
+  unloader = @press.machine(rig.unloader)
+  id = @rig.tear_leaving("{run.tag}-{unloader.last_number}") else return
+  if unloader.task is some(:unload(_)) and not unloader.is_in_doubt() {
+    @journal.push("torn with an order to unload")
+  }
+
+  @type_line("spoil {id}")
+}
+
 // The operator finishes a turn that has stopped short. At any other time, saying so is refused.
 fn Shift.push_carousel(edit self) {
   if @halted_step == @rig.step and @press.drive.task is not some(:turn) {
@@ -161,7 +172,15 @@ fn Shift.cancel(edit self, id: Str) {
 }
 
 fn Shift.read_notices(edit self) {
-  @journal.append(@press.take_notices().map(console.notice_line))
+  for line in @press.take_notices().map(console.notice_line) {
+    if line.strip_prefix("jam at unloader: take ")?.strip_suffix(" out of the good ones")
+        is some(id) {
+      expect @press.is_jammed()
+      @rig.take_out(id)
+    }
+
+    @journal.push(line)
+  }
 }
 
 fn Shift.type_line(edit self, line: Str) {
@@ -182,7 +201,13 @@ fn Shift.loaded(self) -> List<Text> {
 }
 
 // The rig checks each order as it arrives, and this checks how the shift ends.
-fn work_shift(seed: Int, stops: Bool, has_laps: Bool = false, cancels: Bool = false) -> Shift {
+fn work_shift(
+  seed: Int,
+  stops: Bool,
+  has_laps: Bool = false,
+  cancels: Bool = false,
+  tears: Bool = false,
+) -> Shift {
   var rng = random.new(seed), shift = Shift { press: Press.new(small_layout()), rig: Rig.new() }
   var jobs = List.filled_by(8, n => if n % 3 == 2 { "plain" } else { "logo" })
   if has_laps {
@@ -212,6 +237,8 @@ fn work_shift(seed: Int, stops: Bool, has_laps: Bool = false, cancels: Bool = fa
 
       shift.attend_to_jam(pushes: rng.below(2) == 0)
     }
+
+    if tears and shift.press.is_jammed() and rng.below(10) == 0 { shift.tear_leaving_shirt() }
 
     // The garment at the loader has the most rules, and a load is seldom in doubt.
     if cancels and rng.below(if shift.press.machine(0).is_in_doubt() { 5 } else { 100 }) == 0 {
@@ -252,6 +279,16 @@ test "the same holds with jobs of several laps among the others" (seed: u32, sto
 
 test "the same holds when the operator cancels garments at any time" (seed: u32, stops: Bool) {
   _ = work_shift(seed, stops, has_laps: true, cancels: true)
+}
+
+test "no shirt that's torn at the unloader is left among the good ones" (seed: u32, stops: Bool) {
+  _ = work_shift(seed, stops, has_laps: true, tears: true)
+}
+
+test "the random tears come too late for the unloader, and just in time" {
+  lines = List.filled_by(50, seed => work_shift(seed, stops: false, tears: true).journal).join([])
+  taken_out = lines.count(line => line.ends_with("out of the good ones"))
+  expect 0 < taken_out < lines.count(line => line == "torn with an order to unload")
 }
 
 test "the random cancels get every answer" {

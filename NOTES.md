@@ -13,7 +13,8 @@
    since the last jam.
 2. A late report from an earlier step doesn't count.
 3. A garment gets a color once for each lap that lists it, and never more, whatever is retried.
-4. A garment is rejected only if it's really spoiled, and a spoiled one never leaves as good.
+4. A garment is rejected only if it's really spoiled. A spoiled one is never called finished, and if
+   the unloader puts one with the good ones, the operator is told.
 5. While the press is jammed, nothing new starts. Afterward the other garments resume where they
    were, on the same lap, and miss no work.
 6. A silent station never leaves the press waiting without a word: it's asked again, and then the
@@ -65,9 +66,11 @@
 - Work is in doubt when a machine has forgotten a print, a flash, a turn, a load or an unload, or
   when a load or an unload stopped partway. Nobody guesses: the operator looks, and `clear` is
   refused until they've said what they found.
-- `spoil` is refused for a garment that isn't loaded yet, or that the unloader has an order for,
-  unless that load or unload is in doubt. If it's spoiled and then found `untouched`, it's still
-  loaded, or unloaded to the rejects.
+- `spoil` is refused for a garment that isn't loaded yet, unless that load is in doubt. If it's
+  spoiled and then found `untouched`, it's still loaded, or unloaded to the rejects.
+- `take GARMENT out of the good ones` is printed even if the unloader is jammed already. It doesn't
+  follow `found`, since the operator has then seen where the garment is. If it leaves the press empty
+  after a stop, or at the end of the input and the queue, the run still ends, with 0.
 - Lost connections may hold up a press with no work under way for as long as silence may, which is
   `retries` + 1 timeouts from the first. The next one then jams it. That time starts afresh if a
   `cancel` leaves the press empty.

@@ -46,7 +46,7 @@ operator types these on standard input:
 | `add GARMENT JOB` | Adds a garment to the queue |
 | `cancel GARMENT` | Drops a garment that hasn't been loaded, and frees its id. If it was waiting at the loader, that arm goes on empty, unless nothing else is aboard. It's refused while the garment's load order awaits its report or is in doubt, since it may be on the arm. It doesn't clear a jam |
 | `status` | Shows each machine, and the garment in front of it, with its lap if it has several |
-| `spoil GARMENT` | During a jam, marks a garment that you can see is ruined |
+| `spoil GARMENT` | During a jam, marks a garment that you can see is ruined. If the unloader already has the order to unload it, and reports that `done`, it's listed as `rejected`, and the press jams with `take GARMENT out of the good ones` |
 | `found MACHINE done`, `found MACHINE untouched` | Says what became of work that's in doubt. If it's half done, finish it by hand or `spoil` the garment, and say `done`. For the drive, `done` means that it reached the next stop, and `untouched` that it hasn't moved at all |
 | `found drive done` | During a jam, also says that you've pushed the carousel to the next stop. It's refused until the drive has reported `partial` on this turn, and while a turn order awaits its report |
 | `clear` | Resumes after a jam, once you've freed the machines. The drive finishes a halted turn, unless you've said that you did |

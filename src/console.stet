@@ -113,6 +113,7 @@ fn describe_fault(machine: Name, fault: Fault) -> Text {
     :dropping => "it keeps losing its connection"
     :spoiling => "it keeps spoiling garments"
     :heated(id, heat) => "it heated {id} for {heat.ms()} ms"
+    :misplaced(id) => "take {id} out of the good ones"
     :in_doubt => "look at its work, and type: found {machine} done|untouched"
   }
 }
@@ -128,7 +129,6 @@ fn explain(refusal: Refusal) -> Text {
     :needs_inspection(machine) => describe_fault(machine, :in_doubt)
     :not_in_doubt(machine) => "no work is in doubt at {machine}"
     :not_aboard(id) => "{id} isn't aboard"
-    :being_unloaded(id) => "the unloader hasn't reported on {id} yet"
     :not_queued(id) => "{id} isn't queued"
     :being_loaded(id) => "the loader hasn't reported on {id} yet"
     :already_aboard(id) => "{id} is already aboard"

@@ -29,7 +29,6 @@ pub type Refusal =
   | needs_inspection(machine: Name)
   | not_in_doubt(machine: Name)
   | not_aboard(garment: Name)
-  | being_unloaded(garment: Name)
   | not_queued(garment: Name)
   | being_loaded(garment: Name)
   | already_aboard(garment: Name)

@@ -41,12 +41,9 @@ pub type Post {
     @spoiled_in_a_row == old @spoiled_in_a_row
   }
 
-  // A spoiled garment is never on its way to the good ones. An unload that's in doubt has stopped.
+  // Only a garment on its last lap is on its way to the good ones.
   claim if @machine.task is some(:unload(_)) {
-    @station.kind is :unload
-      and @garment is some(garment)
-      and not garment.has_laps_left()
-      and (not garment.is_spoiled() or @machine.is_in_doubt())
+    @station.kind is :unload and @garment is some(garment) and not garment.has_laps_left()
   }
 
 pub fn Post.new(take station: Station) -> Post { Post { station, machine: Machine.new() } }
@@ -128,6 +125,9 @@ pub fn Post.report(edit self, report: Report, patience: Patience) -> Notice? {
   claim if report.outcome is not :untouched { @coats == old @coats }
 
   claim has_taken_report(old self, self, report)
+  claim if (old self).has_misplaced(report) and old @garment is some(garment) {
+    @machine.fault == :misplaced(garment.id)
+  }
 
   // Each garment that its report spoils is counted.
   claim @spoiled_in_a_row
@@ -148,6 +148,8 @@ pub fn Post.report(edit self, report: Report, patience: Patience) -> Notice? {
     if @spoiled_in_a_row >= patience.spoil_limit { @machine.raise(:spoiling) }
   }
 
+  // The operator spoiled it once the order had been given.
+  if task is :unload(_) and notice is some(:rejected(id, _)) { @machine.raise(:misplaced(id)) }
   notice
 }
 
@@ -217,13 +219,11 @@ pub fn Post.end_doubt(edit self, finding: Finding) -> Notice? {
 }
 
 // The operator can reject any garment that they're asked to look at, and any other that's on its
-// arm, unless the unloader is taking it away.
+// arm.
 pub spec fn Post.may_be_spoiled(self) -> Bool {
-  @machine.is_in_doubt() or match @station.kind {
-    :load => @garment is some(garment) and (garment.is_done or garment.lap_number > 1)
-    :unload => not @is_working()
-    :print | :flash | :cool => true
-  }
+  @machine.is_in_doubt()
+    or @station.kind is not :load
+    or (@garment is some(garment) and (garment.is_done or garment.lap_number > 1))
 }
 
 // The operator has seen that the garment is ruined.
@@ -231,13 +231,8 @@ pub fn Post.spoil(edit self) {
   claim succeeds == old @may_be_spoiled()
 
   is_waiting = @station.kind is :load and @has_work()
-  is_leaving = @station.kind is :unload and @is_working()
   edit garment = @garment else panic("the caller found the garment here")
-  if not @machine.is_in_doubt() {
-    if is_waiting { fail Refusal.not_aboard(garment.id) }
-    if is_leaving { fail Refusal.being_unloaded(garment.id) }
-  }
-
+  if is_waiting and not @machine.is_in_doubt() { fail Refusal.not_aboard(garment.id) }
   garment.spoil(:seen_by_operator)
 }
 

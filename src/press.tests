@@ -285,13 +285,42 @@ test "during a jam, the operator can reject a garment that's aboard" {
   press.jam(:fan)
   expect press.spoil("z") fails :not_aboard("z")
   expect press.spoil("f") fails :not_aboard("f")
-  expect press.spoil("a") fails :being_unloaded("a")
   press.spoil("c")
 
   press.answer_all_but([])
   press.clear_jam(at(1m))
   expect not press.run().has(:print("c"))
   expect press.rejects() == [:rejected("c", :seen_by_operator)]
+}
+
+test "a garment can be spoiled while its unload is awaited, and only `done` calls the operator" {
+  var press = busy_press()
+  press.jam(each(Place.fan, :unloader))
+  press.spoil("a")
+  _ = press.take_notices()
+
+  outcome = each(Outcome.all)
+  press.answer(:unloader, outcome)
+  press.answer_all_but([:unloader])
+  if outcome is :partial | :unknown { press.end_doubt("unloader", each(Finding.all)) }
+  press.clear_jam(at(1m))
+  expect not press.run().has(:unload("a"))
+
+  notices = press.take_notices()
+  expect notices.has(:rejected("a", :seen_by_operator)) and not notices.has(:finished("a"))
+  expect notices.has(:jam("unloader", :misplaced("a"))) == (outcome is :done)
+}
+
+test "a garment that's spoiled again on its way to the rejects calls nobody" {
+  var press = press_with([("a", "logo")])
+  _ = press.run(:print("a"))
+  press.answer(:white, :partial)
+  press.answer_all_but([:white])
+  _ = press.run(:reject("a"))
+  press.jam(:fan)
+  press.spoil("a")
+  press.answer(:unloader)
+  expect press.take_notices().last() == :rejected("a", :half_printed("white"))
 }
 
 test "a garment that's ruined as it's loaded or unloaded can be rejected" {

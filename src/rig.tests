@@ -76,7 +76,7 @@ pub type Rig {
   pub readonly is_between_stops: Bool = false,
   stray_heat: Duration = 0s,     // what the flash station has still to report, outside any order
   may_carry_ruin: Bool = false,  // The unloader's shirt was torn too late to stop this turn.
-  late_ticket: Text? = none,  // This order to unload was given before its shirt was torn.
+  late_ticket: Text? = none,     // This order to unload was given before its shirt was torn.
   ruin_among_good: Text? = none,
   pub readonly step: Int = 0,
   pub readonly heard: List<Text> = [],  // every line that has reached a machine

@@ -344,6 +344,34 @@ test "a halted turn that's finished by hand isn't ordered again" with scenarios 
   })
 }
 
+test "heat in a halted turn has the operator look, and both burnt shirts are rejected"
+    with scenarios {
+  with_files(() => {
+    write_file("queue", "logo1 logo\nlogo2 logo\n")
+    carousel = start_command("press.json queue")
+    wait_for_work(flash, "logo1")
+    wait_for_work(rig.drive, "")
+    on_rig((edit rig) => rig.jam(flash))
+    expect becomes_true(1s, () => Floor.read().is_between_stops)
+    wait(1s)
+    on_rig((edit rig) => {
+      rig.scorch_in_turn(9s)
+      rig.reach_next_stop()
+      rig.free_all()
+    })
+
+    carousel.type_text("found drive done\nclear\n")
+    wait(1s)
+    expect carousel.stdout().lines().last_items(2) == [
+      "spoiled logo2: overheated at flash",
+      "jam at flash: it heated for 9000 ms, perhaps in mid-turn, so look at the garments there and on both sides",
+    ]
+
+    carousel.type_text("spoil logo1\nclear\n")
+    expect_ending(carousel, [], rejects: ["logo1", "logo2"])
+  })
+}
+
 fn with_dark_shirt(scene: fn(HostProcess)) {
   with_files(() => {
     write_file("queue", "dark1 dark\n")

@@ -391,6 +391,67 @@ test "heat on a spoiled garment or an empty arm calls nobody" {
   expect not press.is_jammed()
 }
 
+fn Press.lines(edit self) -> List<Text> { @take_notices().map(console.notice_line) }
+
+fn look_around(heat: Duration) -> Text {
+  "jam at flash: it heated for {heat.ms()} ms, perhaps in mid-turn, "
+    + "so look at the garments there and on both sides"
+}
+
+// Returns a press whose flash station jammed as "a" was leaving it, and that has been cleared. All
+// but that station have answered their checks.
+fn press_after_jam_in_turn(ids: [Name], is_pushed: Bool) -> Press {
+  var press = press_with(ids.map(id => (id, "logo")))
+  press.run_turns(2)
+  _ = press.run(:turn)
+  press.jam(:flash)
+  press.answer(:drive, :partial)
+  if is_pushed { press.end_doubt("drive", :done) }
+  press.clear_jam(at(0s))
+  _ = press.orders()
+  press.answer_all_but([:flash])
+  _ = press.take_notices()
+  press
+}
+
+test "heat in mid-turn calls the operator, even if it's charged to an empty arm" {
+  var press = press_after_jam_in_turn(["a"], is_pushed: true)
+  press.answer(:flash, :done, 9s)
+  expect press.lines() == [look_around(9s)]
+  press.clear_jam(at(0s))
+  _ = press.run()
+  expect press.departures() == [:finished("a")]
+}
+
+test "heat in mid-turn calls the operator before the turn is ordered again" {
+  var press = press_after_jam_in_turn(["a", "b"], is_pushed: false)
+  press.answer(:flash, :done, 9s)
+  expect press.lines() == ["spoiled a: overheated at flash", look_around(9s)]
+  expect press.orders() == []
+  press.clear_jam(at(0s))
+  _ = press.run()
+  expect press.departures() == [:rejected("a", :overheated("flash")), :finished("b")]
+}
+
+test "a jam in mid-turn with no heat calls nobody" {
+  var press = press_after_jam_in_turn(["a", "b"], is_pushed: each(false, true))
+  press.answer(:flash)
+  expect press.lines() == [] and not press.is_jammed()
+}
+
+test "nor does heat between a flash's report and the next turn" {
+  var press = press_with([("a", "logo"), ("b", "logo")])
+  _ = press.run(:flash("a", 4s))
+  press.answer(:flash, :done, 4s)
+  press.jam(:flash)
+  press.answer_all_but([:flash])
+  press.clear_jam(at(0s))
+  _ = press.orders()
+  _ = press.take_notices()
+  press.answer(:flash, :done, 4s)
+  expect press.lines() == [] and not press.is_jammed()
+}
+
 test "a rejected garment's id can be used again" {
   var press = busy_press()
   press.answer(:white, :partial)

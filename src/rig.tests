@@ -286,6 +286,14 @@ pub fn Rig.scorch(edit self, total: Duration) {
   shirt.heat = total
 }
 
+// The same in mid-turn, when the heat reaches both the shirt that's leaving and the next.
+pub fn Rig.scorch_in_turn(edit self, time: Duration) {
+  @stray_heat += time
+  for place in [white, flash] {
+    if edit @arms[place] is some(shirt) { shirt.heat += time }
+  }
+}
+
 // The machine goes on with any work that it had.
 pub fn Rig.release(edit self, place: Int) { @units[place].is_jammed = false }
 

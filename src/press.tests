@@ -1,3 +1,4 @@
+import random
 import ./console
 import ./orders { Outcome, Task }
 import ./samples { at, small_layout }
@@ -450,6 +451,73 @@ test "nor does heat between a flash's report and the next turn" {
   _ = press.take_notices()
   press.answer(:flash, :done, 4s)
   expect press.lines() == [] and not press.is_jammed()
+}
+
+// When things happened, counted in events, as someone who only watches the wires would know it.
+data Timeline {
+  now: Int = 0,
+  is_turn_out: Bool = false,
+  has_stopped_short: Bool = false,
+  last_off_stop: Int = -1,  // the last time that the carousel may have been away from a stop
+  flash_ordered: Int = 0,
+  // A report can be made at any time after its order, so heat is only known up to that order.
+  heat_known_until: Int = 0,
+}
+
+// Gives the machines' orders random answers, with jams and turns by hand in between.
+test "a check's heat has the operator look around just if it may have come in mid-turn" (
+  seed: u32,
+) {
+  var rng = random.new(seed), time = Timeline {}
+  var press = press_with(List.filled_by(9, n => {
+    (Name.of("tee-{n}") else panic("it's a name"), if n % 3 == 0 { "plain" } else { "dark" })
+  }))
+
+  for _ in 0..1500 {
+    time.now += 1
+    for (place, task) in press.orders() {
+      if place is :flash { time.flash_ordered = time.now }
+      if task is :turn { time.is_turn_out = true }
+    }
+
+    if time.is_turn_out or time.has_stopped_short { time.last_off_stop = time.now }
+    place = Place.all[rng.below(Place.all.size)]
+    machine = press.machine(Int(place))
+    var expected = List<Text>()
+    if rng.below(30) == 0 {
+      press.jam(place)
+    } else if rng.below(10) == 0 {
+      press.end_doubt(press.name(Int(place)), :done) catch _ {}  // These may be refused.
+      press.clear_jam(at(0s)) catch _ {}
+    } else if machine.wait is not none {
+      is_faulty = rng.below(if place is :flash | :drive { 2 } else { 20 }) == 0
+      outcome = if is_faulty { Outcome.all[rng.below(4)] } else { :done }
+      heat = if place is :flash and outcome is :done | :partial { 3s * rng.below(3) } else { 0s }
+      if machine.task is some(:check)
+          and heat > 0s
+          and time.heat_known_until <= time.last_off_stop {
+        expected.push(look_around(heat))
+      }
+
+      if place is :flash and outcome is :done | :partial {
+        time.heat_known_until = time.flash_ordered
+      }
+
+      if machine.task is some(:turn) and outcome is :partial { time.has_stopped_short = true }
+      if place is :drive and outcome is not :unknown { time.is_turn_out = false }
+      press.answer(place, outcome, heat)
+    } else {
+      press.answer(place, :done, if place is :flash { 1s } else { 0s })  // A repeat doesn't count.
+    }
+
+    lines = press.lines()
+    if lines.has("turned") { (time.is_turn_out, time.has_stopped_short) = (false, false) }
+    if expected.is_empty() {
+      expect not lines.any(line => line.contains("mid-turn"))
+    } else {
+      expect lines.filter(line => line.starts_with("jam")) == expected and press.is_jammed()
+    }
+  }
 }
 
 test "a rejected garment's id can be used again" {

@@ -29,6 +29,7 @@
 14. Canceling a garment changes no other garment's work, nor the order in which the others are loaded.
 15. Each garment that's queued ends in just one way: finished, rejected, canceled, stranded or
     unstarted.
+16. Reported heat that may have come in mid-turn always calls the operator.
 
 ## Other rules
 - A job's heat limit is for one stay at one flash station, with all the heat there added up. Each
@@ -52,6 +53,10 @@
   heat that a station forgets is never counted.
 - `it heated GARMENT` is printed even if that station is jammed already, and gives the heat of that
   one answer. A check whose heat completes a flash prints `done GARMENT at STATION`.
+- The `perhaps in mid-turn` line is printed even if that station is jammed already, or its arm is
+  empty, and replaces any other jam line for that answer. A repeated or late report isn't the
+  station's last `done` or `partial`, and nor is its answer to a check that it was sent between two
+  stops, since the rest of the turn is still to come.
 - A flash is halted when it's overdue by the timeout, or halfway from the lap's flash time to the
   job's limit if that's sooner. A flash that stopped short resumes for the time that's left, and
   cooling starts over.

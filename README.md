@@ -53,9 +53,14 @@ operator types these on standard input:
 | `stop` | Stops loading, finishes every lap of what's aboard, lists the rest as `unstarted` and exits. So do SIGINT, SIGTERM and SIGHUP |
 
 Heat that a flash station reports with no order counts for the garment that `status` shows there,
-whether or not its job uses that station. So heat between two stops may be charged to the wrong
-garment, or to none. If the job has no `heat_limit_ms`, or it's 0, the press jams with
-`it heated GARMENT for MS ms`. Look at the garment, and then `spoil` it or just `clear`.
+whether or not its job uses that station. If the job has no `heat_limit_ms`, or it's 0, the press
+jams with `it heated GARMENT for MS ms`. Look at the garment, and then `spoil` it or just `clear`.
+
+If a turn has been ordered since that station's last `done` or `partial`, or is unfinished, the heat
+may have been charged to the wrong garment, or to none. The press then jams with `it heated for MS
+ms, perhaps in mid-turn, so look at the garments there and on both sides`. `spoil` any that are burnt,
+and `clear`. A garment that has been unloaded can't be called back, so if the unloader is next to the
+flash, look at the last of the good ones too.
 
 When standard input ends, it finishes the whole queue and exits. Nobody can clear a jam then, so a
 jam ends the run, and the garments aboard are listed as `stranded`, in the order of their loading.

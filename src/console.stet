@@ -113,6 +113,7 @@ fn describe_fault(machine: Name, fault: Fault) -> Text {
     :dropping => "it keeps losing its connection"
     :spoiling => "it keeps spoiling garments"
     :heated(id, heat) => "it heated {id} for {heat.ms()} ms"
+    :heated_in_turn(heat) => "it heated for {heat.ms()} ms, perhaps in mid-turn, so look at the garments there and on both sides"
     :misplaced(id) => "take {id} out of the good ones"
     :in_doubt => "look at its work, and type: found {machine} done|untouched"
   }

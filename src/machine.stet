@@ -10,6 +10,7 @@ pub type Fault =
   | in_doubt                         // Someone has to look at what it did.
   | spoiling                         // It has spoiled too many garments in a row.
   | heated(garment: Name, Duration)  // That garment's job has no limit to judge the heat by.
+  | heated_in_turn(Duration)         // Nobody knows which garments got that heat.
   | misplaced(garment: Name)         // It has put that spoiled garment with the good ones.
 
 // Only a `done` report makes a machine clear, and only if nothing has made it suspect since that
@@ -308,5 +309,7 @@ fn Machine.may_halt(self) -> Bool { @task is some(task) and task.may_halt() }
 
 // The first fault is the one that's reported, unless a later one is about a garment.
 pub fn Machine.raise(edit self, fault: Fault) {
-  if @fault is none or fault is :heated(_, _) | :misplaced(_) { @fault = fault }
+  if @fault is none or fault is :heated(_, _) | :heated_in_turn(_) | :misplaced(_) {
+    @fault = fault
+  }
 }

@@ -10,6 +10,9 @@ pub type Post {
   pub readonly machine: Machine,
   pub readonly garment: Garment? = none,
   pub readonly spoiled_in_a_row: Int = 0,
+  // The carousel may have been off its stop since the station's last `done` or `partial`.
+  pub readonly may_have_turned: Bool = false,
+  pub readonly was_ordered_between_stops: Bool = false,  // This is about its latest order.
   // The print orders for this garment, less those that are known to have left it untouched.
   coats: ProofOnly<Int> = proof_only(0),
 }
@@ -39,6 +42,11 @@ pub type Post {
 
   claim every method except [report, notify, exchange] {
     @spoiled_in_a_row == old @spoiled_in_a_row
+  }
+
+  // Only the station's own report can say that its heat was off at this stop.
+  claim every method except [report] {
+    if old @may_have_turned { @may_have_turned }
   }
 
   // Only a garment on its last lap is on its way to the good ones.
@@ -105,8 +113,12 @@ pub fn Post.next_order(
   task = if may_work { @work() else :check } else { Task.check }
   deadline = now + @time_allowed(task, timeout)
   if task is :print(_) { @coats = proof_only(@coats + 1) }
+  @was_ordered_between_stops = is_between_stops
   @machine.give(task, deadline)
 }
+
+// Call this when a turn is ordered.
+pub fn Post.expect_turn(edit self) { @may_have_turned = true }
 
 fn Post.time_allowed(self, task: Task, timeout: Duration) -> Duration {
   match task {
@@ -134,7 +146,18 @@ pub fn Post.report(edit self, report: Report, patience: Patience) -> Notice? {
     == old @spoiled_in_a_row
       + if old @garment?.damage is none and @garment?.damage is not none { 1 } else { 0 }
 
+  // A turn is only forgotten at a `done` or a `partial`, on an order that was given at a stop.
+  claim if old @may_have_turned and not @may_have_turned {
+    (old @machine).awaits(report.number)
+      and report.outcome is :done | :partial
+      and not @was_ordered_between_stops
+  }
+
   task = try @machine.report(report, patience)
+  is_heat_in_turn = task is :check and report.heat > 0s and @may_have_turned
+
+  // After an answer from between two stops, the next heat may still come in mid-turn.
+  if report.outcome is :done | :partial { @may_have_turned = @was_ordered_between_stops }
   if task is :check and @station.kind is not :flash { return none }
   if task is :print(_) and report.outcome is :untouched { @coats = proof_only(@coats - 1) }
   notice = if task is :check {
@@ -147,6 +170,8 @@ pub fn Post.report(edit self, report: Report, patience: Patience) -> Notice? {
     @spoiled_in_a_row += 1
     if @spoiled_in_a_row >= patience.spoil_limit { @machine.raise(:spoiling) }
   }
+
+  if is_heat_in_turn { @machine.raise(:heated_in_turn(report.heat)) }
 
   // The operator spoiled it once the order had been given.
   if task is :unload(_) and notice is some(:rejected(id, _)) { @machine.raise(:misplaced(id)) }
@@ -162,7 +187,11 @@ pub spec fn has_taken_report(before: Post, after: Post, report: Report) -> Bool 
     is_after_work(before.garment, after.garment, before.station.kind, report.outcome, report.heat)
   } else if before.is_checking_heat() and before.machine.awaits(report.number) {
     is_after_heat(before.garment, after.garment, before.station, report.heat)
-      and after.has_asked_about(report.heat)
+      and if before.may_have_turned and report.heat > 0s {
+        after.machine.fault == :heated_in_turn(report.heat)
+      } else {
+        after.has_asked_about(report.heat)
+      }
   } else {
     identical(after.garment, before.garment)
   }

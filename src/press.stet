@@ -46,6 +46,13 @@ pub type Press {
     every post in @posts { post.may_be_left() }
   }
 
+  // For all of that time, every station's heat is suspect, and no answer that's due can end that.
+  claim if @drive.task is some(:turn) or @has_partial_turn {
+    every post in @posts {
+      post.may_have_turned and (post.machine.task is none or post.was_ordered_between_stops)
+    }
+  }
+
   // A station that has spoiled its limit of garments in a row is jammed, and has no order.
   claim every post in @posts {
     post.spoiled_in_a_row < @patience.spoil_limit
@@ -322,6 +329,7 @@ pub fn Press.next_order(edit self, now: MonotonicTime) -> (Size, Order)? {
   if @drive.standing is :suspect { return (@posts.size, @drive.give(:check, deadline)) }
   if not @posts.all(post => post.is_ready(@has_partial_turn)) { return none }
   @held_since = none
+  for edit post in @posts { post.expect_turn() }
   (@posts.size, @drive.give(:turn, deadline))
 }
 

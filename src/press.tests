@@ -338,7 +338,8 @@ test "a garment that's ruined as it's loaded or unloaded can be rejected" {
   expect departures.size == 6 and departures.has(:rejected(id, :seen_by_operator))
 }
 
-// Returns a press whose garment has just come to the flash station, which has been sent a check.
+// Returns a press whose garment has just come to the flash station. That has answered one check at
+// this stop, and has been sent another.
 fn press_checking_flash(job: Name) -> Press {
   var press = press_with([("a", job)])
   for _ in 0..2 {
@@ -346,11 +347,17 @@ fn press_checking_flash(job: Name) -> Press {
     press.answer(:drive)
   }
 
-  press.reconnect(:flash, at(0s))
-  expect press.orders().has((:flash, :check))
-  press.answer_all_but([:flash])
+  press.check_flash_twice()
   _ = press.take_notices()
   press
+}
+
+fn Press.check_flash_twice(edit self) {
+  @reconnect(:flash, at(0s))
+  expect @orders().has((:flash, :check))
+  @answer_all_but([])
+  @reconnect(:flash, at(0s))
+  expect @orders().has((:flash, :check))
 }
 
 test "a check's heat counts once toward the flash, however often it's reported" {
@@ -379,7 +386,7 @@ test "heat on a garment with no limit is announced, even if the station is alrea
     == [if spoils { :rejected("a", :seen_by_operator) } else { :finished("a") }]
 }
 
-test "heat on a spoiled garment or an empty arm calls nobody" {
+test "at a stop, heat on a spoiled garment or an empty arm calls nobody" {
   var press = press_checking_flash("plain")
   press.jam(:red)
   press.spoil("a")
@@ -387,7 +394,7 @@ test "heat on a spoiled garment or an empty arm calls nobody" {
   press.answer(:flash, :done, 600ms)
   _ = press.run(:turn)
   press.answer(:drive)
-  expect press.orders().has((:flash, :check))
+  press.check_flash_twice()
   press.answer(:flash, :done, 600ms)
   expect not press.is_jammed()
 }
@@ -440,7 +447,22 @@ test "a jam in mid-turn with no heat calls nobody" {
   expect press.lines() == [] and not press.is_jammed()
 }
 
-test "nor does heat between a flash's report and the next turn" {
+test "a check that's answered between two stops doesn't vouch for the rest of the turn" {
+  var press = press_after_jam_in_turn(["a", "b"], is_pushed: false)
+  press.jam(:flash)
+
+  // The answer comes before the carousel is pushed on, or after that, or nobody pushes it.
+  when = each(0..3)
+  if when == 1 { press.end_doubt("drive", :done) }
+  press.answer(:flash)
+  if when == 0 { press.end_doubt("drive", :done) }
+  press.clear_jam(at(0s))
+  _ = press.orders()
+  press.answer(:flash, :done, 1s)
+  expect press.lines().last() == look_around(1s)
+}
+
+test "heat between a flash's report and the next turn calls nobody" {
   var press = press_with([("a", "logo"), ("b", "logo")])
   _ = press.run(:flash("a", 4s))
   press.answer(:flash, :done, 4s)

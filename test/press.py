@@ -152,10 +152,10 @@ async def lost_output_with_unread_errors():
         assert lines[0].startswith("carousel: output was lost") and lines[-1] == "finished a"
 
 
-async def run_idle(press_path):
+async def run_idle(press_path, **options):
     """Runs it with nothing to do, and returns its exit code and its errors."""
     carousel = await asyncio.create_subprocess_exec(
-        os.environ["PROGRAM"], press_path, stdin=DEVNULL, stdout=DEVNULL, stderr=PIPE
+        os.environ["PROGRAM"], press_path, stdin=DEVNULL, stdout=DEVNULL, stderr=PIPE, **options
     )
     _, errors = await carousel.communicate()
     return carousel.returncode, errors.decode()
@@ -186,6 +186,40 @@ async def second_controller():
         assert await run_idle("press.json") == (0, "")
 
 
+async def second_controller_after_a_link_changes():
+    os.mkdir("elsewhere")
+    for change in ["replaced", "repointed", "removed"]:
+        os.remove("press.json")
+        os.symlink("real.json", "press.json")
+        async with running("a", pace=0) as (carousel, machines):
+            await read_until(carousel, "finished a")
+            connections = [machine.connection for machine in machines.values()]
+            text = Path("press.json").read_text()
+            Path("new.json").write_text(text)
+            os.remove("press.json")
+            if change == "replaced":
+                Path("press.json").write_text(text)
+            elif change == "repointed":
+                os.symlink("new.json", "press.json")
+
+            for path, folder in [
+                ("press.json", "."),
+                (os.path.abspath("press.json"), "elsewhere"),
+                ("../press.json", "elsewhere"),
+                ("real.json", "."),
+            ]:
+                code, errors = await run_idle(path, cwd=folder)
+                assert code == 2 and "already running" in errors, (change, path, code, errors)
+
+            Path("elsewhere/press.json").write_text(text.replace("127.0.0.1", "127.0.0.2"))
+            assert await run_idle("press.json", cwd="elsewhere") == (0, "")
+            assert [machine.connection for machine in machines.values()] == connections
+            carousel.kill()
+            await carousel.wait()
+            Path("press.json").write_text(text)
+            assert await run_idle("press.json") == (0, "")
+
+
 async def only_its_own_locks():
     press = Path("deep", "x" * 200, "y" * 200, "press.json")  # too long for one file's name
     press.parent.mkdir(parents=True)
@@ -209,6 +243,7 @@ for test in [
     long_order_cut_short,
     lost_output_with_unread_errors,
     second_controller,
+    second_controller_after_a_link_changes,
     only_its_own_locks,
 ]:
     asyncio.run(asyncio.wait_for(test(), 120))

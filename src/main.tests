@@ -1,4 +1,5 @@
 // These tests run the real main on a simulated computer.
+import file_details
 import io
 import sim
 import server/scenarios { CommandResult, HostProcess, run_command, start_command, write_file }
@@ -204,6 +205,94 @@ test "whatever went before, a run starts just if no other is under way on its fi
         :end_input | :kill => if runs.swap_remove(name) is some(run) {
           if act is :kill { run.signal(:kill) } else { run.close_input() }
           expect run.wait_for_exit(1s) is not none
+        }
+      }
+    }
+  })
+}
+
+// At first, press.json is a link to a/press.json, and shop is one to the folder a.
+table Route   | path: Str {
+  file_link   | "press.json"
+  folder_link | "shop/press.json"
+  in_a        | "a/press.json"
+  in_b        | "b/press.json"
+}
+
+table Prefix  | text: Str {
+  bare        | ""
+  dot         | "./"
+  full        | "/here/"
+  untidy      | "/here/.//"
+  up_and_back | "../here/"
+}
+
+type Shelf = a | b
+
+type Move =
+  | start(Route, Prefix)
+  | kill(Route)
+  | point_file(Shelf)
+  | point_folder(Shelf)
+  | save_over_link
+  | remove_file
+
+fn relink(name: Path, target: Path) {
+  io.remove(name)
+  file_details.make_symlink(target, name)
+}
+
+data Running { process: HostProcess, paths: List<Text> }
+
+test "whatever happens to links, a run is refused just if it shares a path with one under way" (
+  moves: [Move; 12],
+) with scenarios {
+  with_files(() => {
+    for shelf in Shelf.all { write_file("{shelf.name}/press.json", demo_press) }
+    relink("press.json", "a/press.json")
+    relink("shop", "a")
+    var runs = Map<Route, Running>(), file: Text? = "a/press.json", folder = Shelf.a
+    for move in moves {
+      match move {
+        :start(route, prefix) => {
+          real: Text? = match route {
+            :file_link => file
+            :folder_link => "{folder.name}/press.json"
+            :in_a | :in_b => Text(route.path)
+          }
+
+          paths: List<Text> = [route.path, real else route.path]
+          process = start_command("{prefix.text}{route.path}")
+          code = process.wait_for_exit(100ms)
+          is_taken = runs.any((_, run) => run.paths.any(path => paths.has(path)))
+          expect process.stderr().contains("already running") == is_taken
+          if is_taken or real is none {
+            expect code == 2 and process.stdout() == ""
+          } else {
+            expect code is none and process.stderr() == ""
+            runs[route] = Running { process, paths }
+          }
+        }
+        :kill(route) => if runs.swap_remove(route) is some(run) {
+          run.process.signal(:kill)
+          expect run.process.wait_for_exit(1s) is not none
+        }
+        :point_file(shelf) => {
+          relink("press.json", if shelf is :a { "a/press.json" } else { "b/press.json" })
+          file = "{shelf.name}/press.json"
+        }
+        :point_folder(shelf) => {
+          relink("shop", if shelf is :a { "a" } else { "b" })
+          folder = shelf
+        }
+        :save_over_link => {
+          io.remove("press.json")
+          write_file("press.json", demo_press)
+          file = "press.json"
+        }
+        :remove_file => {
+          io.remove("press.json")
+          file = none
         }
       }
     }

@@ -96,3 +96,6 @@
 - A second run is refused before its files are read, by any path or symbolic link to the press file.
   A hard link counts as a copy. The locks are under HOME, so a run with another HOME counts as
   another user's, and one with none warns and goes ahead.
+- A relative path's full path starts at the working folder, both as it really is and as the shell's
+  PWD spells it. `.`, doubled slashes and a leading `..` make no difference. A later `..` does, since
+  it may follow a link.

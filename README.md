@@ -15,12 +15,15 @@ type `clear`. The other three shirts are finished, and tee-2 is rejected. Ctrl-D
 The arguments are `PRESS [QUEUE]`. Start with the arms empty and the carousel at a stop.
 
 While a run lasts, the same user's second run on that press file exits with 2 and says "already
-running". For that it locks an empty file that it leaves in ~/.local/state/carousel/locks, and that
-mustn't be removed during a run. If it can't lock that, it warns and runs. Another user's run isn't
-noticed, and nor is a copy of the press file, so keep one user and one file for each press.
+running". So does one that's given the same full path, whatever has happened to the file or to a link
+on the way. For that it locks empty files that it leaves in ~/.local/state/carousel/locks, and that
+mustn't be removed during a run. If it can't lock those, it warns and runs. Another user's run isn't
+noticed, and nor is a copy of the press file, so keep one user and one file for each press. After the
+file or its folder is renamed, the new path counts as a copy.
 
-While it runs, it can only change files in that folder, read those and the ones on its command line,
-and contact the machines that the press file names. package.stet sets those limits.
+While it runs, it can only change files in the locks' folder, and contact the machines that the press
+file names. It can only read its locks, the files on its command line, and the working folder and
+the one that PWD names, which it looks up to get the full path. package.stet sets those limits.
 
 PRESS is a JSON file like demo/press.json. Its `stations` are in the order that a garment passes
 them: one that loads, any that print, flash or cool, and one that unloads. A print station is named

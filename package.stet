@@ -2,7 +2,7 @@ stet 55 sha384:26ddffcae810c9e652173bd82c143449b901fbec22662ef3d37be99e9c436ea6b
 
 // All that this program may access. If its code needs more, stet check says what to add.
 limits src/main.stet
-  may read args
+  may read args, $PWD, .  // The last two are only looked up, for the press file's full path.
   may edit $HOME/.local/state/carousel/locks
   may connect to config
   only src/press_lock may use files except files.read

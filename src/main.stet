@@ -56,7 +56,7 @@ fn main() -> u8 {
     }
   }
 
-  if lock is :unavailable(reason) {
+  if lock.problem is some(reason) {
     why = system.unquoted_line(reason)
     Log.line("carousel: warning: can't lock, so a second run would go unnoticed: {why}")
   }

@@ -220,6 +220,31 @@ async def second_controller_after_a_link_changes():
             assert await run_idle("press.json") == (0, "")
 
 
+async def second_controller_in_a_linked_folder():
+    for folder in ["v1", "v2"]:
+        os.mkdir(folder)
+        Path(folder, "press.json").write_text(Path("press.json").read_text())
+    os.symlink("v1", "current")
+    shell = {"cwd": "current", "env": os.environ | {"PWD": os.path.abspath("current")}}
+    first = await asyncio.create_subprocess_exec(
+        os.environ["PROGRAM"], "press.json", stdin=PIPE, stdout=PIPE, **shell
+    )
+    try:
+        first.stdin.write(b"status\n")
+        await read_until(first, "status: idle, 0 queued")
+
+        # A PWD that's out of date says nothing about this run's press file.
+        assert await run_idle("press.json", cwd="v2", env=shell["env"]) == (0, "")
+        os.remove("current")
+        os.symlink("v2", "current")
+        for path, options in [("press.json", shell), ("current/press.json", {})]:
+            code, errors = await run_idle(path, **options)
+            assert code == 2 and "already running" in errors, (path, code, errors)
+    finally:
+        first.kill()
+        await first.wait()
+
+
 async def only_its_own_locks():
     press = Path("deep", "x" * 200, "y" * 200, "press.json")  # too long for one file's name
     press.parent.mkdir(parents=True)
@@ -244,6 +269,7 @@ for test in [
     lost_output_with_unread_errors,
     second_controller,
     second_controller_after_a_link_changes,
+    second_controller_in_a_linked_folder,
     only_its_own_locks,
 ]:
     asyncio.run(asyncio.wait_for(test(), 120))

@@ -165,6 +165,32 @@ test "a heater that runs on is halted before it spoils the shirt" with scenarios
   })
 }
 
+test "a shirt that a slow heater can't finish is dried by hand, and goes on" with scenarios {
+  with_files(() => {
+    write_file("queue", "logo1 logo\n")
+    on_rig((edit rig) => rig.start_late(flash, 4s))
+    carousel = start_command("press.json queue")
+    wait_for_work(flash, "logo1")
+    carousel.type_text("found flash done\n")
+    wait_to_read(carousel, "jam at flash: it keeps failing")
+
+    on_rig((edit rig) => rig.dry_by_hand())
+    count = Floor.read().heard.size
+    carousel.type_text("found flash untouched\nfound flash done\nfound flash done\nstatus\n")
+    wait(1s)
+    refusal = "refused: no work is in doubt at flash"
+    expect carousel.stdout().contains(
+      "{refusal}\njam at flash: it keeps failing\n"
+        + "{refusal}\ndone logo1 at flash\n{refusal}\nstatus: jammed"
+    )
+
+    carousel.type_text("clear\n")
+    expect_ending(carousel, ["logo1"])
+    expect orders_since(count)
+      == ["turn", "cool logo1 3000", "turn", "print logo1", "turn", "unload logo1"]
+  })
+}
+
 // The first shirt is at the flash station, and is done there. White holds up the turn, while the
 // flash station jams with its heat on. Then the operator clears that.
 fn scorch_first_shirt(carousel: HostProcess, total: Duration) {

@@ -53,6 +53,7 @@ fn Shirt.has_had_its_lap(self) -> Bool {
   @colors == needs.colors and @heat >= needs.heat and @is_cool == needs.is_cooled
 }
 
+// `elapsed` is below 0 until the machine starts.
 data Work { verb: Text, shirt: Text, step: Int, length: Duration, elapsed: Duration = 0s }
 
 data Unit {
@@ -64,6 +65,7 @@ data Unit {
   is_unplugged: Bool = false,
   is_babbling: Bool = false,
   delay: Duration = 0s,  // how much too long its next work takes
+  lag: Duration = 0s,    // how long it waits before it starts on each order
   balks: Int = 0,        // how many more orders it will leave untouched
   confirmed_step: Int = -1,
   botches: List<Text> = [],  // the shirts that it gives up on halfway
@@ -125,7 +127,7 @@ pub fn Rig.receive(edit self, place: Int, line: Str) {
   length = if words.get(3)?.to_int() is some(ms) { 1ms * ms } else { 1s }
   unit.ticket = ticket
   unit.report = none
-  unit.work = Work { verb, shirt, step: @step, length: length + unit.delay }
+  unit.work = Work { verb, shirt, step: @step, length: length + unit.delay, elapsed: 0s - unit.lag }
   if verb == "check" { return @end_work(place, is_whole: true) }
 
   unit.delay = 0s
@@ -294,6 +296,11 @@ pub fn Rig.scorch_in_turn(edit self, time: Duration) {
   }
 }
 
+pub fn Rig.dry_by_hand(edit self) {
+  edit shirt = @arms[flash] else panic("there's no shirt to dry")
+  shirt.heat = shirt.needs().heat
+}
+
 // The machine goes on with any work that it had.
 pub fn Rig.release(edit self, place: Int) { @units[place].is_jammed = false }
 
@@ -305,6 +312,8 @@ pub fn Rig.free_all(edit self) {
 
 // A slow flash station leaves its heat on for the extra time.
 pub fn Rig.slow_down(edit self, place: Int, delay: Duration) { @units[place].delay = delay }
+
+pub fn Rig.start_late(edit self, place: Int, lag: Duration) { @units[place].lag = lag }
 
 pub fn Rig.balk(edit self, place: Int, orders: Int) { @units[place].balks = orders }
 

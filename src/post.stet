@@ -233,6 +233,15 @@ fn Post.record_heat(edit self, heat: Duration) -> Notice? {
   if garment.is_done and not was_done { :worked(garment.id, @station.name) } else { none }
 }
 
+// The station keeps failing, and its garment is still owed the flash.
+pub spec fn Post.has_given_up_flash(self) -> Bool {
+  @station.kind is :flash
+    and @machine.fault is some(:failing)
+    and @machine.task is none
+    and @garment is some(garment)
+    and garment.is_owed_work(@station)
+}
+
 // The operator's finding stands in for the report that was in doubt.
 pub fn Post.end_doubt(edit self, finding: Finding) -> Notice? {
   claim if finding is not :untouched { @coats == old @coats }

@@ -569,6 +569,14 @@ pub fn Press.end_doubt(edit self, name: Name, finding: Finding) {
       or has_same_wait((old self).machine(place), @machine(place))
   }
 
+  // A station's work can be found either way if it's in doubt, and a flash can be finished by hand.
+  claim if name != drive_name {
+    succeeds == any post in old @posts {
+      post.station.name == name
+        and (post.machine.is_in_doubt() or (finding is :done and post.has_given_up_flash()))
+    }
+  }
+
   // A finding is only about the work that's in doubt at the machine that it names, or a turn that
   // has stopped short in a jam. Once a turn is found done, nobody can finish it again.
   spec is_turn_open = if old @drive.task is some(:turn) {

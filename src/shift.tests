@@ -291,6 +291,28 @@ test "the random tears come too late for the unloader, and just in time" {
   expect 0 < taken_out < lines.count(line => line == "torn with an order to unload")
 }
 
+type Tenths = Int where 0 <= it <= 100
+
+test "however late the heater starts, every shirt can be finished" (lag: Tenths) {
+  var shift = Shift { press: Press.new(small_layout()), rig: Rig.new() }
+  shift.rig.start_late(rig.flash, tick * lag)
+  for job in all_jobs { shift.type_line("add {job}1 {job}") }
+  while shift.press.ending(has_operator: false) is not some(:finished) {
+    expect shift.elapsed < 10m
+    if shift.press.is_jammed() {
+      // README.md allows it half of the time from the flash to the limit.
+      expect tick * lag >= 2s and shift.journal.last() == "jam at flash: it keeps failing"
+      shift.rig.dry_by_hand()
+      shift.type_line("found flash done")
+      shift.type_line("clear")
+    }
+
+    shift.advance()
+  }
+
+  expect shift.rig.good.size == all_jobs.size and shift.garments("finished") == shift.rig.good
+}
+
 test "the random cancels get every answer" {
   shifts =
     List.filled_by(200, seed => work_shift(seed, stops: false, has_laps: true, cancels: true))

@@ -49,3 +49,7 @@ then waits for the next check.
   an order can't arrive after you've said `untouched`. Work goes on when a connection is lost.
 - **While you're jammed, answer every line with `jam`,** and take no order. When you've been freed,
   report on the order that was interrupted.
+- **A flash station has to start its heat soon after each order:** within half of the time from the
+  lap's `flash_ms` to the job's `heat_limit_ms`, or within `timeout_ms` if that's less. That includes
+  the time that the lines take to travel. It's halted that long after MS is up, even if it's only
+  late, and a retry gets no longer.

@@ -52,8 +52,13 @@ operator types these on standard input:
 | `spoil GARMENT` | During a jam, marks a garment that you can see is ruined. If the unloader already has the order to unload it, and reports that `done`, it's listed as `rejected`, and the press jams with `take GARMENT out of the good ones` |
 | `found MACHINE done`, `found MACHINE untouched` | Says what became of work that's in doubt. If it's half done, finish it by hand or `spoil` the garment, and say `done`. For the drive, `done` means that it reached the next stop, and `untouched` that it hasn't moved at all |
 | `found drive done` | During a jam, also says that you've pushed the carousel to the next stop. It's refused until the drive has reported `partial` on this turn, and while a turn order awaits its report |
+| `found STATION done` | While a flash station is jammed with `it keeps failing`, also says that you've dried its garment by hand. That adds no heat, and doesn't clear the jam |
 | `clear` | Resumes after a jam, once you've freed the machines. The drive finishes a halted turn, unless you've said that you did |
 | `stop` | Stops loading, finishes every lap of what's aboard, lists the rest as `unstarted` and exits. So do SIGINT, SIGTERM and SIGHUP |
+
+A heater has to start within half of the time from the lap's `flash_ms` to the job's `heat_limit_ms`,
+or within `timeout_ms` if that's less. For the demo's `logo`, that's 300 ms from each order. A slower
+one is halted before it has finished, on every try, and the press jams with `it keeps failing`.
 
 Heat that a flash station reports with no order counts for the garment that `status` shows there,
 whether or not its job uses that station. If the job has no `heat_limit_ms`, or it's 0, the press

@@ -242,13 +242,26 @@ pub spec fn Post.has_given_up_flash(self) -> Bool {
     and garment.is_owed_work(@station)
 }
 
-// The operator's finding stands in for the report that was in doubt.
+pub fn Post.accepts(self, finding: Finding) -> Bool {
+  @machine.is_in_doubt() or (finding is :done and @may_dry_by_hand())
+}
+
+fn Post.may_dry_by_hand(self) -> Bool {
+  @machine.fault is some(:failing) and @machine.task is none and @work() is some(:flash(_, _))
+}
+
+// The operator's finding stands in for the report that was in doubt, or for a flash that the
+// station couldn't give.
 pub fn Post.end_doubt(edit self, finding: Finding) -> Notice? {
   claim if finding is not :untouched { @coats == old @coats }
-  claim if old @machine.is_in_doubt() {
+  claim if old @machine.is_in_doubt() or (finding is :done and old @has_given_up_flash()) {
     is_after_work(old @garment, @garment, @station.kind, finding.outcome, 0s)
   } else {
     identical(self, old self)
+  }
+
+  if finding is :done and @may_dry_by_hand() {
+    return record_work(edit @garment, @station, :done, 0s)
   }
 
   task = try @machine.end_doubt()

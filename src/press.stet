@@ -577,7 +577,7 @@ pub fn Press.end_doubt(edit self, name: Name, finding: Finding) {
     }
   }
 
-  // A finding is only about the work that's in doubt at the machine that it names, or a turn that
+  // A finding is only about such work at the machine that it names, or a turn that's in doubt or
   // has stopped short in a jam. Once a turn is found done, nobody can finish it again.
   spec is_turn_open = if old @drive.task is some(:turn) {
     old @drive.is_in_doubt()
@@ -595,7 +595,7 @@ pub fn Press.end_doubt(edit self, name: Name, finding: Finding) {
     @has_partial_turn == old @has_partial_turn and every at, before in old @posts {
       identical(@posts[at].garment, before.garment)
         or (before.station.name == name
-          and before.machine.is_in_doubt()
+          and (before.machine.is_in_doubt() or (finding is :done and before.has_given_up_flash()))
           and is_after_work(
             before.garment,
             @posts[at].garment,
@@ -613,7 +613,7 @@ pub fn Press.end_doubt(edit self, name: Name, finding: Finding) {
 
   if name == drive_name and finding is :done and @may_turn_by_hand() { return @complete_turn() }
 
-  place = @posts.find_where(post => post.station.name == name and post.machine.is_in_doubt())
+  place = @posts.find_where(post => post.station.name == name and post.accepts(finding))
     else fail Refusal.not_in_doubt(name)
   if @posts[place].end_doubt(finding) is some(notice) { @announce(notice) }
 }

@@ -267,6 +267,34 @@ test "a print in doubt waits for the operator's finding" {
   expect press.run(:turn).has(:print("b")) == (finding is :untouched)
 }
 
+// Returns a press whose station has left that work untouched until it has used up its retries.
+fn press_failing_at(place: Place, task: Task) -> Press {
+  var press = press_with([("a", "logo")])
+  for _ in 0..3 {
+    _ = press.run(task)
+    press.answer(place, :untouched)
+  }
+
+  expect press.take_notices().last() == :jam(press.name(Int(place)), :failing)
+  press
+}
+
+test "a flash that's found done after its retries adds no heat, and leaves the jam" {
+  var press = press_failing_at(:flash, :flash("a", 4s))
+  press.end_doubt("flash", :done)
+  expect press.take_notices() == [:worked("a", "flash")] and press.is_jammed()
+  expect press.posts[Int(Place.flash)].garment?.heat == 0s
+}
+
+test "no other work that keeps failing can be found done, and nor can a spoiled garment's" {
+  (place, task) =
+    each<(Place, Task)>((:white, :print("a")), (:fan, :cool("a", 3s)), (:flash, :flash("a", 4s)))
+  var press = press_failing_at(place, task)
+  if place is :flash { press.spoil("a") }
+  name = press.name(Int(place))
+  expect press.end_doubt(name, :done) fails :not_in_doubt(name)
+}
+
 test "a turn in doubt waits for the operator's finding" {
   var press = press_with([("a", "logo")])
   _ = press.run(:turn)

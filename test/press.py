@@ -5,6 +5,7 @@ import json
 import os
 import signal
 import sys
+import time
 from asyncio.subprocess import DEVNULL, PIPE
 from contextlib import asynccontextmanager, suppress
 from pathlib import Path
@@ -118,6 +119,53 @@ async def long_order_cut_short():
         assert machines["unloader"].orders == [("unload", f"tee-{n}") for n in [1, 3, 2]]
         stations = [line.split()[-1] for line in lines if line.startswith("done tee-2")]
         assert stations == ["loader", "white", "flash", "fan", "red"] and lines.count("turned") == 7
+
+
+LONG_ORDER = {f"t{n}": "plain" for n in range(1, 100_001)}
+
+
+@asynccontextmanager
+async def heater_running_on():
+    """Yields when tee-1's flash is ordered, with a long order behind it. Its halt is due in 0.7 s."""
+    garments = ["tee-1", *LONG_ORDER]
+    with open("output", "w") as output:
+        async with running(garments, output, jobs=LONG_ORDER, pace=0) as (carousel, machines):
+            flash = machines["flash"]
+            flash.pace = 1000
+            while not flash.orders:
+                await asyncio.sleep(0.001)
+            yield carousel, flash
+
+
+async def halt_delay(flash, due):
+    await flash.halted.wait()
+    return time.monotonic() - due
+
+
+async def expect_prompt_halt(scene, *args):
+    """A busy computer can hold up any one halt, so it's a failure if three in a row are late."""
+    delays = []
+    while not delays or delays[-1] > 0.05:
+        assert len(delays) < 3, (scene.__name__, args, delays)
+        delays.append(await scene(*args))
+
+
+async def cancels_as_a_halt_comes_due():
+    cut = list(LONG_ORDER)[98_000:]
+    async with heater_running_on() as (carousel, flash):
+        due = time.monotonic() + 0.7
+        await asyncio.sleep(0.68)
+        carousel.stdin.write("".join(f"cancel {each}\n" for each in cut).encode() + b"stop\n")
+        delay = await halt_delay(flash, due)
+        assert await carousel.wait() == 0
+    lines = Path("output").read_text().splitlines()
+    assert [line.split()[1] for line in lines if line.startswith("canceled")] == cut
+    assert "finished tee-1" in lines or delay > 0.05
+    return delay
+
+
+async def canceling_burns_no_other_shirt():
+    await expect_prompt_halt(cancels_as_a_halt_comes_due)
 
 
 def full_pipe():
@@ -266,6 +314,7 @@ for test in [
     long_queue_with_unread_output,
     dark_shirt_among_plain_ones,
     long_order_cut_short,
+    canceling_burns_no_other_shirt,
     lost_output_with_unread_errors,
     second_controller,
     second_controller_after_a_link_changes,

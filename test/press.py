@@ -3,6 +3,7 @@
 import asyncio
 import json
 import os
+import random
 import signal
 import sys
 import time
@@ -168,6 +169,38 @@ async def canceling_burns_no_other_shirt():
     await expect_prompt_halt(cancels_as_a_halt_comes_due)
 
 
+# Each gives the nth line of a burst, and how many lines keep the controller busy for a while.
+BURSTS = {
+    "cancel": (lambda n: f"cancel t{100_000 - n}", 5_000),
+    "refused": (lambda n: f"cancel nobody{n}", 5_000),
+    "add": (lambda n: f"add u{n} plain", 300_000),
+    "status": (lambda n: "status", 100_000),
+    "mixed": (lambda n: ["cancel nobody", "spoil t9", "found red done", "?", ""][n % 5], 25_000),
+}
+
+
+async def burst_before_a_halt(kind, cause, lead):
+    line, count = BURSTS[kind]
+    burst = "".join(f"{line(n)}\n" for n in range(count)).encode()
+    async with heater_running_on() as (carousel, flash):
+        due = time.monotonic() + 0.7
+        if cause == "deadline":
+            await asyncio.sleep(0.7 - lead)
+        carousel.stdin.write(burst)
+        if cause == "jam":
+            await asyncio.sleep(lead)
+            due = time.monotonic()
+            flash.say("jam")
+        return await halt_delay(flash, due)
+
+
+async def no_burst_holds_up_a_halt():
+    rng = random.Random(1)
+    for kind in BURSTS:
+        for cause in ["deadline", "jam"]:
+            await expect_prompt_halt(burst_before_a_halt, kind, cause, rng.uniform(0.005, 0.1))
+
+
 def full_pipe():
     read_end, write_end = os.pipe()
     os.set_blocking(write_end, False)
@@ -315,6 +348,7 @@ for test in [
     dark_shirt_among_plain_ones,
     long_order_cut_short,
     canceling_burns_no_other_shirt,
+    no_burst_holds_up_a_halt,
     lost_output_with_unread_errors,
     second_controller,
     second_controller_after_a_link_changes,

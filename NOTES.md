@@ -30,6 +30,7 @@
 15. Each garment that's queued ends in just one way: finished, rejected, canceled, stranded or
     unstarted.
 16. Reported heat that may have come in mid-turn always calls the operator.
+17. No burst of commands holds up a heater's halt.
 
 ## Other rules
 - A job's heat limit is for one stay at one flash station, with all the heat there added up. Each
@@ -76,6 +77,8 @@
 - `take GARMENT out of the good ones` is printed even if the unloader is jammed already. It doesn't
   follow `found`, since the operator has then seen where the garment is. If it leaves the press empty
   after a stop, or at the end of the input and the queue, the run still ends, with 0.
+- Commands and signals are answered in the order that they came, but a machine's report or jam goes
+  ahead of any that are still waiting.
 - Lost connections may hold up a press with no work under way for as long as silence may, which is
   `retries` + 1 timeouts from the first. The next one then jams it. That time starts afresh if a
   `cancel` leaves the press empty.

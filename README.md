@@ -123,7 +123,7 @@ controller decides, from what it has been told.
 - **Canceling.** `cancel` works for a garment that's in the queue, or waiting at the loader with no
   load order out or in doubt, and for no other. It removes that one garment and frees its id. It
   leaves the others' work and places as they were, and changes no machine's order and no jam. A
-  refusal changes nothing. A burst of cancels can still delay a heater's halt: see REVIEWS.md.
+  refusal changes nothing.
 - **Stopping.** No load is ordered after a stop, and a stop is never taken back. The controller
   only gives up with a garment aboard if the press is jammed and there's no operator.
 - **Sending.** Only the orders and reminders that the press decided on are handed over for sending,
@@ -143,6 +143,9 @@ The proofs stop at the press's decisions and the calls next to them. These parts
   its connection jams the press. So it's proved that there's always a next order or a deadline, and
   tested that the orders get somewhere.
 - That the lock keeps out a second run, and is free again after a kill.
+- That a burst of commands doesn't hold up a heater's halt, which goes out within 50 ms with 100,000
+  garments queued. It does wait for a few commands, and one `cancel` searches the whole queue, so with
+  a million queued it has been 75 ms late.
 - That the press goes on while nobody reads its output or its errors.
 - That the queue is kept whole and in order through a run, with no id in use twice, and that each
   garment ends in just one way: finished, rejected, canceled, stranded or unstarted.

@@ -8,7 +8,7 @@ import ./console
 import ./journal { Journal }
 import ./link { Link }
 import ./machine { Event }
-import ./mail { Inbox, Input, Outboxes, Trays }
+import ./mail { Commands, Input, News, Outboxes, Trays }
 import ./press { Ending, Press }
 
 const inbox_size = 1024
@@ -18,7 +18,7 @@ type Controller { press: Press, has_operator: Bool = true }
 pub data RunResult { ending: Ending, is_output_whole: Bool }
 
 pub fn run(take press: Press, links: [Link]) -> RunResult {
-  claim never uses Outboxes.post except [Controller.dispatch]
+  claim never uses Outboxes.post except [Controller.dispatch, Controller.chase]
   claim never uses Press.clear_jam except [Controller.handle]
   claim never uses Press.end_doubt except [Controller.handle]
   claim never uses Press.spoil except [Controller.handle]
@@ -29,7 +29,8 @@ pub fn run(take press: Press, links: [Link]) -> RunResult {
   claim never uses Console except [io.write_stdout]
 
   var controller = Controller { press }
-  with Inbox = queue.Queue<Input>.new(inbox_size),
+  with News = queue.Queue<Input>.new(inbox_size),
+      Commands = queue.Queue<Input>.new(inbox_size),
       Outboxes = Trays.new(links.size),
       Journal = journal.new() {
     (ending, is_output_whole) = tasks.all(() => controller.work(links), journal.write_out)
@@ -42,7 +43,8 @@ fn Controller.work(edit self, links: [Link]) -> Ending {
     tasks.cancel_when(() => @control(), () => gather_input(links, signals))
   })
 
-  queue.close(mail.inbox)
+  queue.close(mail.news)
+  queue.close(mail.commands)
   for notice in @press.leftovers() { journal.add(console.notice_line(notice)) }
   journal.close()
   ending
@@ -70,9 +72,27 @@ fn Controller.control(edit self) -> Ending {
     // All that has arrived is handled before the next orders, so a jam overrules a report that
     // came just ahead of it.
     patience = if @press.next_deadline() is some(due) { due - Clock.monotonic() } else { forever }
-    if tasks.limit_waits(patience, () => queue.pop_many(mail.inbox, inbox_size)) is :ok(inputs) {
-      for input in inputs { @handle(input) }
-    }
+    :ok((news, command)) =
+      tasks.limit_waits(patience, () => queue.pop_either(mail.news, mail.commands)) else continue
+    if news is some(first) { @handle(first) }
+    @hear_machines()
+    if command is some(first) { @obey([first] + queue.drain(mail.commands)) }
+  }
+}
+
+fn Controller.hear_machines(edit self) {
+  for input in queue.drain(mail.news) { @handle(input) }
+}
+
+// A batch of commands may take long. So while an order is out, the machines are heard and chased
+// after each one, and their links get a turn to run.
+fn Controller.obey(edit self, commands: [Input]) {
+  for command in commands {
+    @handle(command)
+    if @press.next_deadline() is none { continue }
+    _ = tasks.yield_now()
+    @hear_machines()
+    @chase(Clock.monotonic())
   }
 }
 
@@ -88,12 +108,24 @@ fn Controller.dispatch(edit self) {
   }
 
   now = Clock.monotonic()
+  @chase(now)
+  while @press.next_order(now) is some((place, order)) { Outboxes.post(place, :order(order)) }
+  @print_notices()
+}
+
+// Acts on the deadlines that have passed, and posts each halt or other reminder that's due.
+fn Controller.chase(edit self, now: MonotonicTime) {
+  claim before Outboxes.post(place, message) {
+    message is :reminder(reminder)
+      and last Press.take_reminder(_, place) returned some(due)
+      and due == reminder
+  }
+
   @press.tick(now)
   for place in 0..=@press.posts.size {
     if @press.take_reminder(place) is some(reminder) { Outboxes.post(place, :reminder(reminder)) }
   }
 
-  while @press.next_order(now) is some((place, order)) { Outboxes.post(place, :order(order)) }
   @print_notices()
 }
 

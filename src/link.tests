@@ -1,12 +1,15 @@
 // These tests play one machine, and the controller's side of the mail, around a real link.
 import fake_net
 import queue
-import ./mail { Inbox, Input, Trays }
+import ./mail { Commands, Input, News, Trays }
 import ./orders { Order, Report }
 
 const place = 1
 
-with fake_net, Inbox = queue.Queue<Input>.new(16), Outboxes = Trays.new(3)
+with fake_net,
+  News = queue.Queue<Input>.new(16),
+  Commands = queue.Queue<Input>.new(16),
+  Outboxes = Trays.new(3)
 
 // Runs the scene while the link keeps trying to connect to port 7301.
 fn with_link(scene: fn()) {
@@ -44,7 +47,7 @@ fn send(connection: net.Conn, text: Str) {
 fn told() -> List<Input> {
   _ = tasks.sleep(1s)
   var inputs = List<Input>()
-  while queue.try_pop(mail.inbox) is :ok(input) { inputs.push(input) }
+  while queue.try_pop(mail.news) is :ok(input) { inputs.push(input) }
   inputs
 }
 

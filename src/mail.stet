@@ -1,5 +1,5 @@
 // How the tasks talk. Only the controller's task has the press. The others put what they hear in
-// its inbox, and it leaves work for them in queues that never make it wait.
+// its inboxes, and it leaves work for them in queues that never make it wait.
 import queue
 import tasks
 import ./orders { Order, Reminder, Report }
@@ -13,13 +13,24 @@ pub type Input =
   | console_closed
   | stop
 
-pub shared port Inbox = queue.Queue<Input> { handle }
+// The machines have an inbox of their own, so that a jam never waits behind a burst of commands.
+pub shared port News = queue.Queue<Input> { handle }
+pub shared port Commands = queue.Queue<Input> { handle }
 
-pub fn inbox(take request: queue.Request<Input>) -> queue.Response<Input> { Inbox.handle(request) }
+pub fn news(take request: queue.Request<Input>) -> queue.Response<Input> { News.handle(request) }
+
+pub fn commands(take request: queue.Request<Input>) -> queue.Response<Input> {
+  Commands.handle(request)
+}
 
 // Waits for room. The input is dropped if the task is canceled, which only happens when the run or
 // a connection is over. A machine is asked again on its next connection.
-pub fn tell(take input: Input) { _ = queue.put(inbox, input) }
+pub fn tell(take input: Input) {
+  _ = match input {
+    :report(_, _) | :jam(_) | :connected(_) | :disconnected(_, _) => queue.put(news, input)
+    :typed(_) | :console_closed | :stop => queue.put(commands, input)
+  }
+}
 
 pub type Message = order(Order) | reminder(Reminder)
 

@@ -320,6 +320,9 @@ pub fn Press.next_order(edit self, now: MonotonicTime) -> (Size, Order)? {
 
   if @posts.find_where(post => post.needs_order(@has_partial_turn)) is some(place) {
     order = @posts[place].next_order(now, @patience.timeout, @has_partial_turn)
+    prove @posts[place].machine.wait is some(wait)
+      and wait.deadline
+        == now + time_to_report(order.task, @posts[place].garment, @patience.timeout)
     if order.task is not :check { @held_since = none }
     return (place, order)
   }
@@ -329,8 +332,17 @@ pub fn Press.next_order(edit self, now: MonotonicTime) -> (Size, Order)? {
   if @drive.standing is :suspect { return (@posts.size, @drive.give(:check, deadline)) }
   if not @posts.all(post => post.is_ready(@has_partial_turn)) { return none }
   @held_since = none
-  for edit post in @posts { post.expect_turn() }
+  @expect_turn()
   (@posts.size, @drive.give(:turn, deadline))
+}
+
+fn Press.expect_turn(edit self) {
+  claim are_untouched(old @posts, @posts)
+  claim every at, post in @posts {
+    post.may_have_turned and identical(post.machine, old @posts[at].machine)
+  }
+
+  for edit post in @posts { post.expect_turn() }
 }
 
 pub fn Press.report(edit self, place: Size, report: Report) {
@@ -372,6 +384,11 @@ pub fn Press.report(edit self, place: Size, report: Report) {
 
   // If the unloader has put a spoiled garment with the good ones, the operator is called.
   claim if place < @posts.size and (old @posts)[place].has_misplaced(report) { @is_jammed() }
+
+  // A new fault is announced, even at a machine that had one already.
+  claim if @machine(place).fault is some(raised) and (old self).machine(place).fault != raised {
+    @notices.last() == :jam(@name(place), raised)
+  }
 
   fault = @machine(place).fault
   if place < @posts.size {

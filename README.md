@@ -98,10 +98,17 @@ controller decides, from what it has been told.
 - **Spoiling.** A garment aboard is spoiled exactly by a report of half a print, by reported heat in
   one stay that adds up to more than its job's limit, or by the operator's `spoil` during a jam.
   Timeouts, jams, lost connections and `clear` do nothing to it. It's ordered to the rejects only if
-  it's spoiled, and to the good ones only if it isn't.
+  it's spoiled, and to the good ones only if it isn't. In a jam, `spoil` works for any garment that
+  has left the loader. A spoiled one is never announced as finished, and if the unloader reports
+  that it has put one with the good ones, a jam is announced that names it.
 - **Stray heat.** The heat in a flash station's answer to a check is added once to the garment
   that's there, and counts toward a flash that it's owed. If that garment is good and its job has no
-  limit, the press jams.
+  limit, the press jams. It always jams, and says that the heat may have come in mid-turn, if a turn
+  has been ordered since that station last reported `done` or `partial` on an order given at a stop.
+  That it says so at no other time is only tested.
+- **Findings.** `found` is accepted for a station exactly if its work is in doubt, or if it says `done`
+  of a flash that's still owed, at a station that keeps failing and has no order. It adds no heat,
+  and clears no jam.
 - **Spoiling in a row.** The press jams when one station's reports have spoiled `spoil_limit`
   garments in a row. The count starts afresh when a garment leaves that station done and good, and
   at each `clear`. That it jams no sooner is only tested.
@@ -142,7 +149,8 @@ The proofs stop at the press's decisions and the calls next to them. These parts
 - That a lost connection is noticed and made again, and that a machine which keeps failing or losing
   its connection jams the press. So it's proved that there's always a next order or a deadline, and
   tested that the orders get somewhere.
-- That the lock keeps out a second run, and is free again after a kill.
+- That the locks keep out a second run, whatever happens to links, and are free again after a kill.
+- That a heater which starts in time finishes its garments without a jam.
 - That a burst of commands doesn't hold up a heater's halt, which goes out within 50 ms with 100,000
   garments queued. It does wait for a few commands, and one `cancel` searches the whole queue, so with
   a million queued it has been 75 ms late.

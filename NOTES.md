@@ -1,12 +1,10 @@
 # Notes
 
 ## Open questions about the spec
-- **What should `cancel` do once the loader has been ordered to load the garment?** The ticket allows
-  it until the `done` line, but a load can't be called back. The shirt would ride on an arm that's
-  taken to be empty, and another would be loaded onto it, against rule 11. So it's refused while the
-  order awaits its report, with "the loader hasn't reported on GARMENT yet", and while the load is in
-  doubt, with the advice to look. It's allowed again once the load is reported or found `untouched`.
-  To allow it throughout, the unloader or the operator would have to take such a shirt off.
+- **Should a flash station be checked after every turn?** Its `done` on a flash is taken to end the
+  turn before it, as the ticket says. But only a check gives stray heat. If a heater came on in a turn,
+  and its `jam` was lost or came after that flash, the next check's heat counts as heat at the stop.
+  A check before each flash would catch that, and would add a round trip to each step.
 
 ## Rules that must always hold
 1. The carousel never turns until every station has confirmed that it's clear, in this step and
@@ -90,6 +88,8 @@
 - An order for work that's still unsent when its connection is lost is never sent. The machine is
   asked about it, and an `untouched` then counts as a failed try.
 - A garment's id can be used again once that garment has left or been canceled.
+- `cancel` is refused while the garment's load is unreported or in doubt, since a load can't be called
+  back. It's allowed again once the load is reported or found `untouched`.
 - A garment that was spoiled while its load was in doubt, and then found `untouched`, can still be
   canceled.
 - A load that was ordered before a stop still counts as aboard, unless it never began.

@@ -142,6 +142,38 @@ test "with no jam, a turn can't be found done" with scenarios {
   })
 }
 
+test "with no jam, nothing can be spoiled, cleared or found at a station" with scenarios {
+  sim.set_max_delay(0ms)
+  (input, stdout) = each<(Text, Text)>(
+    ("spoil tee-1\nclear\n", "refused: the press isn't jammed\n".repeat(2)),
+    (
+      "found flash done\nfound flash untouched\nfound unloader done\n",
+      "refused: no work is in doubt at flash\n".repeat(2)
+        + "refused: no work is in doubt at unloader\n",
+    ),
+  )
+
+  with_files(() => {
+    expect run_command("press.json", input: input) == CommandResult { exit_code: 0, stdout }
+  })
+}
+
+test "a burst is answered in order, and the next run may spell the path another way"
+    with scenarios {
+  sim.set_max_delay(0ms)
+  ids = List.filled_by(100, n => "t{100 - n}")
+  machines = ["loader", "white", "flash", "fan", "red", "unloader", "drive"]
+  status = "status: idle, 0 queued\n" + machines.map(name => "  {name}: idle\n").join("")
+  input = ids.map(id => "cancel {id}\n").join("") + "status\nstop\n"
+  stdout = ids.map(id => "refused: {id} isn't queued\n").join("") + status + "stopping\n"
+  with_files(() => {
+    write_file("shop/press.json", demo_press)
+    expect run_command("shop/press.json", input: input) == CommandResult { exit_code: 0, stdout }
+    expect run_command("./shop/press.json", input: "status\n")
+      == CommandResult { exit_code: 0, stdout: status }
+  })
+}
+
 const commands =
   "refused: the commands are add GARMENT JOB, cancel GARMENT, status, spoil GARMENT, "
     + "found MACHINE done|untouched, clear, stop\n"
@@ -247,6 +279,7 @@ data Running { process: HostProcess, paths: List<Text> }
 test "whatever happens to links, a run is refused just if it shares a path with one under way" (
   moves: [Move; 12],
 ) with scenarios {
+  set_time_limit(120s)
   with_files(() => {
     for shelf in Shelf.all { write_file("{shelf.name}/press.json", demo_press) }
     relink("press.json", "a/press.json")

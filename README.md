@@ -14,17 +14,6 @@ type `clear`. The other three shirts are finished, and tee-2 is rejected. Ctrl-D
 ## Running a press
 The arguments are `PRESS [QUEUE]`. Start with the arms empty and the carousel at a stop.
 
-While a run lasts, the same user's second run on that press file exits with 2 and says "already
-running". So does one that's given the same full path, whatever has happened to the file or to a link
-on the way. For that it locks empty files that it leaves in ~/.local/state/carousel/locks, and that
-mustn't be removed during a run. If it can't lock those, it warns and runs. Another user's run isn't
-noticed, and nor is a copy of the press file, so keep one user and one file for each press. After the
-file or its folder is renamed, the new path counts as a copy.
-
-While it runs, it can only change files in the locks' folder, and contact the machines that the press
-file names. It can only read its locks, the files on its command line, and the working folder and
-the one that PWD names, which it looks up to get the full path. package.stet sets those limits.
-
 PRESS is a JSON file like demo/press.json. Its `stations` are in the order that a garment passes
 them: one that loads, any that print, flash or cool, and one that unloads. A print station is named
 for its color. Each station, and the `drive`, has a TCP address, and speaks [PROTOCOL.md](PROTOCOL.md).
@@ -56,10 +45,6 @@ operator types these on standard input:
 | `clear` | Resumes after a jam, once you've freed the machines. The drive finishes a halted turn, unless you've said that you did |
 | `stop` | Stops loading, finishes every lap of what's aboard, lists the rest as `unstarted` and exits. So do SIGINT, SIGTERM and SIGHUP |
 
-A heater has to start within half of the time from the lap's `flash_ms` to the job's `heat_limit_ms`,
-or within `timeout_ms` if that's less. For the demo's `logo`, that's 300 ms from each order. A slower
-one is halted before it has finished, on every try, and the press jams with `it keeps failing`.
-
 Heat that a flash station reports with no order counts for the garment that `status` shows there,
 whether or not its job uses that station. If the job has no `heat_limit_ms`, or it's 0, the press
 jams with `it heated GARMENT for MS ms`. Look at the garment, and then `spoil` it or just `clear`.
@@ -67,15 +52,51 @@ jams with `it heated GARMENT for MS ms`. Look at the garment, and then `spoil` i
 If a turn has been ordered since that station's last `done` or `partial`, or is unfinished, the heat
 may have been charged to the wrong garment, or to none. The press then jams with `it heated for MS
 ms, perhaps in mid-turn, so look at the garments there and on both sides`. `spoil` any that are burnt,
-and `clear`. A garment that has been unloaded can't be called back, so if the unloader is next to the
-flash, look at the last of the good ones too.
+and `clear`.
 
 When standard input ends, it finishes the whole queue and exits. Nobody can clear a jam then, so a
 jam ends the run, and the garments aboard are listed as `stranded`, in the order of their loading.
 
 It exits with 0 when the carousel is empty, 1 after such a jam, 2 for a mistake in its arguments or
-files or if it's already running, and 3 if its output was lost. It's a scheduler, and doesn't
-replace the press's own guards.
+files or if it's already running, and 3 if its output was lost.
+
+## Limits
+This is a scheduler, and doesn't replace the press's own guards. It assumes that the machines keep to
+PROTOCOL.md, and that what you tell it is true.
+
+**Heaters**
+- A suspended controller can't halt a heater. Ctrl-Z suspends it, and so can typing at the terminal
+  of a run that was started with `&`.
+- A halt can't reach a heater that's cut off, so one that runs on may spoil its garment.
+- A heater has to start within half of the time from `flash_ms` to `heat_limit_ms`, or within
+  `timeout_ms` if that's less. For the demo's `logo`, that's 300 ms from each order. A slower one is
+  halted on every try, and the press jams with `it keeps failing`.
+- Heat from a turn counts as heat at the stop, if the station never says `jam` and finishes a flash
+  before its next check.
+
+**Orders**
+- An order that's already in the network when a jam begins can still arrive, and even start a turn,
+  with its halt right behind it.
+- If the loader jams on its order, `cancel` is refused until it has reported.
+- A garment that has been unloaded can't be called back. So after heat in mid-turn, look at the last
+  of the good ones too, if the unloader is next to the flash.
+- Each `cancel` searches the queue. Canceling 100,000 garments from the back of the queue takes about
+  half a minute, and with a million queued, a heater's halt has been 75 ms late.
+
+**The record of a run**
+- Nothing is saved, so nothing outlives a kill or a power cut.
+- If the press has finished but the output is still unread, another Ctrl-C loses that output.
+- A spoiled garment that was never loaded is listed as `unstarted`, like a good one.
+
+**Second runs, and access**
+- Your second run on a press file, or on the same full path, is refused with "already running".
+  Another user's run isn't noticed, and nor is one on a copy of the file, or on its new path after a
+  rename. So keep one user and one file for each press.
+- The locks for that are empty files in ~/.local/state/carousel/locks, which mustn't be removed during
+  a run. If it can't lock them, it warns and runs.
+- It can only change files in that folder, and contact the machines that the press file names. It can
+  only read its locks and the files on its command line, and look up the working folder and the one
+  that PWD names. package.stet sets those limits.
 
 ## What's proved
 These hold for any layout, and for reports, events and commands in any order. They're about what the
@@ -152,8 +173,7 @@ The proofs stop at the press's decisions and the calls next to them. These parts
 - That the locks keep out a second run, whatever happens to links, and are free again after a kill.
 - That a heater which starts in time finishes its garments without a jam.
 - That a burst of commands doesn't hold up a heater's halt, which goes out within 50 ms with 100,000
-  garments queued. It does wait for a few commands, and one `cancel` searches the whole queue, so with
-  a million queued it has been 75 ms late.
+  garments queued.
 - That the press goes on while nobody reads its output or its errors.
 - That the queue is kept whole and in order through a run, with no id in use twice, and that each
   garment ends in just one way: finished, rejected, canceled, stranded or unstarted.
@@ -167,7 +187,3 @@ real sockets, pipes and signals.
 
 It isn't proved that the program never panics. That each report or event names one of the press's
 machines is checked at run time.
-
-All of it assumes that the machines keep to PROTOCOL.md, and that the operator's findings are true.
-An order that's already in the network when a jam begins can still arrive, and a halt can't reach a
-heater that's cut off.

@@ -398,6 +398,37 @@ test "heat in a halted turn has the operator look, and both burnt shirts are rej
   })
 }
 
+test "heat in mid-turn replaces the jam for spoiling too many in a row" with scenarios {
+  with_files(() => {
+    write_file("press.json", press_file.replace(`"jobs"`, `"spoil_limit": 1, "jobs"`))
+    write_file("queue", "logo1 logo\nlogo2 logo\n")
+    carousel = start_command("press.json queue")
+    wait_for_work(flash, "logo1")
+    wait_for_work(rig.drive, "")
+    on_rig((edit rig) => rig.jam(flash))
+    expect becomes_true(1s, () => Floor.read().is_between_stops)
+    wait(1s)
+    on_rig((edit rig) => {
+      rig.reach_next_stop()
+      rig.scorch(15s)  // Only the shirt that has just arrived is burnt.
+      rig.free_all()
+    })
+
+    carousel.type_text("found drive done\nclear\n")
+    wait(1s)
+    expect carousel.stdout().lines().last_items(2) == [
+      "spoiled logo2: overheated at flash",
+      "jam at flash: it heated for 15000 ms, perhaps in mid-turn, so look at the garments there and on both sides",
+    ]
+
+    carousel.type_text("status\n")
+    wait_to_read(carousel, "  flash: heated_in_turn, logo2 (spoiled)")
+    carousel.type_text("clear\n")
+    expect_ending(carousel, ["logo1"], rejects: ["logo2"])
+    expect not carousel.stdout().contains("it keeps spoiling garments")
+  })
+}
+
 fn with_dark_shirt(scene: fn(HostProcess)) {
   with_files(() => {
     write_file("queue", "dark1 dark\n")
@@ -519,6 +550,37 @@ test "if the unloader takes it to the good ones all the same, the operator is to
     carousel.type_text("clear\n")
     expect_ending(carousel, ["tee-1"])
     expect carousel.stdout().ends_with("good ones\nresumed\n") and heard_since(0, "reject") == []
+  })
+}
+
+test "after a stop, the run ends once that shirt has gone, with no clear" with scenarios {
+  with_files(() => {
+    carousel = spoil_at_unloader(takes_order: true)
+    carousel.type_text("stop\n")
+    wait_to_read(carousel, "stopping")
+    on_rig((edit rig) => rig.release(unloader))
+    expect carousel.wait_for_exit(5s) == 0
+    expect carousel.stdout().lines().last_items(2) == [
+      "rejected tee-1: the operator said so",
+      "jam at unloader: take tee-1 out of the good ones",
+    ]
+  })
+}
+
+test "a spoiled shirt that was never loaded is listed as unstarted" with scenarios {
+  with_files(() => {
+    write_file("queue", "tee-1 plain\ntee-2 plain\n")
+    on_rig((edit rig) => rig.botch(0, ["tee-1"]))
+    carousel = start_command("press.json queue")
+    wait_to_read(carousel, "jam at loader: look at its work, and type: found loader done|untouched")
+    carousel.type_text("spoil tee-1\nfound loader untouched\nstop\n")
+    expect carousel.wait_for_exit(1s) == 0
+    expect carousel.stdout().lines().last_items(4) == [
+      "spoiled tee-1: the operator said so",
+      "stopping",
+      "unstarted tee-1 plain",
+      "unstarted tee-2 plain",
+    ]
   })
 }
 

@@ -24,6 +24,15 @@ test "a mistake in the queue file is refused before anything starts" with scenar
   })
 }
 
+test "a queue file's lines are counted with the blank ones, even if they end in CR LF"
+    with scenarios {
+  with_files(() => {
+    write_file("queue.txt", "tee-1 logo\r\n\r\ntee-1 plain\r\n")
+    stderr = "carousel: queue.txt:3: tee-1 is already queued or aboard\n"
+    expect run_command("press.json queue.txt") == CommandResult { exit_code: 2, stderr }
+  })
+}
+
 // Each row is an edit of the demo's press file, and part of the message that it earns.
 table BadPress   | from: Str        | to: Str            | message: Str {
   not_json       | `"drive"`        | `drive`            | "press.json"
@@ -37,6 +46,7 @@ table BadPress   | from: Str        | to: Str            | message: Str {
   no_unloader    | `"unload",`      | `"cool",`          | "the last station, and no other"
   bad_address    | `127.0.0.1:7302` | `nowhere`          | "nowhere isn't HOST:PORT"
   same_address   | `7302`           | `7300`             | "two machines have the address"
+  drives_address | `7305`           | `7300`             | "two machines have the address 127.0.0.1:7300"
   same_job       | `"plain"`        | `"logo"`           | "two jobs are named logo"
   unknown_color  | `["red"]`        | `["blue"]`         | "job plain: there's no station named blue"
   color_twice    | `["red"]`        | `["red", "red"]`   | "job plain: red is repeated"
@@ -116,6 +126,22 @@ test "a lap may be empty, and may have times of its own" with scenarios {
   })
 }
 
+test "a press needs only a loader and an unloader, and blank lines are skipped" with scenarios {
+  sim.set_max_delay(0ms)
+  press =
+    `{ "drive": "127.0.0.1:7300", "jobs": [{ "name": "blank", "stations": [] }], "stations": [`
+      + `{ "name": "on", "kind": "load", "address": "127.0.0.1:7301" },`
+      + `{ "name": "off", "kind": "unload", "address": "127.0.0.1:7302" }] }`
+  stdout = "status: idle, 0 queued\n  on: idle\n  off: idle\n  drive: idle\n"
+    + "refused: there's no job named plain\nstopping\n"
+  with_files(() => {
+    write_file("press.json", press)
+    write_file("queue.txt", "\n  \n")
+    expect run_command("press.json queue.txt", input: "\n   status  \nadd tee-1 plain\nstop\n")
+      == CommandResult { exit_code: 0, stdout }
+  })
+}
+
 fn run_with_spoil_limit(value: Str) -> CommandResult {
   write_file(
     "press.json",
@@ -177,6 +203,19 @@ test "a burst is answered in order, and the next run may spell the path another 
 const commands =
   "refused: the commands are add GARMENT JOB, cancel GARMENT, status, spoil GARMENT, "
     + "found MACHINE done|untouched, clear, stop\n"
+
+test "a finding needs a good name and a known word, and a clear needs nothing more" with scenarios {
+  sim.set_max_delay(0ms)
+  input = "found drive untouched\nfound dryer done\nfound flash partial\n"
+    + "found fl/ash done\nspoil tee/1\nclear now\n"
+  stdout = "refused: no work is in doubt at drive\nrefused: no work is in doubt at dryer\n"
+    + commands
+    + "refused: a name has only letters, digits and . _ -\n".repeat(2)
+    + commands
+  with_files(() => {
+    expect run_command("press.json", input: input) == CommandResult { exit_code: 0, stdout }
+  })
+}
 
 test "a cancel needs one good name, of a garment that's queued" with scenarios {
   sim.set_max_delay(0ms)

@@ -13,6 +13,13 @@ pub type Fault =
   | heated_in_turn(Duration)         // Nobody knows which garments got that heat.
   | misplaced(garment: Name)         // It has put that spoiled garment with the good ones.
 
+// A machine shows one fault, which is its first, unless a later one replaces it. Those that do are
+// the ones that tell the operator to look at a garment, which a `clear` alone would pass over.
+table replaces_earlier(fault: Fault) -> Bool {
+  :jammed or :silent or :failing or :dropping or :spoiling          => false
+  :in_doubt or :heated(_, _) or :heated_in_turn(_) or :misplaced(_) => true
+}
+
 // Only a `done` report makes a machine clear, and only if nothing has made it suspect since that
 // order was given.
 pub type Standing = suspect | unconfirmed | clear
@@ -171,13 +178,12 @@ pub fn Machine.report(edit self, report: Report, patience: Patience) -> Task? {
 
   if not @awaits(report.number) { return none }
   task = @task else panic("a machine that's awaited has a task")
+  is_in_doubt = needs_inspection(task, report.outcome)
+  if is_in_doubt { @raise(:in_doubt) }
   @wait = none
   @reminder = none
   if report.outcome is not :done { @standing = :suspect }
-  if needs_inspection(task, report.outcome) {
-    @fault = :in_doubt
-    return none
-  }
+  if is_in_doubt { return none }
 
   @task = none
   if @standing is :unconfirmed { @standing = :clear }
@@ -307,9 +313,6 @@ pub fn Machine.take_reminder(edit self) -> Reminder? { @reminder.take() }
 
 fn Machine.may_halt(self) -> Bool { @task is some(task) and task.may_halt() }
 
-// The first fault is the one that's reported, unless a later one is about a garment.
 pub fn Machine.raise(edit self, fault: Fault) {
-  if @fault is none or fault is :heated(_, _) | :heated_in_turn(_) | :misplaced(_) {
-    @fault = fault
-  }
+  if @fault is none or replaces_earlier(fault) { @fault = fault }
 }

@@ -84,3 +84,13 @@ test "a print that's forgotten stays in doubt until the operator has looked" {
   expect machine.answer(:untouched) is none
   expect machine.end_doubt() == :print("a") and machine.standing is :suspect
 }
+
+test "a machine keeps its first fault, unless a later one is about a garment" {
+  plain: [Fault] = [:jammed, :silent, :failing, :dropping, :spoiling]
+  about_garment: [Fault] = [:in_doubt, :heated("a", 1s), :heated_in_turn(1s), :misplaced("a")]
+  (first, second) = (each(plain + about_garment), each(plain + about_garment))
+  var machine = Machine.new()
+  machine.raise(first)
+  machine.raise(second)
+  expect machine.fault == if about_garment.has(second) { second } else { first }
+}

@@ -4,15 +4,14 @@ import ./layout { Patience, Station }
 import ./machine { Event, Fault, Machine }
 import ./notice { Notice, Refusal }
 import ./orders { Finding, Order, Outcome, Reminder, Report, Task }
+import ./turn_watch { TurnWatch }
 
 pub type Post {
   pub readonly station: Station,
   pub readonly machine: Machine,
   pub readonly garment: Garment? = none,
   pub readonly spoiled_in_a_row: Int = 0,
-  // The carousel may have been off its stop since the station's last `done` or `partial`.
-  pub readonly may_have_turned: Bool = false,
-  pub readonly was_ordered_between_stops: Bool = false,  // This is about its latest order.
+  pub readonly turns: TurnWatch = TurnWatch.new(),
   // The print orders for this garment, less those that are known to have left it untouched.
   coats: ProofOnly<Int> = proof_only(0),
 }
@@ -36,7 +35,7 @@ pub type Post {
   claim if @is_working() and @station.kind is :load | :unload { @has_work() }
 
   // Nothing else touches a garment.
-  claim every method except [report, record_heat, end_doubt, spoil, withdraw, cancel, exchange] {
+  claim every method except [report, end_doubt, spoil, withdraw, cancel, exchange] {
     identical(@garment, old @garment)
   }
 
@@ -46,7 +45,7 @@ pub type Post {
 
   // Only the station's own report can say that its heat was off at this stop.
   claim every method except [report] {
-    if old @may_have_turned { @may_have_turned }
+    if old @turns.may_have_turned { @turns.may_have_turned }
   }
 
   // Only a garment on its last lap is on its way to the good ones.
@@ -113,12 +112,12 @@ pub fn Post.next_order(
   task = if may_work { @work() else :check } else { Task.check }
   deadline = now + @time_allowed(task, timeout)
   if task is :print(_) { @coats = proof_only(@coats + 1) }
-  @was_ordered_between_stops = is_between_stops
+  @turns.note_order(is_between_stops)
   @machine.give(task, deadline)
 }
 
 // Call this when a turn is ordered.
-pub fn Post.expect_turn(edit self) { @may_have_turned = true }
+pub fn Post.expect_turn(edit self) { @turns.note_turn() }
 
 fn Post.time_allowed(self, task: Task, timeout: Duration) -> Duration {
   match task {
@@ -147,35 +146,101 @@ pub fn Post.report(edit self, report: Report, patience: Patience) -> Notice? {
       + if old @garment?.damage is none and @garment?.damage is not none { 1 } else { 0 }
 
   // A turn is only forgotten at a `done` or a `partial`, on an order that was given at a stop.
-  claim if old @may_have_turned and not @may_have_turned {
+  claim if old @turns.may_have_turned and not @turns.may_have_turned {
     (old @machine).awaits(report.number)
       and report.outcome is :done | :partial
-      and not @was_ordered_between_stops
+      and not @turns.was_ordered_between_stops
   }
 
   task = try @machine.report(report, patience)
-  is_heat_in_turn = task is :check and report.heat > 0s and @may_have_turned
-
-  // After an answer from between two stops, the next heat may still come in mid-turn.
-  if report.outcome is :done | :partial { @may_have_turned = @was_ordered_between_stops }
-  if task is :check and @station.kind is not :flash { return none }
-  if task is :print(_) and report.outcome is :untouched { @coats = proof_only(@coats - 1) }
   notice = if task is :check {
-    @record_heat(report.heat)
+    record_heat(edit @garment, @station, report.heat)
   } else {
-    record_work(edit @garment, @station, report.outcome, report.heat)
+    record_work(edit @garment, edit @coats, @station, report.outcome, report.heat)
   }
 
-  if notice is some(:spoiled(_, _)) {
-    @spoiled_in_a_row += 1
-    if @spoiled_in_a_row >= patience.spoil_limit { @machine.raise(:spoiling) }
-  }
-
-  if is_heat_in_turn { @machine.raise(:heated_in_turn(report.heat)) }
-
-  // The operator spoiled it once the order had been given.
-  if task is :unload(_) and notice is some(:rejected(id, _)) { @machine.raise(:misplaced(id)) }
+  if notice is some(:spoiled(_, _)) { @spoiled_in_a_row += 1 }
+  if @find_fault(task, report.heat, notice, patience) is some(fault) { @machine.raise(fault) }
+  @turns.note_report(report.outcome)  // This comes last, as the report's heat is from before it.
   notice
+}
+
+// Returns the one fault that's shown by what a report did to the garment. The first that applies
+// wins. If the machine has a fault already, even from this report, `Machine.raise` chooses.
+fn Post.find_fault(
+  self,
+  task: Task,
+  heat: Duration,
+  notice: Notice?,
+  patience: Patience,
+) -> Fault? {
+  // The operator spoiled it once the order had been given.
+  if task is :unload(_) and notice is some(:rejected(id, _)) { return :misplaced(id) }
+
+  if task is :check and @station.kind is :flash and heat > 0s {
+    if @turns.may_have_turned { return :heated_in_turn(heat) }
+    if @garment is some(garment) and not garment.is_spoiled() and not garment.has_heat_limit() {
+      return :heated(garment.id, heat)
+    }
+  }
+
+  is_at_limit = @spoiled_in_a_row >= patience.spoil_limit
+  if notice is some(:spoiled(_, _)) and is_at_limit { :spoiling } else { none }
+}
+
+// Takes in how the station's work ended, by its report or the operator's finding.
+fn record_work(
+  edit arm: Garment?,
+  edit coats: ProofOnly<Int>,
+  station: Station,
+  outcome: Outcome,
+  heat: Duration,
+) -> Notice? {
+  require heat >= 0s
+  proved require coats >= 0
+
+  // A garment that leaves is announced, and as finished only if it isn't spoiled.
+  claim if arm is none {
+    old arm is some(left) and match left.damage {
+      some(damage) => result == :rejected(left.id, damage)
+      none => result == :finished(left.id)
+    }
+  } else {
+    result is not some(:finished(_) | :rejected(_, _))
+  }
+
+  if station.kind is :print and outcome is :untouched { coats = proof_only(coats - 1) }
+  edit garment = arm else panic("work is only ordered for a garment")
+  was_spoiled = garment.is_spoiled()
+  garment.record(station, outcome, heat)
+  id = garment.id
+  if not was_spoiled and garment.damage is some(damage) { return :spoiled(id, damage) }
+  if not garment.is_done { return none }
+  if station.kind is not :unload { return :worked(id, station.name) }
+
+  notice: Notice = if garment.damage is some(damage) {
+    :rejected(id, damage)
+  } else {
+    :finished(id)
+  }
+
+  arm = none
+  notice
+}
+
+// Takes in the answer to a check, where a flash station gives any heat that it had no order for.
+fn record_heat(edit arm: Garment?, station: Station, heat: Duration) -> Notice? {
+  require heat >= 0s
+
+  if station.kind is not :flash { return none }
+  edit garment = arm else return none
+  (was_spoiled, was_done) = (garment.is_spoiled(), garment.is_done)
+  garment.absorb(station, heat)
+  if garment.damage is some(damage) {
+    return if was_spoiled { none } else { :spoiled(garment.id, damage) }
+  }
+
+  if garment.is_done and not was_done { :worked(garment.id, station.name) } else { none }
 }
 
 // A report only does something to the garment if it says how the station's present work ended, or
@@ -187,7 +252,7 @@ pub spec fn has_taken_report(before: Post, after: Post, report: Report) -> Bool 
     is_after_work(before.garment, after.garment, before.station.kind, report.outcome, report.heat)
   } else if before.is_checking_heat() and before.machine.awaits(report.number) {
     is_after_heat(before.garment, after.garment, before.station, report.heat)
-      and if before.may_have_turned and report.heat > 0s {
+      and if before.turns.may_have_turned and report.heat > 0s {
         after.machine.fault == :heated_in_turn(report.heat)
       } else {
         after.has_asked_about(report.heat)
@@ -217,22 +282,6 @@ spec fn Post.has_asked_about(self, heat: Duration) -> Bool {
   }
 }
 
-// Takes in the heat that a flash station has given in its answer to a check.
-fn Post.record_heat(edit self, heat: Duration) -> Notice? {
-  require heat >= 0s
-  proved require @station.kind is :flash and @machine.task is none
-
-  edit garment = @garment else return none
-  (was_spoiled, was_done) = (garment.is_spoiled(), garment.is_done)
-  garment.absorb(@station, heat)
-  if garment.damage is some(damage) {
-    return if was_spoiled { none } else { :spoiled(garment.id, damage) }
-  }
-
-  if heat > 0s and not garment.has_heat_limit() { @machine.raise(:heated(garment.id, heat)) }
-  if garment.is_done and not was_done { :worked(garment.id, @station.name) } else { none }
-}
-
 // The station keeps failing, and its garment is still owed the flash.
 pub spec fn Post.has_given_up_flash(self) -> Bool {
   @station.kind is :flash
@@ -260,13 +309,9 @@ pub fn Post.end_doubt(edit self, finding: Finding) -> Notice? {
     identical(self, old self)
   }
 
-  if finding is :done and @may_dry_by_hand() {
-    return record_work(edit @garment, @station, :done, 0s)
-  }
-
-  task = try @machine.end_doubt()
-  if task is :print(_) and finding is :untouched { @coats = proof_only(@coats - 1) }
-  record_work(edit @garment, @station, finding.outcome, 0s)
+  if not @accepts(finding) { return none }
+  _ = @machine.end_doubt()
+  record_work(edit @garment, edit @coats, @station, finding.outcome, 0s)
 }
 
 // The operator can reject any garment that they're asked to look at, and any other that's on its
@@ -285,37 +330,6 @@ pub fn Post.spoil(edit self) {
   edit garment = @garment else panic("the caller found the garment here")
   if is_waiting and not @machine.is_in_doubt() { fail Refusal.not_aboard(garment.id) }
   garment.spoil(:seen_by_operator)
-}
-
-fn record_work(edit arm: Garment?, station: Station, outcome: Outcome, heat: Duration) -> Notice? {
-  require heat >= 0s
-
-  // A garment that leaves is announced, and as finished only if it isn't spoiled.
-  claim if arm is none {
-    old arm is some(left) and match left.damage {
-      some(damage) => result == :rejected(left.id, damage)
-      none => result == :finished(left.id)
-    }
-  } else {
-    result is not some(:finished(_) | :rejected(_, _))
-  }
-
-  edit garment = arm else panic("work is only ordered for a garment")
-  was_spoiled = garment.is_spoiled()
-  garment.record(station, outcome, heat)
-  id = garment.id
-  if not was_spoiled and garment.damage is some(damage) { return :spoiled(id, damage) }
-  if not garment.is_done { return none }
-  if station.kind is not :unload { return :worked(id, station.name) }
-
-  notice: Notice = if garment.damage is some(damage) {
-    :rejected(id, damage)
-  } else {
-    :finished(id)
-  }
-
-  arm = none
-  notice
 }
 
 pub fn Post.notify(edit self, event: Event, now: MonotonicTime, patience: Patience) {

@@ -49,7 +49,8 @@ pub type Press {
   // For all of that time, every station's heat is suspect, and no answer that's due can end that.
   claim if @drive.task is some(:turn) or @has_partial_turn {
     every post in @posts {
-      post.may_have_turned and (post.machine.task is none or post.was_ordered_between_stops)
+      post.turns.may_have_turned
+        and (post.machine.task is none or post.turns.was_ordered_between_stops)
     }
   }
 
@@ -339,7 +340,7 @@ pub fn Press.next_order(edit self, now: MonotonicTime) -> (Size, Order)? {
 fn Press.expect_turn(edit self) {
   claim are_untouched(old @posts, @posts)
   claim every at, post in @posts {
-    post.may_have_turned and identical(post.machine, old @posts[at].machine)
+    post.turns.may_have_turned and identical(post.machine, old @posts[at].machine)
   }
 
   for edit post in @posts { post.expect_turn() }

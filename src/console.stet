@@ -21,7 +21,7 @@ fn run_command(edit press: Press, words: [Str], now: MonotonicTime) -> List<Text
     ["cancel", id] => press.cancel(name(id))
     ["spoil", id] => press.spoil(name(id))
     ["found", machine, word] if Finding.from_name(word) is some(finding) => {
-      press.end_doubt(name(machine), finding)
+      press.record_finding(name(machine), finding)
     }
     ["clear"] => press.clear_jam(now)
     ["stop"] => press.stop()
@@ -128,7 +128,7 @@ fn explain(refusal: Refusal) -> Text {
     :stopping => "the press is stopping"
     :not_jammed => "the press isn't jammed"
     :needs_inspection(machine) => describe_fault(machine, :in_doubt)
-    :not_in_doubt(machine) => "no work is in doubt at {machine}"
+    :nothing_to_find(machine) => "no work is in doubt at {machine}"
     :not_aboard(id) => "{id} isn't aboard"
     :not_queued(id) => "{id} isn't queued"
     :being_loaded(id) => "the loader hasn't reported on {id} yet"

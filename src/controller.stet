@@ -20,7 +20,7 @@ pub data RunResult { ending: Ending, is_output_whole: Bool }
 pub fn run(take press: Press, links: [Link]) -> RunResult {
   claim never uses Outboxes.post except [Controller.dispatch, Controller.chase]
   claim never uses Press.clear_jam except [Controller.handle]
-  claim never uses Press.end_doubt except [Controller.handle]
+  claim never uses Press.record_finding except [Controller.handle]
   claim never uses Press.spoil except [Controller.handle]
   claim never uses Press.cancel except [Controller.handle]
 
@@ -143,7 +143,7 @@ fn Controller.handle(edit self, input: Input) {
   // Only the operator clears a jam, gives a finding, or cancels a garment or spoils it by hand.
   claim if input is not :typed(_) {
     Press.clear_jam never called
-      and Press.end_doubt never called
+      and Press.record_finding never called
       and Press.spoil never called
       and Press.cancel never called
   }

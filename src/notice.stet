@@ -27,7 +27,7 @@ pub type Refusal =
   | stopping
   | not_jammed
   | needs_inspection(machine: Name)
-  | not_in_doubt(machine: Name)
+  | nothing_to_find(machine: Name)  // It has no work that this finding could settle.
   | not_aboard(garment: Name)
   | not_queued(garment: Name)
   | being_loaded(garment: Name)

@@ -35,7 +35,7 @@ pub type Post {
   claim if @is_working() and @station.kind is :load | :unload { @has_work() }
 
   // Nothing else touches a garment.
-  claim every method except [report, end_doubt, spoil, withdraw, cancel, exchange] {
+  claim every method except [report, record_finding, spoil, withdraw, cancel, exchange] {
     identical(@garment, old @garment)
   }
 
@@ -301,7 +301,7 @@ fn Post.may_dry_by_hand(self) -> Bool {
 
 // The operator's finding stands in for the report that was in doubt, or for a flash that the
 // station couldn't give.
-pub fn Post.end_doubt(edit self, finding: Finding) -> Notice? {
+pub fn Post.record_finding(edit self, finding: Finding) -> Notice? {
   claim if finding is not :untouched { @coats == old @coats }
   claim if old @machine.is_in_doubt() or (finding is :done and old @has_given_up_flash()) {
     is_after_work(old @garment, @garment, @station.kind, finding.outcome, 0s)
@@ -310,7 +310,7 @@ pub fn Post.end_doubt(edit self, finding: Finding) -> Notice? {
   }
 
   if not @accepts(finding) { return none }
-  _ = @machine.end_doubt()
+  _ = @machine.end_doubt()  // A flash that's dried by hand has none to end.
   record_work(edit @garment, edit @coats, @station, finding.outcome, 0s)
 }
 

@@ -67,7 +67,9 @@ pub type Press {
     any post in @posts { post.garment is not none }
   }
 
-  claim every pub method except [report, end_doubt] { @has_partial_turn == old @has_partial_turn }
+  claim every pub method except [report, record_finding] {
+    @has_partial_turn == old @has_partial_turn
+  }
 
   claim every method except [clear_jam] {
     if old @is_jammed() { @is_jammed() }
@@ -92,13 +94,13 @@ pub type Press {
     }
   }
 
-  claim every pub method except [next_order, report, notify, tick, clear_jam, end_doubt] {
+  claim every pub method except [next_order, report, notify, tick, clear_jam, record_finding] {
     every place in 0..=@posts.size { has_same_wait((old self).machine(place), @machine(place)) }
   }
 
   // Timeouts, jams, lost connections and stops do nothing to a garment. Each of the exceptions says
   // just what it does.
-  claim every pub method except [next_order, report, end_doubt, spoil, cancel, leftovers] {
+  claim every pub method except [next_order, report, record_finding, spoil, cancel, leftovers] {
     are_untouched(old @posts, @posts)
   }
 
@@ -581,7 +583,9 @@ pub fn Press.clear_jam(edit self, now: MonotonicTime) {
   @notices.push(:resumed)
 }
 
-pub fn Press.end_doubt(edit self, name: Name, finding: Finding) {
+// Takes the operator's word for work that's in doubt, a flash that they've dried by hand, or a turn
+// that they've pushed to the next stop.
+pub fn Press.record_finding(edit self, name: Name, finding: Finding) {
   claim every place in 0..=@posts.size {
     (old @name(place) == name and (old self).machine(place).is_in_doubt())
       or has_same_wait((old self).machine(place), @machine(place))
@@ -632,8 +636,8 @@ pub fn Press.end_doubt(edit self, name: Name, finding: Finding) {
   if name == drive_name and finding is :done and @may_turn_by_hand() { return @complete_turn() }
 
   place = @posts.find_where(post => post.station.name == name and post.accepts(finding))
-    else fail Refusal.not_in_doubt(name)
-  if @posts[place].end_doubt(finding) is some(notice) { @announce(notice) }
+    else fail Refusal.nothing_to_find(name)
+  if @posts[place].record_finding(finding) is some(notice) { @announce(notice) }
 }
 
 fn Press.may_turn_by_hand(self) -> Bool {

@@ -201,23 +201,23 @@ test "a turn can be found done just in a jam, once it has stopped short and isn'
   var press = press_with([("a", "logo")])
   _ = press.run(:turn)
   press.jam(:red)
-  expect press.end_doubt("drive", :done) fails :not_in_doubt("drive")
+  expect press.record_finding("drive", :done) fails :nothing_to_find("drive")
   press.answer(:drive, :untouched)
-  expect press.end_doubt("drive", :done) fails :not_in_doubt("drive")
+  expect press.record_finding("drive", :done) fails :nothing_to_find("drive")
 
   press.clear_jam(at(0s))
   _ = press.run(:turn)
   press.answer(:drive, :partial)
-  expect press.end_doubt("drive", :done) fails :not_in_doubt("drive")  // There's no jam.
+  expect press.record_finding("drive", :done) fails :nothing_to_find("drive")  // There's no jam.
   _ = press.run(:turn)
   press.jam(:red)
-  expect press.end_doubt("drive", :done) fails :not_in_doubt("drive")
+  expect press.record_finding("drive", :done) fails :nothing_to_find("drive")
 
   // This try never began, so the carousel is still where the one before left it.
   press.answer(:drive, :untouched)
-  expect press.end_doubt("drive", :untouched) fails :not_in_doubt("drive")
-  expect press.end_doubt("drive", :done) succeeds
-  expect press.end_doubt("drive", :done) fails :not_in_doubt("drive")
+  expect press.record_finding("drive", :untouched) fails :nothing_to_find("drive")
+  expect press.record_finding("drive", :done) succeeds
+  expect press.record_finding("drive", :done) fails :nothing_to_find("drive")
   press.clear_jam(at(0s))
   expect press.run(:turn) == [:print("a"), :turn]
 }
@@ -259,10 +259,10 @@ test "a print in doubt waits for the operator's finding" {
   press.answer_all_but([:red])
   press.answer(:red, :unknown)
   expect press.clear_jam(at(1m)) fails :needs_inspection("red")
-  expect press.end_doubt("white", :done) fails :not_in_doubt("white")
+  expect press.record_finding("white", :done) fails :nothing_to_find("white")
 
   finding = each(Finding.all)
-  press.end_doubt("red", finding)
+  press.record_finding("red", finding)
   press.clear_jam(at(1m))
   expect press.run(:turn).has(:print("b")) == (finding is :untouched)
 }
@@ -281,7 +281,7 @@ fn press_failing_at(place: Place, task: Task) -> Press {
 
 test "a flash that's found done after its retries adds no heat, and leaves the jam" {
   var press = press_failing_at(:flash, :flash("a", 4s))
-  press.end_doubt("flash", :done)
+  press.record_finding("flash", :done)
   expect press.take_notices() == [:worked("a", "flash")] and press.is_jammed()
   expect press.posts[Int(Place.flash)].garment?.heat == 0s
 }
@@ -292,7 +292,7 @@ test "no other work that keeps failing can be found done, and nor can a spoiled 
   var press = press_failing_at(place, task)
   if place is :flash { press.spoil("a") }
   name = press.name(Int(place))
-  expect press.end_doubt(name, :done) fails :not_in_doubt(name)
+  expect press.record_finding(name, :done) fails :nothing_to_find(name)
 }
 
 test "a turn in doubt waits for the operator's finding" {
@@ -302,7 +302,7 @@ test "a turn in doubt waits for the operator's finding" {
   expect press.clear_jam(at(1m)) fails :needs_inspection("drive")
 
   finding = each(Finding.all)
-  press.end_doubt("drive", finding)
+  press.record_finding("drive", finding)
   press.clear_jam(at(1m))
   expect press.run(:print("a")).has(:turn) == (finding is :untouched)
 }
@@ -331,7 +331,7 @@ test "a garment can be spoiled while its unload is awaited, and only `done` call
   outcome = each(Outcome.all)
   press.answer(:unloader, outcome)
   press.answer_all_but([:unloader])
-  if outcome is :partial | :unknown { press.end_doubt("unloader", each(Finding.all)) }
+  if outcome is :partial | :unknown { press.record_finding("unloader", each(Finding.all)) }
   press.clear_jam(at(1m))
   expect not press.run().has(:unload("a"))
 
@@ -358,7 +358,7 @@ test "a garment that's ruined as it's loaded or unloaded can be rejected" {
   press.answer_all_but([place])
   press.answer(place, each(Outcome.partial, :unknown))
   expect press.spoil(id) succeeds
-  press.end_doubt(press.name(Int(place)), each(Finding.all))
+  press.record_finding(press.name(Int(place)), each(Finding.all))
   press.clear_jam(at(1m))
   expect not press.run().has(:print(id))
 
@@ -442,7 +442,7 @@ fn press_after_jam_in_turn(ids: [Name], is_pushed: Bool) -> Press {
   _ = press.run(:turn)
   press.jam(:flash)
   press.answer(:drive, :partial)
-  if is_pushed { press.end_doubt("drive", :done) }
+  if is_pushed { press.record_finding("drive", :done) }
   press.clear_jam(at(0s))
   _ = press.orders()
   press.answer_all_but([:flash])
@@ -481,9 +481,9 @@ test "a check that's answered between two stops doesn't vouch for the rest of th
 
   // The answer comes before the carousel is pushed on, or after that, or nobody pushes it.
   when = each(0..3)
-  if when == 1 { press.end_doubt("drive", :done) }
+  if when == 1 { press.record_finding("drive", :done) }
   press.answer(:flash)
-  if when == 0 { press.end_doubt("drive", :done) }
+  if when == 0 { press.record_finding("drive", :done) }
   press.clear_jam(at(0s))
   _ = press.orders()
   press.answer(:flash, :done, 1s)
@@ -537,7 +537,7 @@ test "a check's heat has the operator look around just if it may have come in mi
     if rng.below(30) == 0 {
       press.jam(place)
     } else if rng.below(10) == 0 {
-      press.end_doubt(press.name(Int(place)), :done) catch _ {}  // These may be refused.
+      press.record_finding(press.name(Int(place)), :done) catch _ {}  // These may be refused.
       press.clear_jam(at(0s)) catch _ {}
     } else if machine.wait is not none {
       is_faulty = rng.below(if place is :flash | :drive { 2 } else { 20 }) == 0
@@ -917,7 +917,7 @@ test "a turn that's finished by hand carries a garment round" {
   _ = press.run(:turn)
   press.jam(:red)
   press.answer(:drive, each(Outcome.partial, :unknown))
-  press.end_doubt("drive", :done)
+  press.record_finding("drive", :done)
   expect press.take_notices().last_items(2) == [:turned, :lap("a", 2, 2)]
   press.clear_jam(at(1m))
   expect press.run(:print("a")) == [:turn, :load("b"), :print("a")]
@@ -979,7 +979,7 @@ test "the operator's finding on a turn says where a spoiled garment is" {
   var press = press_halted_at_unloader()
   press.answer(:drive, outcome)
   press.spoil("a")
-  press.end_doubt("drive", finding)
+  press.record_finding("drive", finding)
   press.clear_jam(at(1m))
   expect press.run() == turns(turns_left) + [:reject("a")]
 }
@@ -1068,7 +1068,7 @@ test "once its load is ordered, a garment can only be canceled if that's known t
   if outcome is not :untouched {
     expect press.cancel("tee-2") fails :needs_inspection("loader")
     if each(false, true) { press.spoil("tee-2") }
-    press.end_doubt("loader", :untouched)
+    press.record_finding("loader", :untouched)
   }
 
   press.cancel("tee-2")
@@ -1120,7 +1120,7 @@ fn Press.act(edit self, act: Act) {
     :answer(place, outcome) => @answer(place, outcome)
     :clear(finding) => {
       for place in 0..=@posts.size {
-        if @machine(place).is_in_doubt() { @end_doubt(@name(place), finding) }
+        if @machine(place).is_in_doubt() { @record_finding(@name(place), finding) }
       }
 
       @clear_jam(at(0s))

@@ -136,7 +136,7 @@ fn Shift.push_carousel(edit self) {
     @journal.push("pushed by hand")
   }
 
-  expect @press.end_doubt("drive", :done) fails :not_in_doubt("drive")
+  expect @press.record_finding("drive", :done) fails :nothing_to_find("drive")
 }
 
 // The operator tries to cancel a garment. The answer has to fit the lines that they've read about

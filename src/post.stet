@@ -63,6 +63,9 @@ pub fn Post.has_work(self) -> Bool {
   @work() is not none
 }
 
+// Its garment isn't known to be on the arm yet, though the load may have been ordered.
+fn Post.needs_loading(self) -> Bool { @station.kind is :load and @has_work() }
+
 pub spec fn Post.is_owed(self, task: Task) -> Bool {
   @has_work() and @garment is some(garment) and garment.is_right_task(task, @station.kind)
 }
@@ -87,7 +90,7 @@ pub spec fn Post.may_be_left(self) -> Bool {
 
 // Whether the carousel may turn, as far as this post is concerned. Between two stops, no work can
 // be done, so none is waited for.
-pub fn Post.is_ready(self, is_between_stops: Bool = false) -> Bool {
+pub fn Post.is_ready(self, is_between_stops: Bool) -> Bool {
   @machine.standing is :clear and (is_between_stops or not @has_work())
 }
 
@@ -326,9 +329,9 @@ pub spec fn Post.may_be_spoiled(self) -> Bool {
 pub fn Post.spoil(edit self) {
   claim succeeds == old @may_be_spoiled()
 
-  is_waiting = @station.kind is :load and @has_work()
+  may_be_aboard = not @needs_loading() or @machine.is_in_doubt()
   edit garment = @garment else panic("the caller found the garment here")
-  if is_waiting and not @machine.is_in_doubt() { fail Refusal.not_aboard(garment.id) }
+  if not may_be_aboard { fail Refusal.not_aboard(garment.id) }
   garment.spoil(:seen_by_operator)
 }
 
@@ -347,14 +350,14 @@ pub fn Post.take_reminder(edit self) -> Reminder? { @machine.take_reminder() }
 
 // Returns the garment if it's still waiting to be loaded.
 pub fn Post.withdraw(edit self) -> Garment? {
-  if @station.kind is :load and @has_work() and not @is_working() { @garment.take() } else { none }
+  if @needs_loading() and not @is_working() { @garment.take() } else { none }
 }
 
 // Gives up a garment that's waiting to be loaded. A load can't be called back, so once one is
 // ordered, the arm can't be taken for empty until it's known to be untouched.
 pub fn Post.cancel(edit self) {
   id = @garment?.id else panic("the caller found the garment here")
-  if @station.kind is not :load or not @has_work() { fail Refusal.already_aboard(id) }
+  if not @needs_loading() { fail Refusal.already_aboard(id) }
   if @machine.is_in_doubt() { fail Refusal.needs_inspection(@station.name) }
   if @is_working() { fail Refusal.being_loaded(id) }
   @garment = none

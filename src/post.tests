@@ -14,14 +14,16 @@ fn Post.order(edit self) -> Task {
   @next_order(at(0s), patience.timeout, is_between_stops: false).task
 }
 
+fn Post.lets_carousel_turn(self) -> Bool { @is_ready(is_between_stops: false) }
+
 fn Post.answer(edit self, outcome: Outcome, heat: Duration = 0s) -> Notice? {
   @report(Report { number: @machine.last_number, outcome, heat }, patience)
 }
 
 test "a station with an empty arm still has to confirm that it's clear" {
   var post = post_with(white, none)
-  expect not post.is_ready() and post.order() == :check
-  expect post.answer(:done) is none and post.is_ready()
+  expect not post.lets_carousel_turn() and post.order() == :check
+  expect post.answer(:done) is none and post.lets_carousel_turn()
 }
 
 test "a print that never began is ordered again, after a check" {
@@ -29,17 +31,17 @@ test "a print that never began is ordered again, after a check" {
   expect post.order() == :print("a")
   expect post.answer(:untouched) is none
   expect post.order() == :check
-  expect post.answer(:done) is none and not post.is_ready()
+  expect post.answer(:done) is none and not post.lets_carousel_turn()
   expect post.order() == :print("a")
-  expect post.answer(:done) == :worked("a", "white") and post.is_ready()
+  expect post.answer(:done) == :worked("a", "white") and post.lets_carousel_turn()
 }
 
 test "half a print isn't ordered again" {
   var post = post_with(white, shirt(logo))
   _ = post.order()
   expect post.answer(:partial) == :spoiled("a", :half_printed("white"))
-  expect not post.is_ready() and post.order() == :check
-  expect post.answer(:done) is none and post.is_ready()
+  expect not post.lets_carousel_turn() and post.order() == :check
+  expect post.answer(:done) is none and post.lets_carousel_turn()
 }
 
 test "a lost connection takes back a confirmation, but not the work" {
@@ -47,8 +49,8 @@ test "a lost connection takes back a confirmation, but not the work" {
   _ = post.order()
   _ = post.answer(:done)
   post.notify(:disconnected, at(1s), patience)
-  expect not post.is_ready() and post.order() == :check
-  expect post.answer(:done) is none and post.is_ready()
+  expect not post.lets_carousel_turn() and post.order() == :check
+  expect post.answer(:done) is none and post.lets_carousel_turn()
 }
 
 test "a flash is overdue halfway to the limit, and other work after the timeout" {

@@ -23,7 +23,7 @@ pub type Press {
   notices: List<Notice> = [],
   // When a lost connection first held the press up, unless it has gone on or been emptied since.
   held_since: MonotonicTime? = none,
-  has_partial_turn: Bool = false,  // The drive has reported `partial` on this step's turn.
+  is_between_stops: Bool = false,  // The drive has reported `partial` on this step's turn.
 } where posts.size >= 2
   claim @posts[0].station.kind is :load
   claim @posts[@posts.size - 1].station.kind is :unload
@@ -40,14 +40,14 @@ pub type Press {
     }
   }
 
-  // No station is working while the carousel may be moving or between stops. Nor has any work left,
+  // No station is working while the carousel may be off its stop. Nor has any work left,
   // unless the operator has since spoiled the garment that's passing the unloader.
-  claim if @drive.task is some(:turn) or @has_partial_turn {
+  claim if @may_be_off_stop() {
     every post in @posts { post.may_be_left() }
   }
 
   // For all of that time, every station's heat is suspect, and no answer that's due can end that.
-  claim if @drive.task is some(:turn) or @has_partial_turn {
+  claim if @may_be_off_stop() {
     every post in @posts {
       post.turns.may_have_turned
         and (post.machine.task is none or post.turns.was_ordered_between_stops)
@@ -63,12 +63,12 @@ pub type Press {
   }
 
   // An empty carousel doesn't turn.
-  claim if @drive.task is some(:turn) or @has_partial_turn {
+  claim if @may_be_off_stop() {
     any post in @posts { post.garment is not none }
   }
 
   claim every pub method except [report, record_finding] {
-    @has_partial_turn == old @has_partial_turn
+    @is_between_stops == old @is_between_stops
   }
 
   claim every method except [clear_jam] {
@@ -321,8 +321,8 @@ pub fn Press.next_order(edit self, now: MonotonicTime) -> (Size, Order)? {
 
   if @is_empty() or @is_jammed() or @drive.task is some(:turn) { return none }
 
-  if @posts.find_where(post => post.needs_order(@has_partial_turn)) is some(place) {
-    order = @posts[place].next_order(now, @patience.timeout, @has_partial_turn)
+  if @posts.find_where(post => post.needs_order(@is_between_stops)) is some(place) {
+    order = @posts[place].next_order(now, @patience.timeout, @is_between_stops)
     prove @posts[place].machine.wait is some(wait)
       and wait.deadline
         == now + time_to_report(order.task, @posts[place].garment, @patience.timeout)
@@ -333,7 +333,7 @@ pub fn Press.next_order(edit self, now: MonotonicTime) -> (Size, Order)? {
   if @drive.task is not none { return none }
   deadline = now + @patience.timeout
   if @drive.standing is :suspect { return (@posts.size, @drive.give(:check, deadline)) }
-  if not @posts.all(post => post.is_ready(@has_partial_turn)) { return none }
+  if not @posts.all(post => post.is_ready(@is_between_stops)) { return none }
   @held_since = none
   @expect_turn()
   (@posts.size, @drive.give(:turn, deadline))
@@ -370,11 +370,11 @@ pub fn Press.report(edit self, place: Size, report: Report) {
     are_untouched_except(place, old @posts, @posts)
   }
 
-  claim @has_partial_turn
+  claim @is_between_stops
     == if is_on_turn and report.outcome is :done | :partial {
       report.outcome is :partial
     } else {
-      old @has_partial_turn
+      old @is_between_stops
     }
 
   claim every other in 0..=@posts.size {
@@ -397,7 +397,7 @@ pub fn Press.report(edit self, place: Size, report: Report) {
   if place < @posts.size {
     if @posts[place].report(report, @patience) is some(notice) { @announce(notice) }
   } else if @drive.report(report, @patience) is some(:turn) {
-    if report.outcome is :partial { @has_partial_turn = true }
+    if report.outcome is :partial { @is_between_stops = true }
     if report.outcome is :done { @complete_turn() }
   }
 
@@ -604,7 +604,7 @@ pub fn Press.record_finding(edit self, name: Name, finding: Finding) {
   spec is_turn_open = if old @drive.task is some(:turn) {
     old @drive.is_in_doubt()
   } else {
-    old @has_partial_turn and old @is_jammed()
+    old @is_between_stops and old @is_jammed()
   }
 
   claim if name == drive_name and is_turn_open and finding is :done {
@@ -612,9 +612,9 @@ pub fn Press.record_finding(edit self, name: Name, finding: Finding) {
       and has_turned(old @posts, @posts)
       and has_taken_next(old self, self)
       and @drive.task is not some(:turn)
-      and not @has_partial_turn
+      and not @is_between_stops
   } else {
-    @has_partial_turn == old @has_partial_turn and every at, before in old @posts {
+    @is_between_stops == old @is_between_stops and every at, before in old @posts {
       identical(@posts[at].garment, before.garment)
         or (before.station.name == name
           and (before.machine.is_in_doubt() or (finding is :done and before.has_given_up_flash()))
@@ -641,7 +641,7 @@ pub fn Press.record_finding(edit self, name: Name, finding: Finding) {
 }
 
 fn Press.may_turn_by_hand(self) -> Bool {
-  @is_jammed() and @has_partial_turn and @drive.task is not some(:turn)
+  @is_jammed() and @is_between_stops and @drive.task is not some(:turn)
 }
 
 pub fn Press.spoil(edit self, id: Name) {
@@ -837,20 +837,23 @@ spec fn is_condemned(before: Garment?, after: Garment?, id: Name) -> Bool {
     and now.heat == was.heat
 }
 
+// A turn is out or in doubt, or has stopped short.
+spec fn Press.may_be_off_stop(self) -> Bool { @drive.task is some(:turn) or @is_between_stops }
+
 spec fn Press.may_move(self) -> Bool {
   @drive.task is not some(:turn) and every post in @posts { post.may_be_left() }
 }
 
 // The only work that's ever put off is a reject, once the carousel has left the stop.
 spec fn Press.has_nothing_to_do(self, post: Post) -> Bool {
-  not post.has_work() or (@has_partial_turn and post.has_late_reject())
+  not post.has_work() or (@is_between_stops and post.has_late_reject())
 }
 
 // Moves every garment on by one post.
 fn Press.begin_step(edit self) {
   proved require @may_move()
   claim has_turned(old @posts, @posts) and has_taken_next(old self, self)
-  claim not @has_partial_turn
+  claim not @is_between_stops
 
   var moving = @next_for_loader()
   spec entering = moving
@@ -869,7 +872,7 @@ fn Press.begin_step(edit self) {
   }
 
   @drive.begin_step()
-  @has_partial_turn = false
+  @is_between_stops = false
 }
 
 // The unloader's arm comes to the loader. Only if it's empty can it take a garment from the queue.

@@ -51,7 +51,7 @@ fn status(press: Press) -> List<Text> {
   state = if press.is_jammed() { "jammed" } else if press.is_empty() { "idle" } else { "running" }
   stopping = if press.is_stopping { ", stopping" } else { "" }
   var lines: List<Text> = ["status: {state}{stopping}, {press.queue.size} queued"]
-  for place in 0..=press.posts.size {
+  for place in 0..=press.drive_place() {
     machine = press.machine(place)
     var line = "  {press.name(place)}: "
     line.add(

@@ -122,7 +122,7 @@ fn Controller.chase(edit self, now: MonotonicTime) {
   }
 
   @press.tick(now)
-  for place in 0..=@press.posts.size {
+  for place in 0..=@press.drive_place() {
     if @press.take_reminder(place) is some(reminder) { Outboxes.post(place, :reminder(reminder)) }
   }
 

@@ -95,7 +95,7 @@ pub type Press {
   }
 
   claim every pub method except [next_order, report, notify, tick, clear_jam, record_finding] {
-    every place in 0..=@posts.size { has_same_wait((old self).machine(place), @machine(place)) }
+    every place in 0..=@drive_place() { has_same_wait((old self).machine(place), @machine(place)) }
   }
 
   // Timeouts, jams, lost connections and stops do nothing to a garment. Each of the exceptions says
@@ -121,12 +121,25 @@ pub fn Press.new(layout: Layout) -> Press {
   }
 }
 
+// This is the last place, so `0..=@drive_place()` is every machine.
+pub fn Press.drive_place(self) -> Size {
+  claim result == @posts.size  // Other claims rely on this to leave out no machine.
+
+  @posts.size
+}
+
+fn Press.is_drive(self, place: Int) -> Bool {
+  claim result == (place == @posts.size)
+
+  place == @drive_place()
+}
+
 pub fn Press.machine(self, place: Size) -> read Machine {
-  if place == @posts.size { @drive } else { @posts[place].machine }
+  if @is_drive(place) { @drive } else { @posts[place].machine }
 }
 
 pub fn Press.name(self, place: Size) -> Name {
-  if place == @posts.size { drive_name } else { @posts[place].station.name }
+  if @is_drive(place) { drive_name } else { @posts[place].station.name }
 }
 
 pub fn Press.is_empty(self) -> Bool {
@@ -136,7 +149,7 @@ pub fn Press.is_empty(self) -> Bool {
 }
 
 pub fn Press.is_jammed(self) -> Bool {
-  claim result == any place in 0..=@posts.size { @machine(place).fault is not none }
+  claim result == any place in 0..=@drive_place() { @machine(place).fault is not none }
 
   @drive.fault is not none or @posts.any(post => post.machine.fault is not none)
 }
@@ -195,7 +208,7 @@ pub fn Press.cancel(edit self, id: Name) {
   }
 
   // No jam is cleared, and no order is forgotten.
-  claim every place in 0..=@posts.size { identical(@machine(place), (old self).machine(place)) }
+  claim every place in 0..=@drive_place() { identical(@machine(place), (old self).machine(place)) }
 
   if @posts.find_where(post => post.garment?.id == id) is some(place) {
     @posts[place].cancel()
@@ -229,10 +242,10 @@ pub fn Press.next_order(edit self, now: MonotonicTime) -> (Size, Order)? {
 
   // The order is recorded at the machine that it's for, and at no other.
   claim if result is some((place, order)) {
-    place <= @posts.size and has_been_given(order, (old self).machine(place), @machine(place))
+    place <= @drive_place() and has_been_given(order, (old self).machine(place), @machine(place))
   }
 
-  claim every place in 0..=@posts.size {
+  claim every place in 0..=@drive_place() {
     result?.0 == place
       or (has_no_new_order((old self).machine(place), @machine(place))
         and has_same_wait((old self).machine(place), @machine(place)))
@@ -240,12 +253,12 @@ pub fn Press.next_order(edit self, now: MonotonicTime) -> (Size, Order)? {
 
   // A station is only ordered to do the work that its garment is owed.
   claim if result is some((place, order)) and order.task is not :check {
-    if place == @posts.size { order.task is :turn } else { @posts[place].is_owed(order.task) }
+    if @is_drive(place) { order.task is :turn } else { @posts[place].is_owed(order.task) }
   }
 
   // A check only takes the place of work or a turn if the machine is suspect, or has been at rest.
   claim if result is some((place, order)) and order.task is :check {
-    (place < @posts.size and @has_nothing_to_do(@posts[place]))
+    (not @is_drive(place) and @has_nothing_to_do(@posts[place]))
       or (old self).machine(place).standing is :suspect
       or old @is_empty()
   }
@@ -256,7 +269,7 @@ pub fn Press.next_order(edit self, now: MonotonicTime) -> (Size, Order)? {
   }
 
   claim if old @is_empty() and not @is_empty() {
-    every place in 0..=@posts.size { result?.0 == place or @machine(place).standing is :suspect }
+    every place in 0..=@drive_place() { result?.0 == place or @machine(place).standing is :suspect }
   }
 
   claim if result is some((place, order)) {
@@ -332,11 +345,11 @@ pub fn Press.next_order(edit self, now: MonotonicTime) -> (Size, Order)? {
 
   if @drive.task is not none { return none }
   deadline = now + @patience.timeout
-  if @drive.standing is :suspect { return (@posts.size, @drive.give(:check, deadline)) }
+  if @drive.standing is :suspect { return (@drive_place(), @drive.give(:check, deadline)) }
   if not @posts.all(post => post.is_ready(@is_between_stops)) { return none }
   @held_since = none
   @expect_turn()
-  (@posts.size, @drive.give(:turn, deadline))
+  (@drive_place(), @drive.give(:turn, deadline))
 }
 
 fn Press.expect_turn(edit self) {
@@ -349,7 +362,7 @@ fn Press.expect_turn(edit self) {
 }
 
 pub fn Press.report(edit self, place: Size, report: Report) {
-  require place <= @posts.size
+  require place <= @drive_place()
 
   // A report that's late or repeated changes nothing at all.
   claim if not (old self).machine(place).awaits(report.number) { identical(self, old self) }
@@ -361,7 +374,7 @@ pub fn Press.report(edit self, place: Size, report: Report) {
 
   // The garments move exactly when the drive says that its turn is done. A station's report is only
   // about the garment in front of it.
-  spec is_on_turn = place == old @posts.size
+  spec is_on_turn = (old self).is_drive(place)
     and old @drive.task is some(:turn)
     and (old @drive).awaits(report.number)
   claim if is_on_turn and report.outcome is :done {
@@ -377,16 +390,16 @@ pub fn Press.report(edit self, place: Size, report: Report) {
       old @is_between_stops
     }
 
-  claim every other in 0..=@posts.size {
+  claim every other in 0..=@drive_place() {
     other == place or has_same_wait((old self).machine(other), @machine(other))
   }
 
-  claim if place < @posts.size { has_taken_report(old @posts[place], @posts[place], report) }
+  claim if not @is_drive(place) { has_taken_report(old @posts[place], @posts[place], report) }
   claim (is_on_turn and report.outcome is :done)
     or has_heard(report, (old self).machine(place), @machine(place))
 
   // If the unloader has put a spoiled garment with the good ones, the operator is called.
-  claim if place < @posts.size and (old @posts)[place].has_misplaced(report) { @is_jammed() }
+  claim if not @is_drive(place) and (old @posts)[place].has_misplaced(report) { @is_jammed() }
 
   // A new fault is announced, even at a machine that had one already.
   claim if @machine(place).fault is some(raised) and (old self).machine(place).fault != raised {
@@ -394,7 +407,7 @@ pub fn Press.report(edit self, place: Size, report: Report) {
   }
 
   fault = @machine(place).fault
-  if place < @posts.size {
+  if not @is_drive(place) {
     if @posts[place].report(report, @patience) is some(notice) { @announce(notice) }
   } else if @drive.report(report, @patience) is some(:turn) {
     if report.outcome is :partial { @is_between_stops = true }
@@ -407,14 +420,14 @@ pub fn Press.report(edit self, place: Size, report: Report) {
 // A station that jams stops a turn. The other stations finish the work that they have, since to
 // stop them would spoil more garments.
 pub fn Press.notify(edit self, place: Size, event: Event, now: MonotonicTime) {
-  require place <= @posts.size
+  require place <= @drive_place()
   proved require event is not :jam_cleared  // That's for `clear_jam`, which tells every machine.
   claim if event is :jammed { @is_jammed() }
 
   // A jam halts a turn, and the jammed station's own heater.
   claim if event is :jammed {
-    every at in 0..=@posts.size {
-      if (at == place or at == @posts.size)
+    every at in 0..=@drive_place() {
+      if (at == place or @is_drive(at))
           and @machine(at).task is some(:flash(_, _) | :turn)
           and @machine(at).wait is not none
           and not (old self).machine(at).is_halted() {
@@ -436,7 +449,7 @@ pub fn Press.notify(edit self, place: Size, event: Event, now: MonotonicTime) {
     @machine(place).is_reminded()
   }
 
-  claim every at in 0..=@posts.size {
+  claim every at in 0..=@drive_place() {
     if event is not :time_passed {
       has_same_wait((old self).machine(at), @machine(at))
     } else if at == place {
@@ -447,11 +460,11 @@ pub fn Press.notify(edit self, place: Size, event: Event, now: MonotonicTime) {
   }
 
   fault = @machine(place).fault
-  if place < @posts.size {
+  if @is_drive(place) {
+    @drive.notify(event, now, @patience)
+  } else {
     @posts[place].notify(event, now, @patience)
     if event is :jammed { @drive.notify(:other_jammed, now, @patience) }
-  } else {
-    @drive.notify(event, now, @patience)
   }
 
   if event is :disconnected and @is_only_checking() { @limit_holdup(place, now) }
@@ -469,22 +482,22 @@ fn Press.is_only_checking(self) -> Bool {
 // A machine can answer every check, and lose each confirmation with its connection. That may hold
 // the press up only for as long as silence may.
 fn Press.limit_holdup(edit self, place: Size, now: MonotonicTime) {
-  require place <= @posts.size
+  require place <= @drive_place()
 
   since = @held_since else now
   @held_since = since
   if now - since < @patience.timeout * (@patience.retries + 1) { return }
-  if place == @posts.size { @drive.raise(:dropping) } else { @posts[place].raise(:dropping) }
+  if @is_drive(place) { @drive.raise(:dropping) } else { @posts[place].raise(:dropping) }
 }
 
 // Acts on the deadlines that have passed.
 pub fn Press.tick(edit self, now: MonotonicTime) {
   claim if old @is_empty() {
-    @is_jammed() == old @is_jammed() and every place in 0..=@posts.size {
+    @is_jammed() == old @is_jammed() and every place in 0..=@drive_place() {
       if @machine(place).wait is some(wait) { now < wait.deadline }
     }
   } else {
-    every place in 0..=@posts.size {
+    every place in 0..=@drive_place() {
       has_been_chased((old self).machine(place), @machine(place), now, @patience)
     }
   }
@@ -493,11 +506,17 @@ pub fn Press.tick(edit self, now: MonotonicTime) {
   if @is_empty() {
     for edit post in @posts { post.drop_late_check(now) }
     @drive.drop_late_check(now)
+
+    // The loop is over posts, and the claim is about places.
+    prove every post in @posts {
+      if post.machine.wait is some(wait) { now < wait.deadline }
+    }
+
     return
   }
 
-  for place in 0..=@posts.size {
-    invariant every at in 0..=@posts.size {
+  for place in 0..=@drive_place() {
+    invariant every at in 0..=@drive_place() {
       if at < place {
         has_been_chased((old self).machine(at), @machine(at), now, @patience)
       } else {
@@ -510,7 +529,7 @@ pub fn Press.tick(edit self, now: MonotonicTime) {
 }
 
 pub fn Press.next_deadline(self) -> MonotonicTime? {
-  claim every place in 0..=@posts.size {
+  claim every place in 0..=@drive_place() {
     if @machine(place).wait is some(wait) { result is some(next) and next <= wait.deadline }
   }
 
@@ -520,19 +539,19 @@ pub fn Press.next_deadline(self) -> MonotonicTime? {
 }
 
 pub fn Press.take_reminder(edit self, place: Size) -> Reminder? {
-  require place <= @posts.size
+  require place <= @drive_place()
   claim result == (old self).machine(place).reminder
-  claim every other in 0..=@posts.size {
+  claim every other in 0..=@drive_place() {
     other == place or identical(@machine(other), (old self).machine(other))
   }
 
-  if place == @posts.size { @drive.take_reminder() } else { @posts[place].take_reminder() }
+  if @is_drive(place) { @drive.take_reminder() } else { @posts[place].take_reminder() }
 }
 
 // Someone has had their hands in the press, so every machine has to confirm again that it's clear.
 pub fn Press.clear_jam(edit self, now: MonotonicTime) {
   claim if succeeds {
-    not @is_jammed() and every place in 0..=@posts.size { @machine(place).standing is :suspect }
+    not @is_jammed() and every place in 0..=@drive_place() { @machine(place).standing is :suspect }
   } else {
     identical(self, old self)
   }
@@ -540,10 +559,10 @@ pub fn Press.clear_jam(edit self, now: MonotonicTime) {
   // It's refused just if there's no jam, or some work is still in doubt.
   claim succeeds
     == (old @is_jammed()
-      and every place in 0..=@posts.size { not (old self).machine(place).is_in_doubt() })
+      and every place in 0..=@drive_place() { not (old self).machine(place).is_in_doubt() })
 
   // An overdue machine gets one more timeout, and no other deadline moves.
-  claim every place in 0..=@posts.size {
+  claim every place in 0..=@drive_place() {
     if (old self).machine(place).wait is some(before) {
       @machine(place).wait is some(after)
         and after.deadline
@@ -556,13 +575,13 @@ pub fn Press.clear_jam(edit self, now: MonotonicTime) {
   }
 
   // Each order that's still out is asked about, and isn't given again.
-  claim every place in 0..=@posts.size {
+  claim every place in 0..=@drive_place() {
     @machine(place).task == (old self).machine(place).task
       and if succeeds and @machine(place).task is not none { @machine(place).is_reminded() }
   }
 
   if not @is_jammed() { fail Refusal.not_jammed }
-  for place in 0..=@posts.size {
+  for place in 0..=@drive_place() {
     if @machine(place).is_in_doubt() { fail Refusal.needs_inspection(@name(place)) }
   }
 
@@ -570,7 +589,7 @@ pub fn Press.clear_jam(edit self, now: MonotonicTime) {
     identical(@machine(at), post.machine) and not post.machine.is_in_doubt()
   }
 
-  prove not @machine(@posts.size).is_in_doubt()
+  prove not @machine(@drive_place()).is_in_doubt()
   for edit post in @posts { post.notify(:jam_cleared, now, @patience) }
   @drive.notify(:jam_cleared, now, @patience)
   prove every post in @posts { post.machine.standing is :suspect }
@@ -586,7 +605,7 @@ pub fn Press.clear_jam(edit self, now: MonotonicTime) {
 // Takes the operator's word for work that's in doubt, a flash that they've dried by hand, or a turn
 // that they've pushed to the next stop.
 pub fn Press.record_finding(edit self, name: Name, finding: Finding) {
-  claim every place in 0..=@posts.size {
+  claim every place in 0..=@drive_place() {
     (old @name(place) == name and (old self).machine(place).is_in_doubt())
       or has_same_wait((old self).machine(place), @machine(place))
   }

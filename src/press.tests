@@ -1119,7 +1119,7 @@ fn Press.act(edit self, act: Act) {
     }
     :answer(place, outcome) => @answer(place, outcome)
     :clear(finding) => {
-      for place in 0..=@posts.size {
+      for place in 0..=@drive_place() {
         if @machine(place).is_in_doubt() { @record_finding(@name(place), finding) }
       }
 

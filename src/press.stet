@@ -2,6 +2,8 @@
 // has happened, and then asks it for orders and notices.
 //
 // A machine is known by its place: each station's is its post's index, and the drive's comes next.
+part press/moving, press/specs
+
 import ./garment { Garment, has_arrived, has_come_round, is_after_work }
 import ./layout { Job, Layout, Name, Patience, drive_name }
 import ./machine {
@@ -350,15 +352,6 @@ pub fn Press.next_order(edit self, now: MonotonicTime) -> (Size, Order)? {
   @held_since = none
   @expect_turn()
   (@drive_place(), @drive.give(:turn, deadline))
-}
-
-fn Press.expect_turn(edit self) {
-  claim are_untouched(old @posts, @posts)
-  claim every at, post in @posts {
-    post.turns.may_have_turned and identical(post.machine, old @posts[at].machine)
-  }
-
-  for edit post in @posts { post.expect_turn() }
 }
 
 pub fn Press.report(edit self, place: Size, report: Report) {
@@ -735,177 +728,13 @@ pub fn Press.leftovers(edit self) -> List<Notice> {
   aboard + @queue.map(garment => Notice.unstarted(garment.id, garment.job.name))
 }
 
-// Brings the next garment to an empty press, which needs no turn for that.
-fn Press.end_rest(edit self, now: MonotonicTime) {
-  proved require @is_empty()
-  claim has_turned(old @posts, @posts) and has_taken_next(old self, self)
-  claim @drive.standing is :suspect and every post in @posts { post.machine.standing is :suspect }
-  claim has_same_wait(old @drive, @drive)
-    and every at in 0..@posts.size { has_same_wait(old @posts[at].machine, @posts[at].machine) }
-
-  @begin_step()
-  for edit post in @posts { post.notify(:rested, now, @patience) }
-  @drive.notify(:rested, now, @patience)
-}
-
-fn Press.withdraw_unloaded(edit self) {
-  if @posts[0].withdraw() is some(garment) { @queue.push_front(garment) }
-}
-
 fn Press.announce_fault(edit self, place: Size, before: Fault?) {
   if @machine(place).fault is some(fault) and before != fault {
     @notices.push(:jam(@name(place), fault))
   }
 }
 
-fn Press.complete_turn(edit self) {
-  proved require @may_move()
-
-  @notices.push(:turned)
-  @begin_step()
-}
-
 fn Press.announce(edit self, take notice: Notice) {
   if notice is :finished(id) | :rejected(id, _) | :canceled(id) { @ids.swap_remove(id) }
   @notices.push(notice)
-}
-
-// No earlier confirmation counts, and no garment has skipped a station or come back to one. A good
-// one only begins its next lap with all the work of the last.
-spec fn has_turned(before: [Post], after: [Post]) -> Bool {
-  after.size == before.size
-    and (every post in after { post.machine.needs_new_order() })
-    and (if before.last()?.garment is some(passing) {
-      has_come_round(passing, after[0].garment)
-        and every post in before[..before.size - 1] { not passing.has_missed(post.station) }
-    })
-    and every at in 1..after.size { has_arrived(before[at - 1].garment, after[at].garment) }
-}
-
-// A report is due within the timeout, beyond the time that the work takes. A heater's is due at
-// most halfway from the flash time to the limit, while there's still time to halt it.
-spec fn time_to_report(task: Task, arm: Garment?, timeout: Duration) -> Duration {
-  match (task, arm) {
-    (:flash(_, time), some(garment)) => {
-      margin =
-        Duration.from_ms(garment.job.heat_limit_ms) - Duration.from_ms(garment.lap().flash_ms)
-      time + min(timeout, margin / 2)
-    }
-    (:cool(_, time), _) => time + timeout
-    else => timeout
-  }
-}
-
-// The first garment in the queue has come to the loader, if the arm is empty and the press isn't
-// stopping.
-spec fn has_taken_next(before: Press, after: Press) -> Bool {
-  if before.posts[before.posts.size - 1].garment is not none {
-    identical(after.queue, before.queue)
-  } else if before.is_stopping or before.queue.is_empty() {
-    after.posts[0].garment is none and identical(after.queue, before.queue)
-  } else {
-    has_arrived(before.queue[0], after.posts[0].garment)
-      and after.queue.size == before.queue.size - 1
-      and every at in 0..after.queue.size { identical(after.queue[at], before.queue[at + 1]) }
-  }
-}
-
-// Every garment is where it was and as it was, with the same work left.
-spec fn are_untouched(before: [Post], after: [Post]) -> Bool {
-  after.size == before.size
-    and every at in 0..after.size { identical(after[at].garment, before[at].garment) }
-}
-
-spec fn are_untouched_except(place: Int, before: [Post], after: [Post]) -> Bool {
-  after.size == before.size and every at in 0..after.size {
-    at == place or identical(after[at].garment, before[at].garment)
-  }
-}
-
-// The loader's garment wasn't loaded or being loaded, and has been taken away.
-spec fn is_withdrawn(before: Post, after: Post) -> Bool {
-  is_waiting_for_load(before) and after.garment is none
-}
-
-spec fn is_waiting_for_load(loader: Post) -> Bool {
-  loader.garment is some(garment)
-    and not garment.is_done
-    and garment.lap_number == 1
-    and not loader.is_working()
-}
-
-// One garment, which has that id, has left the queue, and those behind it have moved up.
-spec fn is_queue_without(id: Name, before: Deque<Garment>, after: Deque<Garment>) -> Bool {
-  after.size == before.size - 1 and any gap in 0..before.size {
-    before[gap].id == id and every at in 0..after.size {
-      identical(after[at], before[if at < gap { at } else { at + 1 }])
-    }
-  }
-}
-
-// It's the garment with that id, and all that has changed is that it's spoiled.
-spec fn is_condemned(before: Garment?, after: Garment?, id: Name) -> Bool {
-  before is some(was)
-    and after is some(now)
-    and was.id == id
-    and now.id == id
-    and now.is_spoiled()
-    and identical(now.job, was.job)
-    and now.lap_number == was.lap_number
-    and now.is_done == was.is_done
-    and now.heat == was.heat
-}
-
-// A turn is out or in doubt, or has stopped short.
-spec fn Press.may_be_off_stop(self) -> Bool { @drive.task is some(:turn) or @is_between_stops }
-
-spec fn Press.may_move(self) -> Bool {
-  @drive.task is not some(:turn) and every post in @posts { post.may_be_left() }
-}
-
-// The only work that's ever put off is a reject, once the carousel has left the stop.
-spec fn Press.has_nothing_to_do(self, post: Post) -> Bool {
-  not post.has_work() or (@is_between_stops and post.has_late_reject())
-}
-
-// Moves every garment on by one post.
-fn Press.begin_step(edit self) {
-  proved require @may_move()
-  claim has_turned(old @posts, @posts) and has_taken_next(old self, self)
-  claim not @is_between_stops
-
-  var moving = @next_for_loader()
-  spec entering = moving
-  for at, edit post in @posts {
-    invariant if at == 0 {
-      identical(moving, entering)
-    } else {
-      has_arrived(entering, @posts[0].garment) and identical(moving, (old @posts)[at - 1].garment)
-    }
-
-    invariant every moved in 1..at {
-      has_arrived((old @posts)[moved - 1].garment, @posts[moved].garment)
-    }
-
-    moving = post.exchange(moving)
-  }
-
-  @drive.begin_step()
-  @is_between_stops = false
-}
-
-// The unloader's arm comes to the loader. Only if it's empty can it take a garment from the queue.
-fn Press.next_for_loader(edit self) -> Garment? {
-  proved require @may_move()
-
-  passing = @posts[@posts.size - 1].garment else {
-    return if @is_stopping { none } else { @queue.pop_front() }
-  }
-
-  garment = passing.on_next_lap()
-  if not garment.is_spoiled() {
-    @notices.push(:lap(garment.id, garment.lap_number, garment.job.laps.size))
-  }
-
-  garment
 }

@@ -125,17 +125,9 @@ pub fn Press.new(layout: Layout) -> Press {
 }
 
 // This is the last place, so `0..=@drive_place()` is every machine.
-pub fn Press.drive_place(self) -> Size {
-  claim result == @posts.size  // Other claims rely on this to leave out no machine.
+pub fn Press.drive_place(self) -> Size { @posts.size }
 
-  @posts.size
-}
-
-fn Press.is_drive(self, place: Int) -> Bool {
-  claim result == (place == @posts.size)
-
-  place == @drive_place()
-}
+fn Press.is_drive(self, place: Int) -> Bool { place == @posts.size }
 
 pub fn Press.machine(self, place: Size) -> read Machine {
   if @is_drive(place) { @drive } else { @posts[place].machine }

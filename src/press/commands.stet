@@ -202,13 +202,18 @@ pub fn Press.clear_jam(edit self, now: MonotonicTime) {
     if @machine(place).is_in_doubt() { fail Refusal.needs_inspection(@name(place)) }
   }
 
+  // The claims and the loop above go by places, while the loop below goes by posts, and the prover
+  // can't get from one to the other alone. So these two steps restate what's known for that loop.
   prove every at, post in @posts {
     identical(@machine(at), post.machine) and not post.machine.is_in_doubt()
   }
 
   prove not @machine(@drive_place()).is_in_doubt()
+
   for edit post in @posts { post.notify(:jam_cleared, now, @patience) }
   @drive.notify(:jam_cleared, now, @patience)
+
+  // And these three say what it did to each post, from which the claims on each place follow.
   prove every post in @posts { post.machine.standing is :suspect }
   prove every post in @posts { post.machine.fault is none }
   prove every post in @posts {

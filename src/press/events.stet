@@ -146,12 +146,6 @@ pub fn Press.tick(edit self, now: MonotonicTime) {
   if @is_empty() {
     for edit post in @posts { post.drop_late_check(now) }
     @drive.drop_late_check(now)
-
-    // The loop is over posts, and the claim is about places.
-    prove every post in @posts {
-      if post.machine.wait is some(wait) { now < wait.deadline }
-    }
-
     return
   }
 

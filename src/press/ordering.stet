@@ -108,6 +108,8 @@ pub fn Press.next_order(edit self, now: MonotonicTime) -> (Size, Order)? {
 
   if @posts.find_where(post => post.needs_order(@is_between_stops)) is some(place) {
     order = @posts[place].next_order(now, @patience.timeout, @is_between_stops)
+
+    // This ties the post's deadline to `time_to_report`. Without it, the proof takes a long search.
     prove @posts[place].machine.wait is some(wait)
       and wait.deadline
         == now + time_to_report(order.task, @posts[place].garment, @patience.timeout)

@@ -8,7 +8,7 @@ import ./console
 import ./journal { Journal }
 import ./link { Link }
 import ./machine { Event }
-import ./mail { Commands, Input, News, Outboxes, Trays }
+import ./mail { Bulletin, Command, Commands, News, Outboxes, Trays }
 import ./press { Ending, Press }
 
 const inbox_size = 1024
@@ -19,18 +19,18 @@ pub data RunResult { ending: Ending, is_output_whole: Bool }
 
 pub fn run(take press: Press, links: [Link]) -> RunResult {
   claim never uses Outboxes.post except [Controller.dispatch, Controller.chase]
-  claim never uses Press.clear_jam except [Controller.handle]
-  claim never uses Press.record_finding except [Controller.handle]
-  claim never uses Press.spoil except [Controller.handle]
-  claim never uses Press.cancel except [Controller.handle]
+  claim never uses Press.clear_jam except [Controller.handle_command]
+  claim never uses Press.record_finding except [Controller.handle_command]
+  claim never uses Press.spoil except [Controller.handle_command]
+  claim never uses Press.cancel except [Controller.handle_command]
 
   // These block every task while their reader is paused, and a heater's halt can't wait for that.
   claim never uses Log except [journal.write_error]
   claim never uses Console except [io.write_stdout]
 
   var controller = Controller { press }
-  with News = queue.Queue<Input>.new(inbox_size),
-      Commands = queue.Queue<Input>.new(inbox_size),
+  with News = queue.Queue<Bulletin>.new(inbox_size),
+      Commands = queue.Queue<Command>.new(inbox_size),
       Outboxes = Trays.new(links.size),
       Journal = journal.new() {
     (ending, is_output_whole) = tasks.all(() => controller.work(links), journal.write_out)
@@ -56,7 +56,7 @@ fn gather_input(links: [Link], signals: sockets.SignalQueue) {
     () => tasks.each_index(links.size, place => links[place].keep_connected()),
     read_console,
     () => {
-      while signals.next() is not none { mail.tell(:stop) }
+      while signals.next() is not none { mail.submit(:stop) }
     },
   )
 }
@@ -71,24 +71,24 @@ fn Controller.control(edit self) -> Ending {
 
     // All that has arrived is handled before the next orders, so a jam overrules a report that
     // came just ahead of it.
-    patience = if @press.next_deadline() is some(due) { due - Clock.monotonic() } else { forever }
-    :ok((news, command)) =
-      tasks.limit_waits(patience, () => queue.pop_either(mail.news, mail.commands)) else continue
-    if news is some(first) { @handle(first) }
+    time_left = if @press.next_deadline() is some(due) { due - Clock.monotonic() } else { forever }
+    :ok((bulletin, command)) =
+      tasks.limit_waits(time_left, () => queue.pop_either(mail.news, mail.commands)) else continue
+    if bulletin is some(first) { @handle_bulletin(first) }
     @hear_machines()
-    if command is some(first) { @obey([first] + queue.drain(mail.commands)) }
+    if command is some(first) { @handle_batch([first] + queue.drain(mail.commands)) }
   }
 }
 
 fn Controller.hear_machines(edit self) {
-  for input in queue.drain(mail.news) { @handle(input) }
+  for bulletin in queue.drain(mail.news) { @handle_bulletin(bulletin) }
 }
 
 // A batch of commands may take long. So while an order is out, the machines are heard and chased
 // after each one, and their links get a turn to run.
-fn Controller.obey(edit self, commands: [Input]) {
+fn Controller.handle_batch(edit self, commands: [Command]) {
   for command in commands {
-    @handle(command)
+    @handle_command(command)
     if @press.next_deadline() is none { continue }
     _ = tasks.yield_now()
     @hear_machines()
@@ -129,27 +129,17 @@ fn Controller.chase(edit self, now: MonotonicTime) {
   @print_notices()
 }
 
-fn Controller.handle(edit self, input: Input) {
+fn Controller.handle_bulletin(edit self, bulletin: Bulletin) {
   // The press hears of each thing that happens.
-  claim match input {
+  claim match bulletin {
     :report(place, report) => Press.report(_, place, report) called
     :jam(place) => Press.notify(_, place, Event.jammed) called and @press.is_jammed()
     :connected(place) => Press.notify(_, place, Event.connected) called
     :disconnected(place, _) => Press.notify(_, place, Event.disconnected) called
-    :stop => @press.is_stopping
-    :typed(_) | :console_closed => true
-  }
-
-  // Only the operator clears a jam, gives a finding, or cancels a garment or spoils it by hand.
-  claim if input is not :typed(_) {
-    Press.clear_jam never called
-      and Press.record_finding never called
-      and Press.spoil never called
-      and Press.cancel never called
   }
 
   now = Clock.monotonic()
-  match input {
+  match bulletin {
     :report(place, report) => @press.report(place, report)
     :jam(place) => @press.notify(place, :jammed, now)
     :connected(place) => {
@@ -160,7 +150,26 @@ fn Controller.handle(edit self, input: Input) {
       journal.add("no connection to {@press.name(place)}: {reason}")
       @press.notify(place, :disconnected, now)
     }
-    :typed(line) => for answer in console.obey(edit @press, line, now) { journal.add(answer) }
+  }
+
+  @print_notices()
+}
+
+fn Controller.handle_command(edit self, command: Command) {
+  claim if command is :stop { @press.is_stopping }
+
+  // Only the operator clears a jam, gives a finding, or cancels a garment or spoils it by hand.
+  claim if command is not :typed(_) {
+    Press.clear_jam never called
+      and Press.record_finding never called
+      and Press.spoil never called
+      and Press.cancel never called
+  }
+
+  match command {
+    :typed(line) => {
+      for answer in console.obey(edit @press, line, Clock.monotonic()) { journal.add(answer) }
+    }
     :console_closed => { @has_operator = false }
     :stop => @press.stop()
   }
@@ -173,9 +182,9 @@ fn Controller.print_notices(edit self) {
 }
 
 fn read_console() {
-  io.each_stdin_line(line => mail.tell(:typed(line.utf8_lossy()))) catch e {
+  io.each_stdin_line(line => mail.submit(:typed(line.utf8_lossy()))) catch e {
     if not tasks.is_canceled() { journal.complain("can't read commands: {e}") }
   }
 
-  mail.tell(:console_closed)
+  mail.submit(:console_closed)
 }

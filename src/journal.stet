@@ -43,7 +43,7 @@ pub fn write_out() -> Bool {
     if is_whole {
       io.write_stdout(text) catch e {
         is_whole = false
-        mail.tell(:stop)
+        mail.submit(:stop)
         write_error(errors, "carousel: output was lost: {e}\n")
       }
     }

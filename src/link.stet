@@ -3,7 +3,7 @@ import net
 import settings
 import streams
 import tasks
-import ./mail { Outboxes }
+import ./mail { Commands, Outboxes }
 import ./wire { Run }
 
 const max_line_bytes = 1024
@@ -15,6 +15,7 @@ pub data Link { place: Size, address: settings.Peer, is_flash: Bool, run: Run }
 pub fn Link.keep_connected(self) {
   // Only `converse`, which first empties the tray, takes messages from it.
   claim never uses Outboxes except [Link.converse]
+  claim never uses Commands
 
   var is_known_to_be_down = false
   loop {

@@ -1,15 +1,12 @@
 // These tests play one machine, and the controller's side of the mail, around a real link.
 import fake_net
 import queue
-import ./mail { Commands, Input, News, Trays }
+import ./mail { Bulletin, News, Trays }
 import ./orders { Order, Report }
 
 const place = 1
 
-with fake_net,
-  News = queue.Queue<Input>.new(16),
-  Commands = queue.Queue<Input>.new(16),
-  Outboxes = Trays.new(3)
+with fake_net, News = queue.Queue<Bulletin>.new(16), Outboxes = Trays.new(3)
 
 // Runs the scene while the link keeps trying to connect to port 7301.
 fn with_link(scene: fn()) {
@@ -44,11 +41,11 @@ fn send(connection: net.Conn, text: Str) {
 }
 
 // Returns what the controller has been told, once a second has passed.
-fn told() -> List<Input> {
+fn told() -> List<Bulletin> {
   _ = tasks.sleep(1s)
-  var inputs = List<Input>()
-  while queue.try_pop(mail.news) is :ok(input) { inputs.push(input) }
-  inputs
+  var bulletins = List<Bulletin>()
+  while queue.try_pop(mail.news) is :ok(bulletin) { bulletins.push(bulletin) }
+  bulletins
 }
 
 fn post_print(number: Int, to: Size = place) {

@@ -4,33 +4,34 @@ import queue
 import tasks
 import ./orders { Order, Reminder, Report }
 
-pub type Input =
+// What a link has to tell about its machine.
+pub type Bulletin =
   | report(place: Size, Report)
   | jam(place: Size)
   | connected(place: Size)
   | disconnected(place: Size, reason: Text)
-  | typed(Text)
-  | console_closed
-  | stop
+
+// What comes from the operator. A signal or lost output is a `stop` too.
+pub type Command = typed(Text) | console_closed | stop
 
 // The machines have an inbox of their own, so that a jam never waits behind a burst of commands.
-pub shared port News = queue.Queue<Input> { handle }
-pub shared port Commands = queue.Queue<Input> { handle }
+pub shared port News = queue.Queue<Bulletin> { handle }
+pub shared port Commands = queue.Queue<Command> { handle }
 
-pub fn news(take request: queue.Request<Input>) -> queue.Response<Input> { News.handle(request) }
+pub fn news(take request: queue.Request<Bulletin>) -> queue.Response<Bulletin> {
+  News.handle(request)
+}
 
-pub fn commands(take request: queue.Request<Input>) -> queue.Response<Input> {
+pub fn commands(take request: queue.Request<Command>) -> queue.Response<Command> {
   Commands.handle(request)
 }
 
-// Waits for room. The input is dropped if the task is canceled, which only happens when the run or
-// a connection is over. A machine is asked again on its next connection.
-pub fn tell(take input: Input) {
-  _ = match input {
-    :report(_, _) | :jam(_) | :connected(_) | :disconnected(_, _) => queue.put(news, input)
-    :typed(_) | :console_closed | :stop => queue.put(commands, input)
-  }
-}
+// Waits for room. The bulletin is dropped if the task is canceled, which only happens when the run
+// or a connection is over. A machine is asked again on its next connection.
+pub fn tell(take bulletin: Bulletin) { _ = queue.put(news, bulletin) }
+
+// Waits for room. The command is dropped if the run is over.
+pub fn submit(take command: Command) { _ = queue.put(commands, command) }
 
 pub type Message = order(Order) | reminder(Reminder)
 

@@ -110,7 +110,6 @@ fn Controller.dispatch(edit self) {
   now = Clock.monotonic()
   @chase(now)
   while @press.next_order(now) is some((place, order)) { Outboxes.post(place, :order(order)) }
-  @print_notices()
 }
 
 // Acts on the deadlines that have passed, and posts each halt or other reminder that's due.
@@ -177,6 +176,9 @@ fn Controller.handle_command(edit self, command: Command) {
   @print_notices()
 }
 
+// Call this straight after each thing that can leave a notice: a bulletin, a command or a tick. If
+// a notice waited, it could be overtaken by an answer or a line about a connection, which go right
+// to the journal. `Press.next_order` leaves none.
 fn Controller.print_notices(edit self) {
   for notice in @press.take_notices() { journal.add(console.notice_line(notice)) }
 }

@@ -9,6 +9,7 @@ pub fn Press.next_order(edit self, now: MonotonicTime) -> (Size, Order)? {
     every post in @posts { post.machine.standing is :clear and @has_nothing_to_do(post) }
   }
 
+  claim @notices == old @notices  // So its caller has nothing to print.
   claim if old @is_jammed() { result is none }
   claim if @is_stopping and result is some((_, order)) { order.task is not :load(_) }
 
@@ -110,9 +111,9 @@ pub fn Press.next_order(edit self, now: MonotonicTime) -> (Size, Order)? {
     order = @posts[place].next_order(now, @patience.timeout, @is_between_stops)
 
     // This ties the post's deadline to `time_to_report`. Without it, the proof takes a long search.
-    prove @posts[place].machine.wait is some(wait)
+    prove @machine(place).wait is some(wait)
       and wait.deadline
-        == now + time_to_report(order.task, @posts[place].garment, @patience.timeout)
+        == now + time_to_report(order.task, @posts.get(place)?.garment, @patience.timeout)
     if order.task is not :check { @held_since = none }
     return (place, order)
   }

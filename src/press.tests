@@ -31,6 +31,19 @@ fn Press.answer(edit self, place: Place, outcome: Outcome = :done, heat: Duratio
   @report(Int(place), Report { number: @last_number(place), outcome, heat })
 }
 
+fn Press.answer_all_but(edit self, skipped: [Place]) {
+  for place in Place.all {
+    if not skipped.has(place) { @answer(place) }
+  }
+}
+
+fn Press.jam(edit self, place: Place) { @notify(Int(place), :jammed, at(0s)) }
+
+fn Press.reconnect(edit self, place: Place, now: MonotonicTime) {
+  @notify(Int(place), :disconnected, now)
+  @notify(Int(place), :connected, now)
+}
+
 // Does every order until one has the task `last`, and leaves that round's orders unanswered.
 // Returns all the tasks but the checks.
 fn Press.run(edit self, last: Task? = none) -> List<Task> {
@@ -43,8 +56,40 @@ fn Press.run(edit self, last: Task? = none) -> List<Task> {
   }
 }
 
+// Does every order until there have been that many turns, and gives none in the step that follows.
+fn Press.run_turns(edit self, count: Size) {
+  for _ in 0..count {
+    _ = @run(:turn)
+    @answer(:drive)
+  }
+}
+
+fn Press.lines(edit self) -> List<Text> { @take_notices().map(console.notice_line) }
+
 fn Press.departures(edit self) -> List<Notice> {
   @take_notices().filter(notice => notice is :finished(_) | :rejected(_, _))
+}
+
+fn turns(count: Size) -> List<Task> { List.filled(count, Task.turn) }
+
+fn finished(numbers: [Int]) -> List<Notice> { numbers.map(n => Notice.finished("tee-{n}")) }
+
+const all_checks: List<(Place, Task)> = Place.all[..6].map(place => (place, Task.check))
+
+// Returns a press with a garment at every station, and all of them at work. "e" is at white.
+fn busy_press() -> Press {
+  var press = press_with(["a", "b", "c", "d", "e", "f"].map(id => (id, "logo")))
+  _ = press.run(:unload("a"))
+  _ = press.take_notices()
+  press
+}
+
+// Returns a press whose dark "tee-1" has just come round to the loader, with "tee-7" still queued.
+fn full_press() -> Press {
+  var press = press_with([("tee-1", "dark")])
+  for n in 2..=7 { press.add("tee-{n}", "plain") }
+  press.run_turns(6)
+  press
 }
 
 test "a garment goes round once, and then the press rests" {
@@ -124,26 +169,6 @@ test "a garment needs a known job, and an id that's free" {
   expect press.add("a", "plain") succeeds
 }
 
-// Returns a press with a garment at every station, and all of them at work. "e" is at white.
-fn busy_press() -> Press {
-  var press = press_with(["a", "b", "c", "d", "e", "f"].map(id => (id, "logo")))
-  _ = press.run(:unload("a"))
-  _ = press.take_notices()
-  press
-}
-
-fn Press.jam(edit self, place: Place) { @notify(Int(place), :jammed, at(0s)) }
-
-fn Press.answer_all_but(edit self, skipped: [Place]) {
-  for place in Place.all {
-    if not skipped.has(place) { @answer(place) }
-  }
-}
-
-fn Press.rejects(edit self) -> List<Notice> {
-  @take_notices().filter(notice => notice is :rejected(_, _))
-}
-
 test "after a jam, only the half-printed and the overheated garments are rejected" {
   var press = busy_press()
   press.jam(:white)
@@ -175,7 +200,8 @@ test "after a jam that spoiled nothing, the work resumes where it was" {
   expect press.run(:turn) == [:print("e"), :flash("d", 3s), :turn]
   press.answer(:drive)
   _ = press.run()
-  expect press.rejects() == [] and press.is_empty()
+  expect press.departures() == ["a", "b", "c", "d", "e", "f"].map(id => Notice.finished(id))
+  expect press.is_empty()
 }
 
 test "after a jam, every station confirms again before the turn" {
@@ -319,7 +345,14 @@ test "during a jam, the operator can reject a garment that's aboard" {
   press.answer_all_but([])
   press.clear_jam(at(1m))
   expect not press.run().has(:print("c"))
-  expect press.rejects() == [:rejected("c", :seen_by_operator)]
+  expect press.departures() == [
+    :finished("a"),
+    :finished("b"),
+    :rejected("c", :seen_by_operator),
+    :finished("d"),
+    :finished("e"),
+    :finished("f"),
+  ]
 }
 
 test "a garment can be spoiled while its unload is awaited, and only `done` calls the operator" {
@@ -370,11 +403,7 @@ test "a garment that's ruined as it's loaded or unloaded can be rejected" {
 // this stop, and has been sent another.
 fn press_checking_flash(job: Name) -> Press {
   var press = press_with([("a", job)])
-  for _ in 0..2 {
-    _ = press.run(:turn)
-    press.answer(:drive)
-  }
-
+  press.run_turns(2)
   press.check_flash_twice()
   _ = press.take_notices()
   press
@@ -426,8 +455,6 @@ test "at a stop, heat on a spoiled garment or an empty arm calls nobody" {
   press.answer(:flash, :done, 600ms)
   expect not press.is_jammed()
 }
-
-fn Press.lines(edit self) -> List<Text> { @take_notices().map(console.notice_line) }
 
 fn look_around(heat: Duration) -> Text {
   "jam at flash: it heated for {heat.ms()} ms, perhaps in mid-turn, "
@@ -664,11 +691,6 @@ test "machines that were switched off and on during a rest don't jam the press" 
 
 type Reply = done | says(Outcome) | nothing | done_then_drops | drops_then_done
 
-fn Press.reconnect(edit self, place: Place, now: MonotonicTime) {
-  @notify(Int(place), :disconnected, now)
-  @notify(Int(place), :connected, now)
-}
-
 fn Press.reply(edit self, place: Place, reply: Reply, now: MonotonicTime) {
   if @machine(Int(place)).wait is none or reply is :nothing { return }
   if reply is :drops_then_done { @reconnect(place, now) }
@@ -763,13 +785,13 @@ fn Press.take_round(edit self, fate: Fate) -> List<Text> {
           @reconnect(place, at(0s))
         }
         (:flash, :check, :scorched) =>
-          @answer(place, :done, if @posts[2].garment?.is_done == true { 5s } else { 0s })
+          @answer(place, :done, if @posts[Int(place)].garment?.is_done == true { 5s } else { 0s })
         else => @answer(place)
       }
     }
   }
 
-  @take_notices().map(console.notice_line).filter(line => line.starts_with("jam"))
+  @lines().filter(line => line.starts_with("jam"))
 }
 
 test "the press jams just when one station has spoiled too many garments in a row" (
@@ -794,18 +816,6 @@ test "the press jams just when one station has spoiled too many garments in a ro
     }
   }
 }
-
-// Does every order until there have been that many turns, and gives none in the step that follows.
-fn Press.run_turns(edit self, count: Size) {
-  for _ in 0..count {
-    _ = @run(:turn)
-    @answer(:drive)
-  }
-}
-
-fn turns(count: Size) -> List<Task> { List.filled(count, Task.turn) }
-
-const all_checks: List<(Place, Task)> = Place.all[..6].map(place => (place, Task.check))
 
 test "a garment gets each lap's work, and is loaded and unloaded once" {
   var press = press_with([("a", "dark")])
@@ -839,16 +849,6 @@ test "the unloader and the loader only confirm that they're clear of a passing g
   press.answer(place)
   expect press.orders() == [(:drive, :turn)]
 }
-
-// Returns a press whose dark "tee-1" has just come round to the loader, with "tee-7" still queued.
-fn full_press() -> Press {
-  var press = press_with([("tee-1", "dark")])
-  for n in 2..=7 { press.add("tee-{n}", "plain") }
-  press.run_turns(6)
-  press
-}
-
-fn finished(numbers: [Int]) -> List<Notice> { numbers.map(n => Notice.finished("tee-{n}")) }
 
 test "the queue waits for an empty arm" {
   var press = full_press()

@@ -1,3 +1,4 @@
+// The helpers that the tests in press/ share, and then the tests of how a run ends.
 import ./console
 import ./orders { Outcome, Task }
 import ./samples { at, small_layout }
@@ -91,74 +92,7 @@ fn full_press() -> Press {
   press
 }
 
-test "a garment goes round once, and then the press rests" {
-  var press = press_with([("a", "logo")])
-  expect press.run() == [
-    :load("a"),
-    :turn,
-    :print("a"),
-    :turn,
-    :flash("a", 4s),
-    :turn,
-    :cool("a", 3s),
-    :turn,
-    :print("a"),
-    :turn,
-    :unload("a"),
-  ]
-  expect press.departures() == [:finished("a")] and press.is_empty()
-}
-
-test "all the stations work at once, and the turn waits for the last of them" {
-  var press = busy_press()
-  expect press.posts.all(post => post.is_working())
-
-  slowest = each(Place.all[..6])
-  for place in Place.all[..6] {
-    if place != slowest { press.answer(place) }
-    expect press.orders() == []
-  }
-
-  press.answer(slowest)
-  expect press.orders() == [(:drive, :turn)]
-}
-
-test "a report from the step before doesn't count" {
-  var press = press_with([("a", "logo")])
-  _ = press.run(:print("a"))
-  for place in [Place.loader, :white, :flash, :red, :unloader] { press.answer(place) }
-  press.report(Int(Place.fan), Report { number: press.last_number(:fan) - 1, outcome: :done })
-  expect press.orders() == []
-  press.answer(:fan)
-  expect press.orders() == [(:drive, :turn)]
-}
-
-test "a turn that's reported twice moves the garments once" {
-  var press = press_with([("a", "logo")])
-  _ = press.run(:turn)
-  press.answer(:drive)
-  press.answer(:drive)
-  expect press.posts[1].garment?.id == "a"
-}
-
-test "a turn that stops short is finished before any work" {
-  var press = press_with([("a", "logo")])
-  _ = press.run(:turn)
-  press.answer(:drive, each(Outcome.partial, :untouched))
-  expect press.run(:print("a")) == [:turn, :print("a")]
-}
-
-test "garments leave in the queue's order, even after a rest" {
-  var press = press_with([("a", "logo"), ("b", "plain")])
-  _ = press.run()
-  press.add("c", "plain")
-
-  // No confirmation from before the rest counts.
-  expect press.orders() == Place.all.map(place => (place, Task.check))
-  for place in Place.all { press.answer(place) }
-  _ = press.run()
-  expect press.departures() == [:finished("a"), :finished("b"), :finished("c")]
-}
+// --- How a run ends ---
 
 test "with no operator, the press ends when its queue is done" {
   var press = press_with([("a", "plain")])
@@ -176,57 +110,6 @@ test "with no operator, a jam ends the run once the other stations have reported
   press.answer_all_but([])
   expect press.ending(has_operator: false) == :abandoned
   expect press.leftovers() == [:stranded("a", "white"), :stranded("b", "loader")]
-}
-
-test "a garment gets each lap's work, and is loaded and unloaded once" {
-  var press = press_with([("a", "dark")])
-  first: List<Task> = [:load("a"), :turn, :print("a"), :turn, :flash("a", 4s)]
-  second: List<Task> = [
-    :print("a"),
-    :turn,
-    :flash("a", 2500ms),
-    :turn,
-    :cool("a", 3s),
-    :turn,
-    :print("a"),
-    :turn,
-    :unload("a"),
-  ]
-
-  expect press.run() == first + turns(5) + second
-  expect press.departures() == [:finished("a")] and press.is_empty()
-}
-
-test "the unloader and the loader only confirm that they're clear of a passing garment" {
-  (count, place) = each<(Size, Place)>((5, :unloader), (6, :loader))
-  var press = press_with([("a", "dark")])
-  press.run_turns(count)
-  expect press.take_notices().last_items(2)
-    == if count == 6 { [:turned, :lap("a", 2, 2)] } else { [:turned, :turned] }
-
-  expect press.orders() == all_checks
-  press.answer_all_but([place])
-  expect press.orders() == []
-  press.answer(place)
-  expect press.orders() == [(:drive, :turn)]
-}
-
-test "the queue waits for an empty arm" {
-  var press = full_press()
-  expect press.run(:turn) == [:print("tee-3"), :unload("tee-2"), :turn]
-  press.answer(:drive)
-  rest = press.run()
-  expect rest[0] == :load("tee-7") and rest.count(task => task is :turn) == 12 - 7
-  expect press.departures() == finished([2, 3, 4, 5, 6, 1, 7])
-}
-
-test "a garment that's spoiled on its first lap doesn't go round again" {
-  var press = press_with([("a", "dark")])
-  _ = press.run(:print("a"))
-  press.answer(:white, :partial)
-  press.answer_all_but([:white])
-  expect press.run() == turns(4) + [:reject("a")]
-  expect not press.take_notices().any(notice => notice is :lap(_, _, _))
 }
 
 test "stranded garments are listed in the order that they were loaded" {

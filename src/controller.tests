@@ -7,7 +7,7 @@ import tasks
 import unix
 import server/scenarios { HostProcess, becomes_true, start_command, wait, write_file }
 import ./main
-import ./rig { Rig, flash, red, unloader, white }
+import ./rig { Rig, flash, loader, red, unloader, white }
 
 const press_file: Str = embed "rig.json"
 const queue_file = "logo1 logo\nlogo2 logo\nplain3 plain\nlogo4 logo\n"
@@ -101,13 +101,27 @@ fn wait_to_read(carousel: HostProcess, line: Str) {
   expect becomes_true(2m, () => carousel.stdout().lines().has(line))
 }
 
-fn wait_for_work(place: Int, id: Str) {
+// This looks more often than `becomes_true`, so that it can catch a machine in mid-work.
+fn wait_for_rig(is_ready: fn(Rig) -> Bool) {
   var steps = 0
-  while not Floor.read().is_working_on(place, id) {
+  while not is_ready(Floor.read()) {
     steps += 1
     expect steps < 1000
     wait(100ms)
   }
+}
+
+fn wait_for_work(place: Int, id: Str) { wait_for_rig(rig => rig.is_working_on(place, id)) }
+
+fn wait_for_turns(count: Int) { wait_for_rig(rig => rig.step >= count) }
+
+// Jams that station during the next turn, and waits until the drive has been halted and has said
+// so.
+fn jam_in_next_turn(place: Int) {
+  wait_for_work(rig.drive, "")
+  on_rig((edit rig) => rig.jam(place))
+  expect becomes_true(1s, () => Floor.read().is_between_stops)
+  wait(1s)
 }
 
 fn expect_ending(carousel: HostProcess, good: [Text], rejects: [Text] = []) {
@@ -348,11 +362,7 @@ test "a halted turn that's finished by hand isn't ordered again" with scenarios 
     write_file("queue", "logo1 logo\nlogo2 logo\nlogo3 logo\n")
     carousel = start_command("press.json queue")
     wait_for_work(white, "logo1")
-    wait_for_work(rig.drive, "")
-    on_rig((edit rig) => rig.jam(red))
-    expect becomes_true(1s, () => Floor.read().is_between_stops)
-    wait(1s)
-
+    jam_in_next_turn(red)
     on_rig((edit rig) => {
       rig.reach_next_stop()
       rig.free_all()
@@ -376,10 +386,7 @@ test "heat in a halted turn has the operator look, and both burnt shirts are rej
     write_file("queue", "logo1 logo\nlogo2 logo\n")
     carousel = start_command("press.json queue")
     wait_for_work(flash, "logo1")
-    wait_for_work(rig.drive, "")
-    on_rig((edit rig) => rig.jam(flash))
-    expect becomes_true(1s, () => Floor.read().is_between_stops)
-    wait(1s)
+    jam_in_next_turn(flash)
     on_rig((edit rig) => {
       rig.scorch_in_turn(9s)
       rig.reach_next_stop()
@@ -404,10 +411,7 @@ test "heat in mid-turn replaces the jam for spoiling too many in a row" with sce
     write_file("queue", "logo1 logo\nlogo2 logo\n")
     carousel = start_command("press.json queue")
     wait_for_work(flash, "logo1")
-    wait_for_work(rig.drive, "")
-    on_rig((edit rig) => rig.jam(flash))
-    expect becomes_true(1s, () => Floor.read().is_between_stops)
-    wait(1s)
+    jam_in_next_turn(flash)
     on_rig((edit rig) => {
       rig.reach_next_stop()
       rig.scorch(15s)  // Only the shirt that has just arrived is burnt.
@@ -434,15 +438,6 @@ fn with_dark_shirt(scene: fn(HostProcess)) {
     write_file("queue", "dark1 dark\n")
     scene(start_command("press.json queue"))
   })
-}
-
-fn wait_for_turns(count: Int) {
-  var steps = 0
-  while Floor.read().step < count {
-    steps += 1
-    expect steps < 1000
-    wait(100ms)
-  }
 }
 
 test "a second coat that never began is ordered again, and makes two in all" with scenarios {
@@ -485,10 +480,7 @@ test "a shirt that's spoiled at the unloader is rejected there, with no further 
 test "a shirt that's spoiled at the unloader in mid-turn rides round" with scenarios {
   with_dark_shirt(carousel => {
     wait_for_turns(5)
-    wait_for_work(rig.drive, "")
-    on_rig((edit rig) => rig.jam(red))
-    expect becomes_true(1s, () => Floor.read().is_between_stops)
-    wait(1s)
+    jam_in_next_turn(red)
     on_rig((edit rig) => {
       _ = rig.tear_passing(unloader, is_turn_ordered: false)
       rig.free_all()
@@ -570,7 +562,7 @@ test "after a stop, the run ends once that shirt has gone, with no clear" with s
 test "a spoiled shirt that was never loaded is listed as unstarted" with scenarios {
   with_files(() => {
     write_file("queue", "tee-1 plain\ntee-2 plain\n")
-    on_rig((edit rig) => rig.botch(0, ["tee-1"]))
+    on_rig((edit rig) => rig.botch(loader, ["tee-1"]))
     carousel = start_command("press.json queue")
     wait_to_read(carousel, "jam at loader: look at its work, and type: found loader done|untouched")
     carousel.type_text("spoil tee-1\nfound loader untouched\nstop\n")
@@ -597,7 +589,7 @@ fn loads_and_turns() -> Text {
 test "a shirt that's canceled in the queue is skipped" with scenarios {
   with_files(() => {
     carousel = start_three_tees()
-    wait_for_work(0, "tee-1")
+    wait_for_work(loader, "tee-1")
     carousel.type_text("cancel tee-2\nstatus\ncancel tee-2\n")
     wait_to_read(carousel, "refused: tee-2 isn't queued")
     expect carousel.stdout().contains("canceled tee-2\nstatus: running, 1 queued\n")
@@ -611,7 +603,7 @@ test "a shirt that was queued under the wrong job is canceled and added again" w
     // By its name, the rig knows that the second shirt needs all of a logo's work.
     write_file("queue", "tee-1 plain\nlogo2 plain\ntee-3 plain\n")
     carousel = start_command("press.json queue")
-    wait_for_work(0, "tee-1")
+    wait_for_work(loader, "tee-1")
     carousel.type_text("cancel logo2\nadd logo2 logo\n")
     expect_ending(carousel, ["tee-1", "tee-3", "logo2"])
     expect Floor.read().step == 7
@@ -621,7 +613,7 @@ test "a shirt that was queued under the wrong job is canceled and added again" w
 test "a shirt that's canceled at a jammed loader gives its arm to the next, on an empty press"
     with scenarios {
   with_files(() => {
-    on_rig((edit rig) => rig.jam(0))
+    on_rig((edit rig) => rig.jam(loader))
     carousel = start_three_tees()
     wait_to_read(carousel, "jam at loader: it's stuck")
     carousel.type_text("status\ncancel tee-1\nstatus\n")
@@ -641,7 +633,7 @@ test "with others aboard, the arm of a canceled shirt goes on empty" with scenar
     carousel = start_three_tees()
     wait_for_work(rig.drive, "")
     on_rig((edit rig) => {
-      rig.jam(0)
+      rig.jam(loader)
       rig.pass(1s)  // The halt comes too late to stop the turn.
     })
 
@@ -667,7 +659,7 @@ test "a shirt that's canceled during a shutdown isn't listed as unstarted" with 
 
 test "a shirt can't be canceled from its load order on, on any lap" with scenarios {
   with_dark_shirt(carousel => {
-    wait_for_work(0, "dark1")
+    wait_for_work(loader, "dark1")
     carousel.type_text("cancel dark1\n")
     for turns in [1, 6] {
       wait_for_turns(turns)

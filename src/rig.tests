@@ -5,6 +5,7 @@
 // A shirt whose id begins with "logo", "dark" or "rested" has that job, and any other is plain red.
 
 pub const names: [Str] = ["loader", "white", "flash", "fan", "red", "unloader", "drive"]
+pub const loader = 0
 pub const white = 1
 pub const flash = 2
 pub const red = 4
@@ -152,7 +153,7 @@ fn Rig.check_order(self, place: Int, verb: Str, id: Str, is_too_late: Bool) {
 
   expect not @is_between_stops and @units[drive].work is none
   if verb == "load" {
-    expect place == 0 and @arms[0] is none
+    expect place == loader and @arms[loader] is none
     return
   }
 
@@ -221,7 +222,7 @@ fn Rig.apply(edit self, place: Int, work: Work, is_whole: Bool) {
   match work.verb {
     "check" => {}
     "turn" => if is_whole { @reach_next_stop() } else { @is_between_stops = true }
-    "load" => { @arms[0] = Shirt { id: work.shirt } }
+    "load" => { @arms[loader] = Shirt { id: work.shirt } }
     "unload" | "reject" => if is_whole {
       shirt = @arms[place].take() else panic("the shirt has gone")
       if work.verb == "unload" and shirt.is_ruined() { @ruin_among_good = shirt.id }
@@ -244,7 +245,7 @@ pub fn Rig.reach_next_stop(edit self) {
   @is_between_stops = false
   @may_carry_ruin = false
   passing = @arms.remove(unloader)
-  @arms.insert(0, passing.map(shirt => shirt.on_next_lap()))
+  @arms.insert(loader, passing.map(shirt => shirt.on_next_lap()))
   @step += 1
 }
 
@@ -352,7 +353,7 @@ pub fn Rig.inspect(edit self, place: Int, step: Int) -> List<Text> {
     if shirt.is_ruined() { lines.push("spoil {shirt.id}") }
     dry = shirt.needs().heat
     if place == flash and 0s < shirt.heat < dry { shirt.heat = dry }  // They dry it by hand.
-    place == 0 or shirt.colors.has(names[place]) or (place == flash and shirt.heat > 0s)
+    place == loader or shirt.colors.has(names[place]) or (place == flash and shirt.heat > 0s)
   } else {
     place == unloader
   }

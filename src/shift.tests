@@ -144,7 +144,7 @@ fn Shift.push_carousel(edit self) {
 fn Shift.cancel(edit self, id: Str) {
   @read_notices()
   has_left = ["finished", "rejected", "canceled"].any(word => @garments(word).has(id))
-  loader = @press.machine(0)
+  loader = @press.machine(rig.loader)
   refusal: Text? = if has_left {
     "{id} isn't queued"
   } else if @loaded().has(id) {
@@ -159,7 +159,7 @@ fn Shift.cancel(edit self, id: Str) {
     none
   }
 
-  was_at_loader = @press.posts[0].garment is some(garment) and garment.id == id
+  was_at_loader = @press.posts[rig.loader].garment is some(garment) and garment.id == id
   was_jammed = @press.is_jammed()
   answer = console.obey(edit @press, "cancel {id}", at(@elapsed))
     + @press.take_notices().map(console.notice_line)
@@ -228,7 +228,7 @@ fn work_shift(
 
     if stops and shift.elapsed == stop_at { shift.type_line("stop") }
     if shift.press.is_jammed() and rng.below(50) == 0 {
-      if has_laps and rng.below(6) == 0 { shift.tear_shirt(0) }
+      if has_laps and rng.below(6) == 0 { shift.tear_shirt(rig.loader) }
 
       // A halted turn is rare, and has the most rules.
       if has_laps and (shift.rig.is_between_stops or rng.below(6) == 0) {
@@ -241,8 +241,9 @@ fn work_shift(
     if tears and shift.press.is_jammed() and rng.below(10) == 0 { shift.tear_leaving_shirt() }
 
     // The garment at the loader has the most rules, and a load is seldom in doubt.
-    if cancels and rng.below(if shift.press.machine(0).is_in_doubt() { 5 } else { 100 }) == 0 {
-      id: Text = if rng.below(2) == 0 and shift.press.posts[0].garment is some(garment) {
+    if cancels
+        and rng.below(if shift.press.machine(rig.loader).is_in_doubt() { 5 } else { 100 }) == 0 {
+      id: Text = if rng.below(2) == 0 and shift.press.posts[rig.loader].garment is some(garment) {
         garment.id
       } else {
         ids[rng.below(ids.size)]

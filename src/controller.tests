@@ -1,9 +1,9 @@
-// Whole runs of the real main, with the rig as its machinery.
+// Whole runs of the real main, with the rig as its machinery. controller/ has more, by topic.
 import fake_net { Network }
 import sim
 import unix
 import server/scenarios { HostProcess, becomes_true, start_command, wait, write_file }
-import ./rig { flash, loader, red, unloader, white }
+import ./rig { loader, red, unloader, white }
 import ./workshop {
   Floor, expect_ending, heard_since, jam_in_next_turn, on_rig, orders_since, press_file,
   wait_for_turns, wait_for_work, wait_to_read, whole_queue, with_dark_shirt, with_files, with_press,
@@ -21,24 +21,6 @@ test "the queue is printed, along with what the operator adds later" with scenar
   })
 }
 
-test "a jam spoils the shirts under the print head and the stuck heater" with scenarios {
-  with_press(carousel => {
-    wait_for_work(white, "logo2")
-    on_rig((edit rig) => {
-      rig.jam(white)
-      rig.jam(flash)
-    })
-
-    wait_to_read(carousel, "jam at flash: it's stuck")
-    wait(1m)
-    on_rig((edit rig) => rig.free_all())
-    wait_to_read(carousel, "spoiled logo1: overheated at flash")
-    carousel.type_text("clear\n")
-    expect_ending(carousel, ["plain3", "logo4"], rejects: ["logo1", "logo2"])
-    wait_to_read(carousel, "rejected logo2: half printed at white")
-  })
-}
-
 test "a report that's lost with its connection is asked for, and not printed again" with scenarios {
   with_press(carousel => {
     wait_for_work(red, "logo1")
@@ -49,83 +31,6 @@ test "a report that's lost with its connection is asked for, and not printed aga
 
     expect_ending(carousel, whole_queue)
     expect carousel.stdout().contains("no connection to red")
-  })
-}
-
-test "a heater that runs on is halted before it spoils the shirt" with scenarios {
-  with_press(carousel => {
-    on_rig((edit rig) => rig.slow_down(flash, 1h))
-    expect_ending(carousel, whole_queue)
-  })
-}
-
-test "a shirt that a slow heater can't finish is dried by hand, and goes on" with scenarios {
-  with_files(() => {
-    write_file("queue", "logo1 logo\n")
-    on_rig((edit rig) => rig.start_late(flash, 4s))
-    carousel = start_command("press.json queue")
-    wait_for_work(flash, "logo1")
-    carousel.type_text("found flash done\n")
-    wait_to_read(carousel, "jam at flash: it keeps failing")
-
-    on_rig((edit rig) => rig.dry_by_hand())
-    count = Floor.read().heard.size
-    carousel.type_text("found flash untouched\nfound flash done\nfound flash done\nstatus\n")
-    wait(1s)
-    refusal = "refused: no work is in doubt at flash"
-    expect carousel.stdout().contains(
-      "{refusal}\njam at flash: it keeps failing\n"
-        + "{refusal}\ndone logo1 at flash\n{refusal}\nstatus: jammed"
-    )
-
-    carousel.type_text("clear\n")
-    expect_ending(carousel, ["logo1"])
-    expect orders_since(count)
-      == ["turn", "cool logo1 3000", "turn", "print logo1", "turn", "unload logo1"]
-  })
-}
-
-// The first shirt is at the flash station, and is done there. White holds up the turn, while the
-// flash station jams with its heat on. Then the operator clears that.
-fn scorch_first_shirt(carousel: HostProcess, total: Duration) {
-  wait_to_read(carousel, "turned")
-  wait_for_work(rig.drive, "")
-  on_rig((edit rig) => rig.slow_down(white, 8s))
-  wait_for_work(white, "logo2")
-  wait(5s)
-  on_rig((edit rig) => {
-    rig.jam(flash)
-    rig.scorch(total)
-  })
-
-  wait_to_read(carousel, "jam at flash: it's stuck")
-  on_rig((edit rig) => rig.free_all())
-  carousel.type_text("clear\n")
-}
-
-test "heat after a flash's report spoils the shirt, just if it goes over the limit" with scenarios {
-  total = each(8000ms, 8001ms)
-  with_press(carousel => {
-    scorch_first_shirt(carousel, total)
-    if total == 8000ms {
-      expect_ending(carousel, whole_queue)
-    } else {
-      expect_ending(carousel, whole_queue[1..], rejects: ["logo1"])
-      wait_to_read(carousel, "spoiled logo1: overheated at flash")
-    }
-
-    expect carousel.stdout().count("done logo1 at flash") == 1
-  })
-}
-
-test "heat on a shirt whose job has no limit is left to the operator" with scenarios {
-  with_files(() => {
-    write_file("queue", "plain1 plain\nlogo2 logo\n")
-    carousel = start_command("press.json queue")
-    scorch_first_shirt(carousel, 600ms)
-    wait_to_read(carousel, "jam at flash: it heated plain1 for 600 ms")
-    carousel.type_text("clear\n")
-    expect_ending(carousel, ["plain1", "logo2"])
   })
 }
 
@@ -151,151 +56,6 @@ test "the press file sets how many shirts in a row a station may spoil" with sce
     write_file("press.json", press_file.replace(`"jobs"`, `"spoil_limit": 1, "jobs"`))
     on_rig((edit rig) => rig.botch(white, ["logo1"]))
     wait_to_read(start_command("press.json queue"), "jam at white: it keeps spoiling garments")
-  })
-}
-
-test "a station that restarts in mid-print has the operator look" with scenarios {
-  with_press(carousel => {
-    wait_for_work(red, "logo2")
-    on_rig((edit rig) => {
-      rig.restart(red)
-      rig.unplug(red)
-    })
-
-    wait_to_read(carousel, "jam at red: look at its work, and type: found red done|untouched")
-    carousel.type_text("spoil logo2\nfound red done\nclear\n")
-    expect_ending(carousel, ["logo1", "plain3", "logo4"], rejects: ["logo2"])
-  })
-}
-
-test "a silent station holds the press until the operator clears it" with scenarios {
-  with_press(carousel => {
-    on_rig((edit rig) => rig.slow_down(white, 45s))
-    wait_to_read(carousel, "jam at white: it doesn't answer")
-    wait(2m)
-    expect Floor.read().step == 1
-    carousel.type_text("clear\n")
-    expect_ending(carousel, whole_queue)
-  })
-}
-
-test "the press file sets how soon a silent station jams the press" with scenarios {
-  with_files(() => {
-    write_file(
-      "press.json",
-      press_file.replace(`"jobs"`, `"timeout_ms": 3000, "retries": 4, "jobs"`),
-    )
-    carousel = start_command("press.json queue")
-    on_rig((edit rig) => rig.slow_down(white, 1h))
-    wait_for_work(white, "logo1")
-    wait(14s)
-    expect not carousel.stdout().contains("jam at")
-    wait(1s)
-    expect carousel.stdout().contains("jam at white: it doesn't answer")
-  })
-}
-
-test "a heater is halted on time while another station is slow too" with scenarios {
-  with_press(carousel => {
-    wait_for_work(white, "logo1")
-    on_rig((edit rig) => {
-      rig.slow_down(white, 15s)
-      rig.slow_down(flash, 1h)
-    })
-
-    expect_ending(carousel, whole_queue)
-  })
-}
-
-test "a jam overrules the last report of a step, if it comes right behind it" with scenarios {
-  with_press(carousel => {
-    on_rig((edit rig) => rig.slow_down(white, 5s))
-    wait_for_work(white, "logo1")
-    wait(3s)
-    count = Floor.read().heard.size
-    on_rig((edit rig) => {
-      rig.pass(3s)
-      rig.jam(white)
-    })
-
-    wait(1m)
-    expect carousel.stdout().contains("done logo1 at white") and heard_since(count, "") == []
-  })
-}
-
-test "a halted turn that's finished by hand isn't ordered again" with scenarios {
-  with_files(() => {
-    write_file("queue", "logo1 logo\nlogo2 logo\nlogo3 logo\n")
-    carousel = start_command("press.json queue")
-    wait_for_work(white, "logo1")
-    jam_in_next_turn(red)
-    on_rig((edit rig) => {
-      rig.reach_next_stop()
-      rig.free_all()
-    })
-
-    count = Floor.read().heard.size
-    carousel.type_text("found drive done\nfound drive done\nclear\n")
-    wait_to_read(carousel, "resumed")
-    expect carousel.stdout().contains("turned\nrefused: no work is in doubt at drive\nresumed\n")
-
-    expect_ending(carousel, ["logo1", "logo2", "logo3"])
-    orders = orders_since(count)
-    expect orders[..3].sorted() == ["flash logo1 4000", "load logo3", "print logo2"]
-    expect orders[3] == "turn"
-  })
-}
-
-test "heat in a halted turn has the operator look, and both burnt shirts are rejected"
-    with scenarios {
-  with_files(() => {
-    write_file("queue", "logo1 logo\nlogo2 logo\n")
-    carousel = start_command("press.json queue")
-    wait_for_work(flash, "logo1")
-    jam_in_next_turn(flash)
-    on_rig((edit rig) => {
-      rig.scorch_in_turn(9s)
-      rig.reach_next_stop()
-      rig.free_all()
-    })
-
-    carousel.type_text("found drive done\nclear\n")
-    wait(1s)
-    expect carousel.stdout().lines().last_items(2) == [
-      "spoiled logo2: overheated at flash",
-      "jam at flash: it heated for 9000 ms, perhaps in mid-turn, so look at the garments there and on both sides",
-    ]
-
-    carousel.type_text("spoil logo1\nclear\n")
-    expect_ending(carousel, [], rejects: ["logo1", "logo2"])
-  })
-}
-
-test "heat in mid-turn replaces the jam for spoiling too many in a row" with scenarios {
-  with_files(() => {
-    write_file("press.json", press_file.replace(`"jobs"`, `"spoil_limit": 1, "jobs"`))
-    write_file("queue", "logo1 logo\nlogo2 logo\n")
-    carousel = start_command("press.json queue")
-    wait_for_work(flash, "logo1")
-    jam_in_next_turn(flash)
-    on_rig((edit rig) => {
-      rig.reach_next_stop()
-      rig.scorch(15s)  // Only the shirt that has just arrived is burnt.
-      rig.free_all()
-    })
-
-    carousel.type_text("found drive done\nclear\n")
-    wait(1s)
-    expect carousel.stdout().lines().last_items(2) == [
-      "spoiled logo2: overheated at flash",
-      "jam at flash: it heated for 15000 ms, perhaps in mid-turn, so look at the garments there and on both sides",
-    ]
-
-    carousel.type_text("status\n")
-    wait_to_read(carousel, "  flash: heated_in_turn, logo2 (spoiled)")
-    carousel.type_text("clear\n")
-    expect_ending(carousel, ["logo1"], rejects: ["logo2"])
-    expect not carousel.stdout().contains("it keeps spoiling garments")
   })
 }
 

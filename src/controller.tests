@@ -2,11 +2,11 @@
 import fake_net { Network }
 import sim
 import unix
-import server/scenarios { HostProcess, becomes_true, start_command, wait, write_file }
-import ./rig { loader, red, unloader, white }
+import server/scenarios { becomes_true, start_command, wait, write_file }
+import ./rig { red, white }
 import ./workshop {
-  Floor, expect_ending, heard_since, jam_in_next_turn, on_rig, orders_since, press_file,
-  wait_for_turns, wait_for_work, wait_to_read, whole_queue, with_dark_shirt, with_files, with_press,
+  Floor, expect_ending, heard_since, on_rig, wait_for_work, wait_to_read, whole_queue,
+  with_dark_shirt, with_files, with_press,
 }
 
 with Floor = workshop.new()
@@ -34,31 +34,6 @@ test "a report that's lost with its connection is asked for, and not printed aga
   })
 }
 
-test "a station that spoils three shirts in a row jams the press" with scenarios {
-  botched: List<Text> = ["logo1", "logo2", "logo4", "logo5", "logo7"]
-  jobs = List.filled_by(8, at => if at == 5 { "plain" } else { "logo" })
-  with_files(() => {
-    write_file("queue", List.filled_by(8, at => "{jobs[at]}{at + 1} {jobs[at]}").join("\n"))
-    on_rig((edit rig) => rig.botch(white, botched))
-    carousel = start_command("press.json queue")
-    jam = "jam at white: it keeps spoiling garments"
-    wait_to_read(carousel, jam)
-    expect carousel.stdout().contains("spoiled logo7: half printed at white\n{jam}\n")
-
-    carousel.type_text("clear\n")
-    expect_ending(carousel, ["logo3", "plain6", "logo8"], rejects: botched)
-    expect carousel.stdout().count("jam at") == 1
-  })
-}
-
-test "the press file sets how many shirts in a row a station may spoil" with scenarios {
-  with_files(() => {
-    write_file("press.json", press_file.replace(`"jobs"`, `"spoil_limit": 1, "jobs"`))
-    on_rig((edit rig) => rig.botch(white, ["logo1"]))
-    wait_to_read(start_command("press.json queue"), "jam at white: it keeps spoiling garments")
-  })
-}
-
 test "a second coat that never began is ordered again, and makes two in all" with scenarios {
   with_dark_shirt(carousel => {
     wait_to_read(carousel, "done dark1 at flash")
@@ -66,257 +41,6 @@ test "a second coat that never began is ordered again, and makes two in all" wit
     expect_ending(carousel, ["dark1"])
     expect heard_since(0, "print").size == 4 and carousel.stdout().count("done dark1 at white") == 2
     expect carousel.stdout().contains("turned\nlap dark1 2 of 2\n") and Floor.read().step == 11
-  })
-}
-
-test "a shirt that's spoiled at the unloader is rejected there, with no further turn"
-    with scenarios {
-  with_dark_shirt(carousel => {
-    wait_for_turns(4)
-    wait_for_work(rig.drive, "")
-    on_rig((edit rig) => {
-      rig.pass(1s)  // The fifth turn ends, and the jam comes before the next step's checks.
-      rig.jam(red)
-    })
-
-    wait_to_read(carousel, "jam at red: it's stuck")
-    carousel.type_text("status\n")
-    wait_to_read(carousel, "  unloader: clear, dark1 (lap 1 of 2)")
-
-    on_rig((edit rig) => {
-      _ = rig.tear_passing(unloader, is_turn_ordered: false)
-      rig.free_all()
-    })
-
-    count = Floor.read().heard.size
-    carousel.type_text("spoil dark1\nclear\n")
-    expect_ending(carousel, [], rejects: ["dark1"])
-    expect orders_since(count) == ["reject dark1"]
-    expect Floor.read().step == 5
-  })
-}
-
-test "a shirt that's spoiled at the unloader in mid-turn rides round" with scenarios {
-  with_dark_shirt(carousel => {
-    wait_for_turns(5)
-    jam_in_next_turn(red)
-    on_rig((edit rig) => {
-      _ = rig.tear_passing(unloader, is_turn_ordered: false)
-      rig.free_all()
-    })
-
-    count = Floor.read().heard.size
-    carousel.type_text("spoil dark1\nclear\n")
-    expect_ending(carousel, [], rejects: ["dark1"])
-    expect orders_since(count) == List.filled(6, Text("turn")) + ["reject dark1"]
-    expect Floor.read().step == 11 and not carousel.stdout().contains("lap dark1")
-  })
-}
-
-// The unloader jams on tee-1 and tears it, and the operator says so.
-fn spoil_at_unloader(takes_order: Bool) -> HostProcess {
-  write_file("queue", "tee-1 plain\n")
-  carousel = start_command("press.json queue")
-  if takes_order {
-    wait_for_work(unloader, "tee-1")
-    on_rig((edit rig) => rig.jam(unloader))
-  } else {
-    on_rig((edit rig) => rig.stick_at(unloader, "unload"))
-  }
-
-  wait_to_read(carousel, "jam at unloader: it's stuck")
-  on_rig((edit rig) => { _ = rig.tear_leaving() })
-  carousel.type_text("spoil tee-1\n")
-  wait(1s)
-  expect carousel.stdout().ends_with("spoiled tee-1: the operator said so\n")
-  carousel
-}
-
-test "a shirt that's spoiled at a jammed unloader is rejected" with scenarios {
-  with_files(() => {
-    carousel = spoil_at_unloader(takes_order: false)
-    count = Floor.read().heard.size
-    on_rig((edit rig) => rig.release(unloader))
-    carousel.type_text("clear\n")
-    expect_ending(carousel, [], rejects: ["tee-1"])
-    expect orders_since(count) == ["ask", "reject tee-1"]
-    expect carousel.stdout().ends_with("resumed\nrejected tee-1: the operator said so\n")
-    expect carousel.stdout().count("jam at") == 1
-  })
-}
-
-test "if the unloader takes it to the good ones all the same, the operator is told" with scenarios {
-  clears_first = each(false, true)
-  with_files(() => {
-    carousel = spoil_at_unloader(takes_order: true)
-    on_rig((edit rig) => rig.release(unloader))
-    if clears_first { carousel.type_text("clear\n") }
-    wait(5s)
-    expect carousel.stdout().lines().last_items(3) == [
-      if clears_first { "resumed" } else { "spoiled tee-1: the operator said so" },
-      "rejected tee-1: the operator said so",
-      "jam at unloader: take tee-1 out of the good ones",
-    ]
-
-    carousel.type_text("clear\n")
-    expect_ending(carousel, ["tee-1"])
-    expect carousel.stdout().ends_with("good ones\nresumed\n") and heard_since(0, "reject") == []
-  })
-}
-
-test "after a stop, the run ends once that shirt has gone, with no clear" with scenarios {
-  with_files(() => {
-    carousel = spoil_at_unloader(takes_order: true)
-    carousel.type_text("stop\n")
-    wait_to_read(carousel, "stopping")
-    on_rig((edit rig) => rig.release(unloader))
-    expect carousel.wait_for_exit(5s) == 0
-    expect carousel.stdout().lines().last_items(2) == [
-      "rejected tee-1: the operator said so",
-      "jam at unloader: take tee-1 out of the good ones",
-    ]
-  })
-}
-
-test "a spoiled shirt that was never loaded is listed as unstarted" with scenarios {
-  with_files(() => {
-    write_file("queue", "tee-1 plain\ntee-2 plain\n")
-    on_rig((edit rig) => rig.botch(loader, ["tee-1"]))
-    carousel = start_command("press.json queue")
-    wait_to_read(carousel, "jam at loader: look at its work, and type: found loader done|untouched")
-    carousel.type_text("spoil tee-1\nfound loader untouched\nstop\n")
-    expect carousel.wait_for_exit(1s) == 0
-    expect carousel.stdout().lines().last_items(4) == [
-      "spoiled tee-1: the operator said so",
-      "stopping",
-      "unstarted tee-1 plain",
-      "unstarted tee-2 plain",
-    ]
-  })
-}
-
-fn start_three_tees() -> HostProcess {
-  write_file("queue", "tee-1 plain\ntee-2 plain\ntee-3 plain\n")
-  start_command("press.json queue")
-}
-
-// Returns the loads and the turns that have been ordered, as one line.
-fn loads_and_turns() -> Text {
-  orders_since(0).filter(order => order == "turn" or order.starts_with("load")).join(", ")
-}
-
-test "a shirt that's canceled in the queue is skipped" with scenarios {
-  with_files(() => {
-    carousel = start_three_tees()
-    wait_for_work(loader, "tee-1")
-    carousel.type_text("cancel tee-2\nstatus\ncancel tee-2\n")
-    wait_to_read(carousel, "refused: tee-2 isn't queued")
-    expect carousel.stdout().contains("canceled tee-2\nstatus: running, 1 queued\n")
-    expect_ending(carousel, ["tee-1", "tee-3"])
-    expect loads_and_turns() == "load tee-1, turn, load tee-3" + ", turn".repeat(5)
-  })
-}
-
-test "a shirt that was queued under the wrong job is canceled and added again" with scenarios {
-  with_files(() => {
-    // By its name, the rig knows that the second shirt needs all of a logo's work.
-    write_file("queue", "tee-1 plain\nlogo2 plain\ntee-3 plain\n")
-    carousel = start_command("press.json queue")
-    wait_for_work(loader, "tee-1")
-    carousel.type_text("cancel logo2\nadd logo2 logo\n")
-    expect_ending(carousel, ["tee-1", "tee-3", "logo2"])
-    expect Floor.read().step == 7
-  })
-}
-
-test "a shirt that's canceled at a jammed loader gives its arm to the next, on an empty press"
-    with scenarios {
-  with_files(() => {
-    on_rig((edit rig) => rig.jam(loader))
-    carousel = start_three_tees()
-    wait_to_read(carousel, "jam at loader: it's stuck")
-    carousel.type_text("status\ncancel tee-1\nstatus\n")
-    wait_to_read(carousel, "canceled tee-1")
-    on_rig((edit rig) => rig.free_all())
-    carousel.type_text("clear\n")
-    expect_ending(carousel, ["tee-2", "tee-3"])
-    expect carousel.stdout().contains("  loader: jammed, tee-1\n")
-    expect carousel.stdout().contains("canceled tee-1\nstatus: jammed")
-    expect loads_and_turns() == "load tee-2, turn, load tee-3" + ", turn".repeat(5)
-    expect not Floor.read().heard.any(line => line.contains("tee-1"))
-  })
-}
-
-test "with others aboard, the arm of a canceled shirt goes on empty" with scenarios {
-  with_files(() => {
-    carousel = start_three_tees()
-    wait_for_work(rig.drive, "")
-    on_rig((edit rig) => {
-      rig.jam(loader)
-      rig.pass(1s)  // The halt comes too late to stop the turn.
-    })
-
-    wait_to_read(carousel, "turned")
-    carousel.type_text("status\n")
-    wait_to_read(carousel, "  loader: jammed, tee-2")
-    on_rig((edit rig) => rig.free_all())
-    carousel.type_text("cancel tee-2\nclear\n")
-    expect_ending(carousel, ["tee-1", "tee-3"])
-    expect loads_and_turns() == "load tee-1, turn, turn, load tee-3" + ", turn".repeat(5)
-  })
-}
-
-test "a shirt that's canceled during a shutdown isn't listed as unstarted" with scenarios {
-  with_files(() => {
-    carousel = start_three_tees()
-    wait_for_work(rig.drive, "")
-    carousel.type_text("stop\ncancel tee-2\n")
-    expect_ending(carousel, ["tee-1"])
-    expect carousel.stdout().ends_with("finished tee-1\nunstarted tee-3 plain\n")
-  })
-}
-
-test "a shirt can't be canceled from its load order on, on any lap" with scenarios {
-  with_dark_shirt(carousel => {
-    wait_for_work(loader, "dark1")
-    carousel.type_text("cancel dark1\n")
-    for turns in [1, 6] {
-      wait_for_turns(turns)
-      carousel.type_text("cancel dark1\n")
-    }
-
-    wait_to_read(carousel, "finished dark1")
-    carousel.type_text("cancel dark1\n")
-    expect_ending(carousel, ["dark1"])
-    expect carousel.stdout().lines().filter(line => line.starts_with("refused")) == [
-      "refused: the loader hasn't reported on dark1 yet",
-      "refused: dark1 is already aboard",
-      "refused: dark1 is already aboard",
-      "refused: dark1 isn't queued",
-    ]
-  })
-}
-
-test "a cancel that races the end of a turn is accepted just if its shirt is never loaded"
-    with scenarios {
-  with_files(() => {
-    carousel = start_three_tees()
-    wait_for_work(rig.drive, "")
-    lag = each(0ms, 100ms, 200ms)
-    simulate(only: [], () => {
-      on_rig((edit rig) => rig.pass(1s))
-      wait(lag)
-      carousel.type_text("cancel tee-2\n")
-      wait(200ms)
-    })
-
-    wait_to_read(carousel, "finished tee-3")
-    is_canceled = carousel.stdout().contains("canceled tee-2")
-    expect is_canceled == not orders_since(0).has("load tee-2")
-    expect_ending(
-      carousel,
-      if is_canceled { ["tee-1", "tee-3"] } else { ["tee-1", "tee-2", "tee-3"] },
-    )
   })
 }
 

@@ -200,96 +200,116 @@ fn Shift.loaded(self) -> List<Text> {
   )
 }
 
+// What a shift has besides the machines' trouble. With laps, the operator also tears some shirts as
+// they pass the loader or the unloader.
+table Routine       | has_laps: Bool | cancels: Bool | tears_leaving: Bool {
+  one_lap           | false          | false         | false
+  laps              | true           | false         | false
+  laps_and_cancels  | true           | true          | false
+  one_lap_and_tears | false          | false         | true
+  laps_and_tears    | true           | false         | true
+}
+
 // The rig checks each order as it arrives, and this checks how the shift ends.
-fn work_shift(
-  seed: Int,
-  stops: Bool,
-  has_laps: Bool = false,
-  cancels: Bool = false,
-  tears: Bool = false,
-) -> Shift {
+fn work_shift(routine: Routine, seed: Int, stops: Bool = false) -> Shift {
   var rng = random.new(seed), shift = Shift { press: Press.new(small_layout()), rig: Rig.new() }
-  var jobs = List.filled_by(8, n => if n % 3 == 2 { "plain" } else { "logo" })
-  if has_laps {
-    jobs = List.filled_by(8, _ => all_jobs[rng.below(all_jobs.size)])
-  }
-
-  ids = List.filled_by(8, n => "{jobs[n]}{n}")
-  for n, id in ids { shift.type_line("add {id} {jobs[n]}") }
-
+  ids = shift.queue_shirts(edit rng, routine)
   calm = 3 + rng.below(60)
   stop_at = tick * rng.below(600)
   while shift.press.ending(has_operator: false) is not some(:finished) {
     expect shift.elapsed < 10m  // The trouble ends after 3m, so the press is stuck.
-    if shift.elapsed < 3m and rng.below(calm) == 0 {
-      place = if rng.below(4) == 0 { rig.flash } else { rng.below(7) }  // It has the most rules.
-      shift.cause(Trouble.all[rng.below(Trouble.all.size)], place, 1s * rng.below(45))
-    }
-
+    if shift.elapsed < 3m and rng.below(calm) == 0 { shift.cause_any_trouble(edit rng) }
     if stops and shift.elapsed == stop_at { shift.type_line("stop") }
-    if shift.press.is_jammed() and rng.below(50) == 0 {
-      if has_laps and rng.below(6) == 0 { shift.tear_shirt(rig.loader) }
-
-      // A halted turn is rare, and has the most rules.
-      if has_laps and (shift.rig.is_between_stops or rng.below(6) == 0) {
-        shift.tear_shirt(rig.unloader)
-      }
-
-      shift.attend_to_jam(pushes: rng.below(2) == 0)
-    }
-
-    if tears and shift.press.is_jammed() and rng.below(10) == 0 { shift.tear_leaving_shirt() }
-
-    // The garment at the loader has the most rules, and a load is seldom in doubt.
-    if cancels
-        and rng.below(if shift.press.machine(rig.loader).is_in_doubt() { 5 } else { 100 }) == 0 {
-      id: Text = if rng.below(2) == 0 and shift.press.posts[rig.loader].garment is some(garment) {
-        garment.id
-      } else {
-        ids[rng.below(ids.size)]
-      }
-
-      shift.cancel(id)
-    }
-
+    shift.play_operator(edit rng, routine, ids)
     shift.advance()
   }
 
   shift.journal.append(shift.press.leftovers().map(console.notice_line))
-  (good, rejects) = (shift.rig.good, shift.rig.rejects)
-  expect shift.rig.is_empty() and shift.journal.count(line => line == "turned") == shift.rig.step
-  expect shift.garments("finished") == good and shift.garments("rejected") == rejects
-  (canceled, unstarted) = (shift.garments("canceled"), shift.garments("unstarted"))
-  expect (good + rejects + canceled + unstarted).sorted() == ids.sorted()
-  expect shift.loaded() + unstarted == ids.filter(id => not canceled.has(id))
-  expect stops or unstarted.is_empty()
-  expect cancels or canceled.is_empty()
+  shift.expect_accounted_for(ids)
+  expect stops or shift.garments("unstarted").is_empty()
+  expect routine.cancels or shift.garments("canceled").is_empty()
   shift
+}
+
+// Returns their ids, in the queue's order.
+fn Shift.queue_shirts(edit self, edit rng: random.Rng, routine: Routine) -> List<Text> {
+  jobs = if routine.has_laps {
+    List.filled_by(8, _ => all_jobs[rng.below(all_jobs.size)])
+  } else {
+    List.filled_by(8, n => if n % 3 == 2 { "plain" } else { "logo" })
+  }
+
+  ids = List.filled_by(8, n => "{jobs[n]}{n}")
+  for n, id in ids { @type_line("add {id} {jobs[n]}") }
+  ids
+}
+
+fn Shift.cause_any_trouble(edit self, edit rng: random.Rng) {
+  place = if rng.below(4) == 0 { rig.flash } else { rng.below(7) }  // It has the most rules.
+  @cause(Trouble.all[rng.below(Trouble.all.size)], place, 1s * rng.below(45))
+}
+
+// Does what the operator does in one tick, which is usually nothing.
+fn Shift.play_operator(edit self, edit rng: random.Rng, routine: Routine, ids: [Text]) {
+  if @press.is_jammed() and rng.below(50) == 0 {
+    if routine.has_laps {
+      if rng.below(6) == 0 { @tear_shirt(rig.loader) }
+
+      // A halted turn is rare, and has the most rules.
+      if @rig.is_between_stops or rng.below(6) == 0 { @tear_shirt(rig.unloader) }
+    }
+
+    @attend_to_jam(pushes: rng.below(2) == 0)
+  }
+
+  if routine.tears_leaving and @press.is_jammed() and rng.below(10) == 0 { @tear_leaving_shirt() }
+
+  // The garment at the loader has the most rules, and a load is seldom in doubt.
+  odds = if @press.machine(rig.loader).is_in_doubt() { 5 } else { 100 }
+  if routine.cancels and rng.below(odds) == 0 {
+    id: Text = if rng.below(2) == 0 and @press.posts[rig.loader].garment is some(garment) {
+      garment.id
+    } else {
+      ids[rng.below(ids.size)]
+    }
+
+    @cancel(id)
+  }
+}
+
+// The journal matches what the rig really did, and each garment has ended in just one way.
+fn Shift.expect_accounted_for(self, ids: [Text]) {
+  (good, rejects) = (@rig.good, @rig.rejects)
+  expect @rig.is_empty() and @journal.count(line => line == "turned") == @rig.step
+  expect @garments("finished") == good and @garments("rejected") == rejects
+  (canceled, unstarted) = (@garments("canceled"), @garments("unstarted"))
+  expect (good + rejects + canceled + unstarted).sorted() == ids.sorted()
+  expect @loaded() + unstarted == ids.filter(id => not canceled.has(id))
 }
 
 test "whatever goes wrong, no order does harm, and every garment is accounted for" (
   seed: u32,
   stops: Bool,
 ) {
-  _ = work_shift(seed, stops)
+  _ = work_shift(:one_lap, seed, stops)
 }
 
-test "the same holds with jobs of several laps among the others" (seed: u32, stops: Bool) {
-  _ = work_shift(seed, stops, has_laps: true)
+test "with jobs of several laps, no order does harm, and every garment is accounted for" (
+  seed: u32,
+  stops: Bool,
+) {
+  _ = work_shift(:laps, seed, stops)
 }
 
-test "the same holds when the operator cancels garments at any time" (seed: u32, stops: Bool) {
-  _ = work_shift(seed, stops, has_laps: true, cancels: true)
+test "a cancel at any time gets the right answer, and harms no other garment" (
+  seed: u32,
+  stops: Bool,
+) {
+  _ = work_shift(:laps_and_cancels, seed, stops)
 }
 
 test "no shirt that's torn at the unloader is left among the good ones" (seed: u32, stops: Bool) {
-  _ = work_shift(seed, stops, has_laps: true, tears: true)
-}
-
-test "the random tears come too late for the unloader, and just in time" {
-  lines = List.filled_by(50, seed => work_shift(seed, stops: false, tears: true).journal).join([])
-  taken_out = lines.count(line => line.ends_with("out of the good ones"))
-  expect 0 < taken_out < lines.count(line => line == "torn with an order to unload")
+  _ = work_shift(:laps_and_tears, seed, stops)
 }
 
 type Tenths = Int where 0 <= it <= 100
@@ -314,10 +334,19 @@ test "however late the heater starts, every shirt can be finished" (lag: Tenths)
   expect shift.rig.good.size == all_jobs.size and shift.garments("finished") == shift.rig.good
 }
 
+// Returns the lines of that many shifts, so that a test can see what the random choices reach.
+fn journals(routine: Routine, count: Size) -> List<Text> {
+  List.filled_by(count, seed => work_shift(routine, seed).journal).join([])
+}
+
+test "the random tears come too late for the unloader, and just in time" {
+  lines = journals(:one_lap_and_tears, 50)
+  taken_out = lines.count(line => line.ends_with("out of the good ones"))
+  expect 0 < taken_out < lines.count(line => line == "torn with an order to unload")
+}
+
 test "the random cancels get every answer" {
-  shifts =
-    List.filled_by(200, seed => work_shift(seed, stops: false, has_laps: true, cancels: true))
-  journal = shifts.map(shift => shift.journal.join("\n")).join("\n")
+  journal = journals(:laps_and_cancels, 200).join("\n")
   for text in [
     "left the press empty",
     "left an arm empty",
@@ -331,8 +360,7 @@ test "the random cancels get every answer" {
 }
 
 test "the random trouble reaches garments that are going round" {
-  lines = List.filled_by(200, seed => work_shift(seed, stops: false, has_laps: true).journal)
-  journal = lines.map(shift => shift.join("\n")).join("\n")
+  journal = journals(:laps, 200).join("\n")
   for text in [
     "3 of 3",
     "torn at loader",
@@ -344,8 +372,7 @@ test "the random trouble reaches garments that are going round" {
 }
 
 test "the random trouble reaches every kind of jam and damage" {
-  journal =
-    List.filled_by(200, seed => work_shift(seed, stops: false).journal.join("\n")).join("\n")
+  journal = journals(:one_lap, 200).join("\n")
   for text in [
     "stuck", "doesn't answer", "keeps failing", "half printed", "overheated", "said so", "by hand",
   ] {

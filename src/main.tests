@@ -11,6 +11,13 @@ fn with_files(scene: fn()) {
   scenarios.run(main, autostart: false, settings: ["HOME=/home/op"], files: files, scene)
 }
 
+// For a test that expects the whole output. Nothing listens at the machines' addresses, so a run
+// that lasts prints "no connection" lines. With no delays, its input ends before the first of them.
+fn with_exact_output(scene: fn()) {
+  sim.set_max_delay(0ms)
+  with_files(scene)
+}
+
 test "with nothing to do and no operator, it ends at once" with scenarios {
   with_files(() => { expect run_command("press.json").exit_code == 0 })
 }
@@ -118,23 +125,21 @@ test "a mistake in a lap is refused, and names the job" with scenarios {
 }
 
 test "a lap may be empty, and may have times of its own" with scenarios {
-  sim.set_max_delay(0ms)
   laps = `{ "stations": ["flash", "red"], "flash_ms": 999 }, { "stations": [] },`
     + `{ "stations": ["white", "fan"], "cool_ms": 1 }`
-  with_files(() => {
+  with_exact_output(() => {
     expect run_with_second_lap(laps) == CommandResult { exit_code: 0 }
   })
 }
 
 test "a press needs only a loader and an unloader, and blank lines are skipped" with scenarios {
-  sim.set_max_delay(0ms)
   press =
     `{ "drive": "127.0.0.1:7300", "jobs": [{ "name": "blank", "stations": [] }], "stations": [`
       + `{ "name": "on", "kind": "load", "address": "127.0.0.1:7301" },`
       + `{ "name": "off", "kind": "unload", "address": "127.0.0.1:7302" }] }`
   stdout = "status: idle, 0 queued\n  on: idle\n  off: idle\n  drive: idle\n"
     + "refused: there's no job named plain\nstopping\n"
-  with_files(() => {
+  with_exact_output(() => {
     write_file("press.json", press)
     write_file("queue.txt", "\n  \n")
     expect run_command("press.json queue.txt", input: "\n   status  \nadd tee-1 plain\nstop\n")
@@ -151,9 +156,8 @@ fn run_with_spoil_limit(value: Str) -> CommandResult {
 }
 
 test "the spoil limit is a whole number from 1" with scenarios {
-  sim.set_max_delay(0ms)  // The input ends before any machine has refused its connection.
   value = each("0", "2.5", "-1", `"3"`, "null", "true", "99999999999999999999")
-  with_files(() => {
+  with_exact_output(() => {
     result = run_with_spoil_limit(value)
     expect result.exit_code == 2 and result.stdout == "" and result.stderr.contains("spoil_limit")
     expect run_with_spoil_limit("1") == CommandResult { exit_code: 0 }
@@ -161,15 +165,13 @@ test "the spoil limit is a whole number from 1" with scenarios {
 }
 
 test "with no jam, a turn can't be found done" with scenarios {
-  sim.set_max_delay(0ms)
-  with_files(() => {
+  with_exact_output(() => {
     expect run_command("press.json", input: "found drive done\nstop\n")
       == CommandResult { exit_code: 0, stdout: "refused: no work is in doubt at drive\nstopping\n" }
   })
 }
 
 test "with no jam, nothing can be spoiled, cleared or found at a station" with scenarios {
-  sim.set_max_delay(0ms)
   (input, stdout) = each<(Text, Text)>(
     ("spoil tee-1\nclear\n", "refused: the press isn't jammed\n".repeat(2)),
     (
@@ -179,20 +181,19 @@ test "with no jam, nothing can be spoiled, cleared or found at a station" with s
     ),
   )
 
-  with_files(() => {
+  with_exact_output(() => {
     expect run_command("press.json", input: input) == CommandResult { exit_code: 0, stdout }
   })
 }
 
 test "a burst is answered in order, and the next run may spell the path another way"
     with scenarios {
-  sim.set_max_delay(0ms)
   ids = List.filled_by(100, n => "t{100 - n}")
   machines = ["loader", "white", "flash", "fan", "red", "unloader", "drive"]
   status = "status: idle, 0 queued\n" + machines.map(name => "  {name}: idle\n").join("")
   input = ids.map(id => "cancel {id}\n").join("") + "status\nstop\n"
   stdout = ids.map(id => "refused: {id} isn't queued\n").join("") + status + "stopping\n"
-  with_files(() => {
+  with_exact_output(() => {
     write_file("shop/press.json", demo_press)
     expect run_command("shop/press.json", input: input) == CommandResult { exit_code: 0, stdout }
     expect run_command("./shop/press.json", input: "status\n")
@@ -205,33 +206,30 @@ const commands =
     + "found MACHINE done|untouched, clear, stop\n"
 
 test "a finding needs a good name and a known word, and a clear needs nothing more" with scenarios {
-  sim.set_max_delay(0ms)
   input = "found drive untouched\nfound dryer done\nfound flash partial\n"
     + "found fl/ash done\nspoil tee/1\nclear now\n"
   stdout = "refused: no work is in doubt at drive\nrefused: no work is in doubt at dryer\n"
     + commands
     + "refused: a name has only letters, digits and . _ -\n".repeat(2)
     + commands
-  with_files(() => {
+  with_exact_output(() => {
     expect run_command("press.json", input: input) == CommandResult { exit_code: 0, stdout }
   })
 }
 
 test "a cancel needs one good name, of a garment that's queued" with scenarios {
-  sim.set_max_delay(0ms)
   (input, stdout) = each<(Text, Text)>(
     ("cancel tee-1\n", "refused: tee-1 isn't queued\n"),
     ("cancel\ncancel tee-1 tee-2\nhelp\n", commands.repeat(3)),
     ("cancel tee/1\n", "refused: a name has only letters, digits and . _ -\n"),
   )
 
-  with_files(() => {
+  with_exact_output(() => {
     expect run_command("press.json", input: input) == CommandResult { exit_code: 0, stdout }
   })
 }
 
 test "neither a job nor a garment that was refused can be canceled" with scenarios {
-  sim.set_max_delay(0ms)
   stdout = """
     refused: there's no job named gold
     refused: tee-1 isn't queued
@@ -246,7 +244,7 @@ test "neither a job nor a garment that was refused can be canceled" with scenari
       drive: idle
 
     """
-  with_files(() => {
+  with_exact_output(() => {
     expect run_command("press.json", input: "add tee-1 gold\ncancel tee-1\ncancel plain\nstatus\n")
       == CommandResult { exit_code: 0, stdout }
   })

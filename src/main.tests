@@ -250,42 +250,14 @@ test "neither a job nor a garment that was refused can be canceled" with scenari
   })
 }
 
-type Act = start | save_anew | end_input | kill
-
-test "whatever went before, a run starts just if no other is under way on its file" (
-  acts: [(Act, Bool); 8],
-) with scenarios {
-  with_files(() => {
-    write_file("other.json", demo_press.replace("730", "740"))
-    var runs = Map<Text, HostProcess>()
-    for (act, is_other) in acts {
-      name = if is_other { "other.json" } else { "press.json" }
-      match act {
-        :start => {
-          run = start_command(name)
-          if runs.has(name) {
-            expect run.wait_for_exit(100ms) == 2 and run.stderr().contains("already running")
-          } else {
-            expect run.wait_for_exit(100ms) is none and run.stderr() == ""
-            runs[name] = run
-          }
-        }
-        :save_anew => io.save("./{name}", io.read("./{name}"))
-        :end_input | :kill => if runs.swap_remove(name) is some(run) {
-          if act is :kill { run.signal(:kill) } else { run.close_input() }
-          expect run.wait_for_exit(1s) is not none
-        }
-      }
-    }
-  })
-}
-
-// At first, press.json is a link to a/press.json, and shop is one to the folder a.
+// At first, press.json is a link to a/press.json, and shop is one to the folder a. b/press.json is
+// a copy, and other.json has other machines.
 table Route   | path: Str {
   file_link   | "press.json"
   folder_link | "shop/press.json"
   in_a        | "a/press.json"
   in_b        | "b/press.json"
+  other_press | "other.json"
 }
 
 table Prefix  | text: Str {
@@ -300,7 +272,8 @@ type Shelf = a | b
 
 type Move =
   | start(Route, Prefix)
-  | kill(Route)
+  | end(Route, is_killed: Bool)
+  | save_anew(Shelf)
   | point_file(Shelf)
   | point_folder(Shelf)
   | save_over_link
@@ -313,11 +286,10 @@ fn relink(name: Path, target: Path) {
 
 data Running { process: HostProcess, paths: List<Text> }
 
-test "whatever happens to links, a run is refused just if it shares a path with one under way" (
-  moves: [Move; 12],
-) with scenarios {
-  set_time_limit(120s)
+// Makes each move, and expects a run to be refused just if it shares a path with one under way.
+fn play_moves(moves: [Move]) {
   with_files(() => {
+    write_file("other.json", demo_press.replace("730", "740"))
     for shelf in Shelf.all { write_file("{shelf.name}/press.json", demo_press) }
     relink("press.json", "a/press.json")
     relink("shop", "a")
@@ -328,7 +300,7 @@ test "whatever happens to links, a run is refused just if it shares a path with 
           real: Text? = match route {
             :file_link => file
             :folder_link => "{folder.name}/press.json"
-            :in_a | :in_b => Text(route.path)
+            :in_a | :in_b | :other_press => Text(route.path)
           }
 
           paths: List<Text> = [route.path, real else route.path]
@@ -343,10 +315,11 @@ test "whatever happens to links, a run is refused just if it shares a path with 
             runs[route] = Running { process, paths }
           }
         }
-        :kill(route) => if runs.swap_remove(route) is some(run) {
-          run.process.signal(:kill)
+        :end(route, is_killed) => if runs.swap_remove(route) is some(run) {
+          if is_killed { run.process.signal(:kill) } else { run.process.close_input() }
           expect run.process.wait_for_exit(1s) is not none
         }
+        :save_anew(shelf) => io.save("./{shelf.name}/press.json", demo_press)
         :point_file(shelf) => {
           relink("press.json", if shelf is :a { "a/press.json" } else { "b/press.json" })
           file = "{shelf.name}/press.json"
@@ -367,6 +340,20 @@ test "whatever happens to links, a run is refused just if it shares a path with 
       }
     }
   })
+}
+
+test "whatever went before, a run is refused just if it shares a path with one under way" (
+  moves: [Move; 20],
+) with scenarios {
+  set_time_limit(120s)
+  play_moves(moves)
+}
+
+test "a lock outlasts a save of its file, ends with its run, and leaves other presses alone"
+    with scenarios {
+  (start, start_other) = (Move.start(:in_a, :bare), Move.start(:other_press, :bare))
+  end = Move.end(:in_a, each(false, true))
+  play_moves([start, start_other, :save_anew(:a), start, end, start_other, start, start])
 }
 
 test "if it can't lock, it warns and runs" with scenarios {

@@ -1,11 +1,15 @@
 #!/usr/bin/env python3
-"""Runs the built program, $PROGRAM, with real sockets, pipes and signals, in an empty folder."""
+"""Runs the built program, $PROGRAM, with real sockets, pipes and signals.
+
+Each test has an empty folder and a home of its own. To run only some, give their names.
+"""
 import asyncio
 import json
 import os
 import random
 import signal
 import sys
+import tempfile
 import time
 from asyncio.subprocess import DEVNULL, PIPE
 from contextlib import asynccontextmanager, suppress
@@ -16,12 +20,12 @@ sys.dont_write_bytecode = True
 sys.path.insert(0, str(DEMO))
 import machinery
 
-os.mkdir("home")
-os.environ["HOME"] = os.path.abspath("home")  # for the locks
+os.environ["PROGRAM"] = os.path.abspath(os.environ["PROGRAM"])
 
 
 @asynccontextmanager
-async def running(garments, stdout=PIPE, stderr=None, jobs={}, **options):
+async def demo_press(**options):
+    """Plays the demo's machines on free ports, and writes the press.json that names them."""
     press = json.loads((DEMO / "press.json").read_text())
     press["timeout_ms"] = 30_000  # A busy computer mustn't look like a silent station.
     press["drive"] = "127.0.0.1:0"
@@ -29,17 +33,25 @@ async def running(garments, stdout=PIPE, stderr=None, jobs={}, **options):
         station["address"] = "127.0.0.1:0"
     machines = await machinery.start(press, **options)
     Path("press.json").write_text(json.dumps(press))
-    Path("queue").write_text("".join(f"{each} {jobs.get(each, 'logo')}\n" for each in garments))
-    carousel = await asyncio.create_subprocess_exec(
-        os.environ["PROGRAM"], "press.json", "queue", stdin=PIPE, stdout=stdout, stderr=stderr
-    )
     try:
-        yield carousel, machines
+        yield machines
     finally:
-        if carousel.returncode is None:
-            carousel.kill()
         while any(machine.connection for machine in machines.values()):
             await asyncio.sleep(0.05)
+
+
+@asynccontextmanager
+async def running(garments, stdout=PIPE, stderr=None, jobs={}, **options):
+    Path("queue").write_text("".join(f"{each} {jobs.get(each, 'logo')}\n" for each in garments))
+    async with demo_press(**options) as machines:
+        carousel = await asyncio.create_subprocess_exec(
+            os.environ["PROGRAM"], "press.json", "queue", stdin=PIPE, stdout=stdout, stderr=stderr
+        )
+        try:
+            yield carousel, machines
+        finally:
+            if carousel.returncode is None:
+                carousel.kill()
 
 
 async def read_until(carousel, *lines):
@@ -270,7 +282,7 @@ async def second_controller():
 async def second_controller_after_a_link_changes():
     os.mkdir("elsewhere")
     for change in ["replaced", "repointed", "removed"]:
-        os.remove("press.json")
+        Path("press.json").unlink(missing_ok=True)
         os.symlink("real.json", "press.json")
         async with running("a", pace=0) as (carousel, machines):
             await read_until(carousel, "finished a")
@@ -302,47 +314,49 @@ async def second_controller_after_a_link_changes():
 
 
 async def second_controller_in_a_linked_folder():
-    for folder in ["v1", "v2"]:
-        os.mkdir(folder)
-        Path(folder, "press.json").write_text(Path("press.json").read_text())
-    os.symlink("v1", "current")
-    shell = {"cwd": "current", "env": os.environ | {"PWD": os.path.abspath("current")}}
-    first = await asyncio.create_subprocess_exec(
-        os.environ["PROGRAM"], "press.json", stdin=PIPE, stdout=PIPE, **shell
-    )
-    try:
-        first.stdin.write(b"status\n")
-        await read_until(first, "status: idle, 0 queued")
+    async with demo_press():
+        for folder in ["v1", "v2"]:
+            os.mkdir(folder)
+            Path(folder, "press.json").write_text(Path("press.json").read_text())
+        os.symlink("v1", "current")
+        shell = {"cwd": "current", "env": os.environ | {"PWD": os.path.abspath("current")}}
+        first = await asyncio.create_subprocess_exec(
+            os.environ["PROGRAM"], "press.json", stdin=PIPE, stdout=PIPE, **shell
+        )
+        try:
+            first.stdin.write(b"status\n")
+            await read_until(first, "status: idle, 0 queued")
 
-        # A PWD that's out of date says nothing about this run's press file.
-        assert await run_idle("press.json", cwd="v2", env=shell["env"]) == (0, "")
-        os.remove("current")
-        os.symlink("v2", "current")
-        for path, options in [("press.json", shell), ("current/press.json", {})]:
-            code, errors = await run_idle(path, **options)
-            assert code == 2 and "already running" in errors, (path, code, errors)
-    finally:
-        first.kill()
-        await first.wait()
+            # A PWD that's out of date says nothing about this run's press file.
+            assert await run_idle("press.json", cwd="v2", env=shell["env"]) == (0, "")
+            os.remove("current")
+            os.symlink("v2", "current")
+            for path, options in [("press.json", shell), ("current/press.json", {})]:
+                code, errors = await run_idle(path, **options)
+                assert code == 2 and "already running" in errors, (path, code, errors)
+        finally:
+            first.kill()
+            await first.wait()
 
 
 async def only_its_own_locks():
-    press = Path("deep", "x" * 200, "y" * 200, "press.json")  # too long for one file's name
-    press.parent.mkdir(parents=True)
-    press.write_text(Path("press.json").read_text())
-    before = set(Path().rglob("*"))
-    assert await run_idle(str(press)) == (0, "")
-    [lock] = set(Path().rglob("*")) - before
-    assert lock.parent == Path("home/.local/state/carousel/locks")
+    async with demo_press():
+        press = Path("deep", "x" * 200, "y" * 200, "press.json")  # too long for one file's name
+        press.parent.mkdir(parents=True)
+        press.write_text(Path("press.json").read_text())
+        before = set(Path().rglob("*"))
+        assert await run_idle(str(press)) == (0, "")
+        [lock] = Path("home/.local/state/carousel/locks").iterdir()
+        assert set(Path().rglob("*")) - before == {lock, *lock.parents} - {Path("home"), Path()}
 
-    # Not even a link that's planted there leads it to another file.
-    lock.unlink()
-    lock.symlink_to(os.path.abspath("outside"))
-    code, errors = await run_idle(str(press))
-    assert code == 0 and "can't lock" in errors and not Path("outside").exists()
+        # Not even a link that's planted there leads it to another file.
+        lock.unlink()
+        lock.symlink_to(os.path.abspath("outside"))
+        code, errors = await run_idle(str(press))
+        assert code == 0 and "can't lock" in errors and not Path("outside").exists()
 
 
-for test in [
+TESTS = [
     jam_and_shutdown,
     long_queue_with_unread_output,
     dark_shirt_among_plain_ones,
@@ -354,5 +368,21 @@ for test in [
     second_controller_after_a_link_changes,
     second_controller_in_a_linked_folder,
     only_its_own_locks,
-]:
-    asyncio.run(asyncio.wait_for(test(), 120))
+]
+
+
+def run_alone(test):
+    start = os.getcwd()
+    with tempfile.TemporaryDirectory(dir=start) as folder:
+        os.chdir(folder)
+        os.mkdir("home")
+        os.environ["HOME"] = os.path.abspath("home")  # for the locks
+        try:
+            asyncio.run(asyncio.wait_for(test(), 120))
+        finally:
+            os.chdir(start)
+
+
+by_name = {test.__name__: test for test in TESTS}
+for name in sys.argv[1:] or by_name:
+    run_alone(by_name[name])

@@ -138,21 +138,28 @@ LONG_ORDER = {f"t{n}": "plain" for n in range(1, 100_001)}
 
 
 @asynccontextmanager
-async def heater_running_on():
-    """Yields when tee-1's flash is ordered, with a long order behind it. Its halt is due in 0.7 s."""
+async def halt_during_burst(lines, cause, lead):
+    """Lets tee-1's heater run on, with a long order behind it, and types the lines `lead` seconds
+    before its halt is due, by the "deadline" or by a "jam". Yields the run, and how late that was.
+    """
     garments = ["tee-1", *LONG_ORDER]
+    burst = "".join(f"{line}\n" for line in lines).encode()
     with open("output", "w") as output:
         async with running(garments, output, jobs=LONG_ORDER, pace=0) as (carousel, machines):
             flash = machines["flash"]
             flash.pace = 1000
             while not flash.orders:
                 await asyncio.sleep(0.001)
-            yield carousel, flash
-
-
-async def halt_delay(flash, due):
-    await flash.halted.wait()
-    return time.monotonic() - due
+            due = time.monotonic() + 0.7
+            if cause == "deadline":
+                await asyncio.sleep(0.7 - lead)
+            carousel.stdin.write(burst)
+            if cause == "jam":
+                await asyncio.sleep(lead)
+                due = time.monotonic()
+                flash.say("jam")
+            await flash.halted.wait()
+            yield carousel, time.monotonic() - due
 
 
 async def expect_prompt_halt(scene, *args):
@@ -165,11 +172,8 @@ async def expect_prompt_halt(scene, *args):
 
 async def cancels_as_a_halt_comes_due():
     cut = list(LONG_ORDER)[98_000:]
-    async with heater_running_on() as (carousel, flash):
-        due = time.monotonic() + 0.7
-        await asyncio.sleep(0.68)
-        carousel.stdin.write("".join(f"cancel {each}\n" for each in cut).encode() + b"stop\n")
-        delay = await halt_delay(flash, due)
+    burst = [f"cancel {each}" for each in cut] + ["stop"]
+    async with halt_during_burst(burst, "deadline", 0.02) as (carousel, delay):
         assert await carousel.wait() == 0
     lines = Path("output").read_text().splitlines()
     assert [line.split()[1] for line in lines if line.startswith("canceled")] == cut
@@ -193,17 +197,8 @@ BURSTS = {
 
 async def burst_before_a_halt(kind, cause, lead):
     line, count = BURSTS[kind]
-    burst = "".join(f"{line(n)}\n" for n in range(count)).encode()
-    async with heater_running_on() as (carousel, flash):
-        due = time.monotonic() + 0.7
-        if cause == "deadline":
-            await asyncio.sleep(0.7 - lead)
-        carousel.stdin.write(burst)
-        if cause == "jam":
-            await asyncio.sleep(lead)
-            due = time.monotonic()
-            flash.say("jam")
-        return await halt_delay(flash, due)
+    async with halt_during_burst(map(line, range(count)), cause, lead) as (_, delay):
+        return delay
 
 
 async def no_burst_holds_up_a_halt():
